@@ -1,0 +1,25 @@
+// What a piece of artwork is a picture of: a show, one of its seasons, or one of their episodes.
+import error
+
+pub type ShowName = Text
+  where 1 <= it.size <= 100 and it.bytes.all(byte => byte is 'a'..='z' | '0'..='9' | '-'),
+    "must be 1 to 100 lower-case letters, digits and hyphens"
+
+// Specials are often season 0, and a daily show may number its episodes by date, as in 20270106.
+pub type Number = Int where 0 <= it <= 999_999_999
+
+pub data Subject { show: ShowName, season: Number? = none, episode: Number? = none }
+  where episode is none or season is not none
+
+// Builds a subject from a request's fields.
+pub fn from_request(show: ShowName, season: Number?, episode: Number?) -> Subject {
+  if episode is not none and season is none { fail error.bad_request("an episode needs a season") }
+  Subject { show, season, episode }
+}
+
+pub type SubjectKey = (Text, Int, Int)
+
+// An index can't hold an optional, so -1 stands for a number that's left out.
+pub fn Subject.key(self) -> SubjectKey { (@show, @season else -1, @episode else -1) }
+
+pub proof fn keys_are_distinct(a: Subject, b: Subject) { claim (a.key() == b.key()) == (a == b) }

@@ -1,0 +1,34 @@
+// A small grid, so that generated zones often touch and overlap.
+type Cell = Int where 0 <= it <= 7
+
+data SmallZone { left: Cell, right: Cell, top: Cell, bottom: Cell }
+
+fn SmallZone.zone(self) -> Zone {
+  Zone { xs: Span { first: @left, last: @right }, ys: Span { first: @top, last: @bottom } }
+}
+
+const grid = Zone { xs: Span { first: 0, last: 7 }, ys: Span { first: 0, last: 7 } }
+
+test "the nearest point is as close as any that's left" (
+  small_holes: List<SmallZone>,
+  x: Cell,
+  y: Cell,
+) {
+  holes = small_holes.map(hole => hole.zone())
+  var distances = List<Int>()
+  for column in 0..8 {
+    for row in 0..8 {
+      if holes.any(hole => hole.has(Point { x: column, y: row })) { continue }
+      distances.push((column - x).pow(2) + (row - y).pow(2))
+    }
+  }
+
+  nearest = nearest_point(subtract(grid, holes), Point { x, y })
+  expect nearest.map(point => (point.x - x).pow(2) + (point.y - y).pow(2)) == distances.min()
+}
+
+// Overlapping pieces would still be right, but could multiply with every hole.
+test "no point is in two pieces" (holes: List<SmallZone>, x: Cell, y: Cell) {
+  pieces = subtract(grid, holes.map(hole => hole.zone()))
+  expect pieces.count(piece => piece.has(Point { x, y })) <= 1
+}

@@ -28,6 +28,10 @@ pub type ProtectedRects = List<Rect> where it.size <= max_protected
 pub data Composition { size: Dimensions, protected: ProtectedRects }
   where protected.all(rect => size.holds(rect))
 
+// A place on a page, and the part of it that text will cover, both in the page's pixels.
+pub data Slot { size: Dimensions, text: Rect? = none }
+  where if text is some(area) { size.holds(area) } else { true }
+
 test "a rectangle may touch the image's edges, but not cross them" {
   size = Dimensions { width: 10, height: 6 }
   expect size.holds(Rect { x: 0, y: 0, width: 10, height: 6 })

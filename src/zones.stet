@@ -9,7 +9,7 @@ pub data Zone { xs: Span, ys: Span }
 
 fn Span.has(self, n: Int) -> Bool { @first <= n <= @last }
 
-fn Span.intersection(self, other: Span) -> Span {
+pub fn Span.intersection(self, other: Span) -> Span {
   Span { first: max(@first, other.first), last: min(@last, other.last) }
 }
 

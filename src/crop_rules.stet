@@ -1,0 +1,54 @@
+// What makes a crop acceptable. The search in cropping.stet is proved against these definitions, so
+// they deliberately share none of its arithmetic.
+import ./geometry { Composition, Dimensions, Rect, Slot }
+
+pub spec fn is_valid_crop(crop: Rect, image: Composition, slot: Slot) -> Bool {
+  lies_within(crop, image.size)
+    and has_shape(crop, slot.size)
+    and needs_no_enlarging(crop, slot.size)
+    and every rect in image.protected {
+      contains(crop, rect) and is_clear_of_text(rect, crop, slot)
+    }
+}
+
+pub spec fn lies_within(crop: Rect, image: Dimensions) -> Bool {
+  crop.x + crop.width <= image.width and crop.y + crop.height <= image.height
+}
+
+pub spec fn needs_no_enlarging(crop: Rect, slot: Dimensions) -> Bool {
+  crop.width >= slot.width and crop.height >= slot.height
+}
+
+// The crop's shorter side is in proportion to its longer one, to the nearest pixel. An exact ratio
+// would leave a slot such as 1001 by 563 with only its own multiples to choose from.
+pub spec fn has_shape(crop: Rect, slot: Dimensions) -> Bool {
+  if slot.width >= slot.height {
+    is_rounded(crop.height, crop.width * slot.height, slot.width)
+  } else {
+    is_rounded(crop.width, crop.height * slot.width, slot.height)
+  }
+}
+
+// Whether `n` is the fraction rounded to the nearest whole number, with a half rounded up.
+spec fn is_rounded(n: Int, numerator: Int, denominator: Int) -> Bool {
+  (2 * n - 1) * denominator <= 2 * numerator < (2 * n + 1) * denominator
+}
+
+pub spec fn contains(crop: Rect, rect: Rect) -> Bool {
+  crop.x <= rect.x
+    and rect.x + rect.width <= crop.x + crop.width
+    and crop.y <= rect.y
+    and rect.y + rect.height <= crop.y + crop.height
+}
+
+// Once the crop is scaled to fill the slot, `rect` is wholly to one side of the text. The image's
+// column c lands at (c - crop.x) * slot.width / crop.width, and the comparisons are multiplied out
+// so that nothing is rounded.
+pub spec fn is_clear_of_text(rect: Rect, crop: Rect, slot: Slot) -> Bool {
+  text = slot.text else return true
+  is_left = (rect.x + rect.width - crop.x) * slot.size.width <= text.x * crop.width
+  is_right = (rect.x - crop.x) * slot.size.width >= (text.x + text.width) * crop.width
+  is_above = (rect.y + rect.height - crop.y) * slot.size.height <= text.y * crop.height
+  is_below = (rect.y - crop.y) * slot.size.height >= (text.y + text.height) * crop.height
+  is_left or is_right or is_above or is_below
+}

@@ -1,0 +1,120 @@
+// Finds the crop of an image for a slot.
+//
+// The slot fixes a crop's shape, so a crop is a `length`, which is its longer side, and a top left
+// corner. For one length, the image's edges and the protected rectangles confine the corner to a
+// zone, and each rectangle rules out the part of that zone where it would be under the text.
+import ./crop_rules { is_valid_crop }
+import ./geometry { Composition, Dimensions, Length, Offset, Rect, Slot }
+import ./zones { Point, Span, Zone }
+
+// Returns the largest valid crop, centered on the protected rectangles as nearly as it can be.
+pub fn find_crop(image: Composition, slot: Slot) -> Rect? {
+  claim if result is some(crop) { is_valid_crop(crop, image, slot) }
+
+  // No valid crop is overlooked.
+  claim every other: Rect {
+    if is_valid_crop(other, image, slot) {
+      result is some(crop) and crop.width >= other.width and crop.height >= other.height
+    }
+  }
+
+  (shortest, longest) = if is_wide(slot.size) {
+    (slot.size.width, image.size.width)
+  } else {
+    (slot.size.height, image.size.height)
+  }
+
+  if shortest > longest { return none }
+  search(image, slot, shortest, longest)
+}
+
+// Text can rule out a length and allow both a longer and a shorter one, so this can't be a plain
+// binary search. It tries both halves of a range, but drops any range that has no possible corner.
+fn search(image: Composition, slot: Slot, shortest: Length, longest: Length) -> Rect? {
+  small = scaled(slot.size, shortest)
+  corners = possible_corners(image, slot, small, scaled(slot.size, longest))
+  if corners.is_empty() { return none }
+
+  if shortest == longest {
+    corner =
+      zones.nearest_point(corners, centered_corner(image, small)) else panic("there's a corner")
+    return Rect { x: corner.x, y: corner.y, width: small.width, height: small.height }
+  }
+
+  middle = (shortest + longest) / 2
+  search(image, slot, middle + 1, longest) else search(image, slot, shortest, middle)
+}
+
+fn is_wide(shape: Dimensions) -> Bool { shape.width >= shape.height }
+
+// Returns the size that has this shape, and whose longer side is `length`.
+fn scaled(shape: Dimensions, length: Length) -> Dimensions {
+  if is_wide(shape) {
+    Dimensions {
+      width: length,
+      height: (2 * length * shape.height + shape.width) / (2 * shape.width),
+    }
+  } else {
+    Dimensions {
+      width: (2 * length * shape.width + shape.height) / (2 * shape.height),
+      height: length,
+    }
+  }
+}
+
+// Returns zones that hold the corner of every valid crop from the size `small` to the size `large`.
+// If those are the same size, the zones hold no other points.
+fn possible_corners(
+  image: Composition,
+  slot: Slot,
+  small: Dimensions,
+  large: Dimensions,
+) -> List<Zone> {
+  covered: List<Zone> = match slot.text {
+    some(text) => image.protected.map(rect => covering_corners(rect, text, slot.size, small, large))
+    none => []
+  }
+
+  zones.subtract(framing_corners(image, small, large), covered)
+}
+
+// Returns the corners from which a `small` crop stays in the image, and a `large` one contains all
+// that's protected.
+fn framing_corners(image: Composition, small: Dimensions, large: Dimensions) -> Zone {
+  var xs = Span { first: 0, last: image.size.width - small.width }
+  var ys = Span { first: 0, last: image.size.height - small.height }
+  for rect in image.protected {
+    xs = xs.intersection(Span { first: rect.right() - large.width, last: rect.x })
+    ys = ys.intersection(Span { first: rect.bottom() - large.height, last: rect.y })
+  }
+
+  Zone { xs, ys }
+}
+
+// Returns the corners from which the text covers part of `rect` at every size from `small` to
+// `large`. The text's edges are rounded outward, since part of a pixel counts.
+fn covering_corners(
+  rect: Rect,
+  text: Rect,
+  slot: Dimensions,
+  small: Dimensions,
+  large: Dimensions,
+) -> Zone {
+  text_left = text.x * large.width / slot.width
+  text_right = (text.right() * small.width).ceil_div(slot.width)
+  text_top = text.y * large.height / slot.height
+  text_bottom = (text.bottom() * small.height).ceil_div(slot.height)
+  Zone {
+    xs: Span { first: rect.x - text_right + 1, last: rect.right() - text_left - 1 },
+    ys: Span { first: rect.y - text_bottom + 1, last: rect.bottom() - text_top - 1 },
+  }
+}
+
+// Returns the corner that would center a crop on what's protected, or if nothing is, on the image.
+fn centered_corner(image: Composition, crop: Dimensions) -> Point {
+  left = image.protected.map(rect => rect.x).min() else 0
+  right = image.protected.map(rect => rect.right()).max() else image.size.width
+  top = image.protected.map(rect => rect.y).min() else 0
+  bottom = image.protected.map(rect => rect.bottom()).max() else image.size.height
+  Point { x: (left + right - crop.width) / 2, y: (top + bottom - crop.height) / 2 }
+}

@@ -1,0 +1,147 @@
+import random
+
+fn rect(x: Offset, y: Offset, width: Length, height: Length) -> Rect {
+  Rect { x, y, width, height }
+}
+
+fn full_hd(protected: [Rect]) -> Composition {
+  Composition { size: Dimensions { width: 1920, height: 1080 }, protected }
+}
+
+fn slot_of(width: Length, height: Length, text: Rect? = none) -> Slot {
+  Slot { size: Dimensions { width, height }, text }
+}
+
+test "with nothing protected, the crop is the largest one, in the middle" {
+  expect find_crop(full_hd([]), slot_of(640, 360)) == rect(0, 0, 1920, 1080)
+  expect find_crop(full_hd([]), slot_of(300, 300)) == rect(420, 0, 1080, 1080)
+  expect find_crop(full_hd([]), slot_of(200, 300)) == rect(600, 0, 720, 1080)
+  expect find_crop(full_hd([]), slot_of(1001, 563)) == rect(0, 0, 1920, 1080)
+}
+
+test "the crop is centered on a face, as far as the image's edge allows" {
+  expect find_crop(full_hd([rect(1100, 200, 200, 300)]), slot_of(300, 300))
+    == rect(660, 0, 1080, 1080)
+  expect find_crop(full_hd([rect(1700, 200, 200, 300)]), slot_of(300, 300))
+    == rect(840, 0, 1080, 1080)
+}
+
+test "an image is never enlarged" {
+  expect find_crop(full_hd([]), slot_of(1920, 1080)) == rect(0, 0, 1920, 1080)
+  expect find_crop(full_hd([]), slot_of(1921, 1080)) is none
+  expect find_crop(full_hd([]), slot_of(1920, 1081)) is none
+}
+
+test "faces that are a pixel too far apart have no crop" {
+  left = rect(100, 200, 200, 300)
+  expect find_crop(full_hd([left, rect(980, 200, 200, 300)]), slot_of(300, 300))
+    == rect(100, 0, 1080, 1080)
+  expect find_crop(full_hd([left, rect(981, 200, 200, 300)]), slot_of(300, 300)) is none
+}
+
+test "the crop slides, or else zooms in, to get a face out from under the text" {
+  image = full_hd([rect(860, 200, 200, 300)])
+  expect find_crop(image, slot_of(300, 300, rect(0, 0, 150, 300))) == rect(320, 0, 1080, 1080)
+  expect find_crop(image, slot_of(640, 360, rect(0, 0, 320, 360))) == rect(0, 0, 1720, 968)
+  expect find_crop(image, slot_of(640, 360, rect(0, 0, 640, 360))) is none
+}
+
+test "text may go between two faces" {
+  image = full_hd([rect(500, 200, 200, 300), rect(1100, 200, 200, 300)])
+  expect find_crop(image, slot_of(640, 360, rect(240, 0, 160, 360))) == rect(100, 0, 1600, 900)
+}
+
+test "the largest and thinnest sizes" {
+  huge = Composition {
+    size: Dimensions { width: 30_000, height: 30_000 },
+    protected: [rect(29_999, 29_999, 1, 1)],
+  }
+
+  expect find_crop(huge, slot_of(1, 1)) == rect(0, 0, 30_000, 30_000)
+  expect find_crop(huge, slot_of(30_000, 1)) == rect(0, 29_999, 30_000, 1)
+  expect find_crop(huge, slot_of(1, 30_000, rect(0, 29_999, 1, 1))) is none
+}
+
+// The model paints the slot on a grid that's fine enough to have a line at every edge of both the
+// crop's pixels and the slot's, and looks for a cell that has both text and something protected.
+fn model_overlaps(
+  start: Int,
+  size: Int,
+  crop_size: Int,
+  text_start: Int,
+  text_size: Int,
+  slot_size: Int,
+) -> Bool {
+  for cell in 0..crop_size * slot_size {
+    if start <= cell / slot_size < start + size
+        and text_start <= cell / crop_size < text_start + text_size {
+      return true
+    }
+  }
+
+  false
+}
+
+fn model_accepts(crop: Rect, image: Composition, slot: Slot) -> Bool {
+  (width, height) = (slot.size.width, slot.size.height)
+  is_in_proportion = if width >= height {
+    F64(crop.height) == (F64(crop.width * height) / F64(width)).round()
+  } else {
+    F64(crop.width) == (F64(crop.height * width) / F64(height)).round()
+  }
+
+  is_in_proportion
+    and crop.width >= width
+    and crop.height >= height
+    and image.protected.all(face => {
+      (x, y) = (face.x - crop.x, face.y - crop.y)
+      is_covered = slot.text is some(text)
+        and model_overlaps(x, face.width, crop.width, text.x, text.width, width)
+        and model_overlaps(y, face.height, crop.height, text.y, text.height, height)
+      0 <= x <= crop.width - face.width and 0 <= y <= crop.height - face.height and not is_covered
+    })
+}
+
+// Tries every rectangle in the image.
+fn model_crops(image: Composition, slot: Slot) -> List<Rect> {
+  var crops = List<Rect>()
+  for width in 1..=image.size.width {
+    for height in 1..=image.size.height {
+      for x in 0..=image.size.width - width {
+        for y in 0..=image.size.height - height {
+          crop = rect(x, y, width, height)
+          if model_accepts(crop, image, slot) { crops.push(crop) }
+        }
+      }
+    }
+  }
+
+  crops
+}
+
+fn random_rect(edit rng: random.Rng, within: Dimensions, largest: Int) -> Rect {
+  width = 1 + rng.below(min(largest, within.width))
+  height = 1 + rng.below(min(largest, within.height))
+  rect(rng.below(within.width - width + 1), rng.below(within.height - height + 1), width, height)
+}
+
+test "the search agrees with trying every rectangle" (seed: Int) {
+  var rng = random.new(seed)
+  size = Dimensions { width: 4 + rng.below(11), height: 4 + rng.below(11) }
+  protected = List.filled_by(rng.below(4), _ => random_rect(edit rng, size, 3))
+  image = Composition { size, protected }
+  shape = Dimensions { width: 1 + rng.below(7), height: 1 + rng.below(7) }
+  slot = Slot {
+    size: shape,
+    text: if rng.below(5) > 0 { random_rect(edit rng, shape, 4) } else { none },
+  }
+
+  valid = model_crops(image, slot)
+  match find_crop(image, slot) {
+    some(crop) => {
+      expect valid.has(crop)
+      expect valid.all(other => other.width <= crop.width and other.height <= crop.height)
+    }
+    none => expect valid.is_empty()
+  }
+}

@@ -41,14 +41,17 @@ pub spec fn contains(crop: Rect, rect: Rect) -> Bool {
     and rect.y + rect.height <= crop.y + crop.height
 }
 
+pub spec fn is_clear_of_text(rect: Rect, crop: Rect, slot: Slot) -> Bool {
+  if slot.text is some(text) { is_clear_of(rect, crop, text, slot.size) } else { true }
+}
+
 // Once the crop is scaled to fill the slot, `rect` is wholly to one side of the text. The image's
 // column c lands at (c - crop.x) * slot.width / crop.width, and the comparisons are multiplied out
 // so that nothing is rounded.
-pub spec fn is_clear_of_text(rect: Rect, crop: Rect, slot: Slot) -> Bool {
-  text = slot.text else return true
-  is_left = (rect.x + rect.width - crop.x) * slot.size.width <= text.x * crop.width
-  is_right = (rect.x - crop.x) * slot.size.width >= (text.x + text.width) * crop.width
-  is_above = (rect.y + rect.height - crop.y) * slot.size.height <= text.y * crop.height
-  is_below = (rect.y - crop.y) * slot.size.height >= (text.y + text.height) * crop.height
+pub spec fn is_clear_of(rect: Rect, crop: Rect, text: Rect, slot: Dimensions) -> Bool {
+  is_left = (rect.x + rect.width - crop.x) * slot.width <= text.x * crop.width
+  is_right = (rect.x - crop.x) * slot.width >= (text.x + text.width) * crop.width
+  is_above = (rect.y + rect.height - crop.y) * slot.height <= text.y * crop.height
+  is_below = (rect.y - crop.y) * slot.height >= (text.y + text.height) * crop.height
   is_left or is_right or is_above or is_below
 }

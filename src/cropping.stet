@@ -3,7 +3,9 @@
 // The slot fixes a crop's shape, so a crop is a `length`, which is its longer side, and a top left
 // corner. For one length, the image's edges and the protected rectangles confine the corner to a
 // zone, and each rectangle rules out the part of that zone where it would be under the text.
-import ./crop_rules { is_valid_crop }
+import ./crop_rules {
+  contains, has_shape, is_clear_of, is_clear_of_text, is_valid_crop, lies_within,
+}
 import ./geometry { Composition, Dimensions, Length, Offset, Rect, Slot }
 import ./zones { Point, Span, Zone }
 
@@ -31,6 +33,19 @@ pub fn find_crop(image: Composition, slot: Slot) -> Rect? {
 // Text can rule out a length and allow both a longer and a shorter one, so this can't be a plain
 // binary search. It tries both halves of a range, but drops any range that has no possible corner.
 fn search(image: Composition, slot: Slot, shortest: Length, longest: Length) -> Rect? {
+  require max(slot.size.width, slot.size.height) <= shortest <= longest
+  decreases longest - shortest
+
+  claim if result is some(crop) {
+    is_valid_crop(crop, image, slot) and shortest <= crop_length(crop, slot.size) <= longest
+  }
+
+  claim every other: Rect {
+    if is_valid_crop(other, image, slot) and shortest <= crop_length(other, slot.size) <= longest {
+      result is some(crop) and crop_length(crop, slot.size) >= crop_length(other, slot.size)
+    }
+  }
+
   small = scaled(slot.size, shortest)
   corners = possible_corners(image, slot, small, scaled(slot.size, longest))
   if corners.is_empty() { return none }
@@ -43,6 +58,22 @@ fn search(image: Composition, slot: Slot, shortest: Length, longest: Length) -> 
 
   middle = (shortest + longest) / 2
   search(image, slot, middle + 1, longest) else search(image, slot, shortest, middle)
+}
+
+spec fn crop_length(crop: Rect, shape: Dimensions) -> Int {
+  if is_wide(shape) { crop.width } else { crop.height }
+}
+
+spec fn corner_of(crop: Rect) -> Point { Point { x: crop.x, y: crop.y } }
+
+spec fn is_between(crop: Rect, small: Dimensions, large: Dimensions) -> Bool {
+  small.width <= crop.width <= large.width and small.height <= crop.height <= large.height
+}
+
+spec fn is_well_placed(crop: Rect, image: Composition, slot: Slot) -> Bool {
+  lies_within(crop, image.size) and every rect in image.protected {
+    contains(crop, rect) and is_clear_of_text(rect, crop, slot)
+  }
 }
 
 fn is_wide(shape: Dimensions) -> Bool { shape.width >= shape.height }
@@ -70,6 +101,21 @@ fn possible_corners(
   small: Dimensions,
   large: Dimensions,
 ) -> List<Zone> {
+  claim every zone in result { not zone.is_empty() }
+  claim every crop: Rect {
+    if is_between(crop, small, large) and is_well_placed(crop, image, slot) {
+      zones.is_in_any(result, corner_of(crop))
+    }
+  }
+
+  claim every crop: Rect {
+    if small == large
+        and is_between(crop, small, large)
+        and zones.is_in_any(result, corner_of(crop)) {
+      is_well_placed(crop, image, slot)
+    }
+  }
+
   covered: List<Zone> = match slot.text {
     some(text) => image.protected.map(rect => covering_corners(rect, text, slot.size, small, large))
     none => []
@@ -81,6 +127,16 @@ fn possible_corners(
 // Returns the corners from which a `small` crop stays in the image, and a `large` one contains all
 // that's protected.
 fn framing_corners(image: Composition, small: Dimensions, large: Dimensions) -> Zone {
+  claim every corner: Point {
+    result.has(corner)
+      == (0 <= corner.x <= image.size.width - small.width
+        and 0 <= corner.y <= image.size.height - small.height
+        and every rect in image.protected {
+          rect.right() - large.width <= corner.x <= rect.x
+            and rect.bottom() - large.height <= corner.y <= rect.y
+        })
+  }
+
   var xs = Span { first: 0, last: image.size.width - small.width }
   var ys = Span { first: 0, last: image.size.height - small.height }
   for rect in image.protected {
@@ -100,6 +156,18 @@ fn covering_corners(
   small: Dimensions,
   large: Dimensions,
 ) -> Zone {
+  claim every crop: Rect {
+    if is_between(crop, small, large) and result.has(corner_of(crop)) {
+      not is_clear_of(rect, crop, text, slot)
+    }
+  }
+
+  claim every crop: Rect {
+    if small == large and is_between(crop, small, large) and not result.has(corner_of(crop)) {
+      is_clear_of(rect, crop, text, slot)
+    }
+  }
+
   text_left = text.x * large.width / slot.width
   text_right = (text.right() * small.width).ceil_div(slot.width)
   text_top = text.y * large.height / slot.height

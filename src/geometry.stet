@@ -18,6 +18,10 @@ pub fn Rect.right(self) -> Int { @x + @width }
 // The first row past the rectangle.
 pub fn Rect.bottom(self) -> Int { @y + @height }
 
+pub fn Rect.area(self) -> Int { @width * @height }
+
+pub fn Dimensions.area(self) -> Int { @width * @height }
+
 pub fn Dimensions.holds(self, rect: Rect) -> Bool {
   rect.right() <= @width and rect.bottom() <= @height
 }

@@ -15,3 +15,16 @@ pub data License { countries: Countries, from: Date, through: Date }
 pub License is Json
 
 pub type Licenses = List<License> where it.size <= 50
+
+pub spec fn is_licensed(licenses: [License], country: Country, day: Date) -> Bool {
+  any license in licenses {
+    license.countries.has(country) and not (day < license.from) and not (license.through < day)
+  }
+}
+
+// One license has to cover both the country and the day.
+pub fn allow(licenses: [License], country: Country, day: Date) -> Bool {
+  claim result == is_licensed(licenses, country, day)
+
+  licenses.any(license => license.from <= day <= license.through and license.countries.has(country))
+}

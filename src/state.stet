@@ -27,6 +27,18 @@ pub type State {
 
 pub State is store.Tables
 
+// Returns the subject's own artwork with its ids, oldest first.
+pub fn State.artwork_of(self, subject: Subject) -> List<(Text, Artwork)> {
+  claim every (id, artwork) in result { @artwork.row(id) == artwork and artwork.subject == subject }
+  claim every id: Text {
+    if @artwork.row(id) is some(artwork) and artwork.subject == subject {
+      result.has((id, artwork))
+    }
+  }
+
+  @artwork.all_with_key(it => it.subject, subject.key()).to_list()
+}
+
 pub const database = saved_state.Database<State>.new()
 
 pub const page_server_role = 0

@@ -23,3 +23,22 @@ pub type SubjectKey = (Text, Int, Int)
 pub fn Subject.key(self) -> SubjectKey { (@show, @season else -1, @episode else -1) }
 
 pub proof fn keys_are_distinct(a: Subject, b: Subject) { claim (a.key() == b.key()) == (a == b) }
+
+// An episode's season, or a season's show.
+pub fn Subject.parent(self) -> Subject? {
+  if @episode is not none { return Subject { show: @show, season: @season } }
+  if @season is not none { return Subject { show: @show } }
+  none
+}
+
+// Whether `other` is this subject, or one of its seasons or episodes.
+pub spec fn Subject.includes(self, other: Subject) -> Bool {
+  @show == other.show
+    and (@season is none or @season == other.season)
+    and (@episode is none or @episode == other.episode)
+}
+
+// 0 for a show, 1 for a season and 2 for an episode.
+pub spec fn Subject.depth(self) -> Int {
+  if @episode is not none { 2 } else if @season is not none { 1 } else { 0 }
+}

@@ -6,6 +6,7 @@ import server/attachments
 import server/http { Created, Reply, Response, Staff }
 import server/verbs { Verbs }
 import ./geometry { Composition, Dimensions, Length, ProtectedRects }
+import ./image_files { Format }
 import ./licensing { Licenses }
 import ./state { Artwork, database }
 import ./subjects { Number, ShowName }
@@ -32,6 +33,7 @@ data ArtworkResponse is Json {
   show: Text,
   season: Int?,
   episode: Int?,
+  media_type: Text,
   width: Int,
   height: Int,
   protected: ProtectedRects,
@@ -44,6 +46,7 @@ fn describe(id: Str, artwork: Artwork) -> ArtworkResponse {
     show: artwork.subject.show,
     season: artwork.subject.season,
     episode: artwork.subject.episode,
+    media_type: artwork.format.media_type,
     width: artwork.composition.size.width,
     height: artwork.composition.size.height,
     protected: artwork.composition.protected,
@@ -66,12 +69,33 @@ fn read_details(form: multipart.Form) -> Details {
   }
 }
 
+// Crops are worked out from the size that the designer gave, so it has to be the file's real one.
+fn check_image(file: [u8], size: Dimensions) -> Format {
+  header = image_files.read_header(file) catch refusal {
+    fail error.with_field(
+      match refusal {
+        :unknown_format => error.new(415, "must be a PNG, JPEG or WebP file", code: "bad_type")
+        :damaged => error.bad_request("is damaged")
+        :turned => error.bad_request("is rotated or mirrored by its Exif data, so save it upright")
+      },
+      "image",
+    )
+  }
+
+  if header.width != size.width or header.height != size.height {
+    fail error.with_field(error.bad_request("is really {header.width} by {header.height}"), "image")
+  }
+
+  header.format
+}
+
 fn upload(designer: Staff<Text>, form: multipart.Form) -> Response {
   details = read_details(form)
   subject = subjects.from_request(details.show, details.season, details.episode)
   size = Dimensions { width: details.width, height: details.height }
   composition = compose(size, details.protected)
   image = form.file("image") else fail error.with_field(error.bad_request("is needed"), "image")
+  format = check_image(image.content, size)
 
   folder = database.upload_folder()
   attachments.create_many(
@@ -81,7 +105,7 @@ fn upload(designer: Staff<Text>, form: multipart.Form) -> Response {
     [image.content],
     database,
     (state, tx, files) => {
-      artwork = Artwork { subject, file: files[0], composition, licenses: details.licenses }
+      artwork = Artwork { subject, file: files[0], format, composition, licenses: details.licenses }
       id = tx.new_id()
       state.artwork.insert(id, artwork)
       Created(describe(id, artwork)).respond()

@@ -37,7 +37,16 @@ fn Draft.details(self) -> Text {
   "\{{@subject},{size},\"protected\":[{@protected}],\"licenses\":[{@license}]}"
 }
 
-fn Draft.image(self) -> List<u8> { concat([@details()]) }
+// A PNG's headers, with the details in place of pixels so that each draft has its own file.
+fn Draft.image(self) -> List<u8> {
+  signature: [u8] = [0x89, 'P', 'N', 'G', '\r', '\n', 0x1a, '\n']
+  size = concat([u32(@width).be_bytes(), u32(@height).be_bytes()])
+  concat([signature, png_chunk("IHDR", size), png_chunk("IDAT", @details()), png_chunk("IEND", "")])
+}
+
+fn png_chunk(name: Str, data: [u8]) -> List<u8> {
+  concat([u32(data.size).be_bytes(), name, data, "crc "])
+}
 
 fn send_form(client: TestClient, parts: [multipart.Part]) -> Reply {
   form = multipart.encode(parts)
@@ -96,5 +105,16 @@ test "an upload with a mistake is refused, and the reply says where it is" with 
       send_form(designer(), [:file("image", "a", "", draft.image())]),
       "details",
     )
+  })
+}
+
+test "an upload has to be an image of the size that it claims" with scenarios {
+  with_server(() => {
+    details = Draft {}.details()
+    expect send_upload(designer(), details, "<html>").status() == 415
+    expect is_refused_for(send_upload(designer(), details, Draft {}.image()[..30]), "image")
+    expect send_upload(designer(), details, Draft { width: 1919 }.image()).contains("1919 by 1080")
+    expect is_refused_for(send_upload(designer(), details, Draft { height: 1081 }.image()), "image")
+    expect upload(Draft {}).text_at("media_type") == "image/png"
   })
 }

@@ -11,6 +11,7 @@ fn still(subject: Subject, width: Length = 1920, height: Length = 1080) -> Artwo
   Artwork {
     subject,
     file: fake_file(),
+    format: :png,
     composition: Composition { size: Dimensions { width, height }, protected: [] },
     licenses: [License { countries: ["US"], from: today, through: today }],
   }

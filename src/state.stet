@@ -4,12 +4,14 @@ import server/attachments
 import server/saved_state { Tx }
 import server/store
 import ./geometry { Composition }
+import ./image_files { Format }
 import ./licensing { Licenses }
 import ./subjects { Subject, SubjectKey }
 
 pub data Artwork {
   subject: Subject,
   file: attachments.File,
+  format: Format,
   composition: Composition,
   licenses: Licenses,
 }

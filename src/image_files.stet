@@ -1,0 +1,127 @@
+// Reads an image file's format and size from its headers. The pixels are never decoded.
+import cursor
+
+pub table Format | media_type: Str {
+  png            | "image/png"
+  jpeg           | "image/jpeg"
+  webp           | "image/webp"
+}
+
+pub data Header { format: Format, width: Int, height: Int }
+
+// An image is `turned` if its Exif data has viewers rotate or mirror it. Some obey that and some
+// don't, so no crop's coordinates would be right for them all.
+pub type Refusal = unknown_format | damaged | turned
+
+const png_signature: [u8] = [0x89, 'P', 'N', 'G', '\r', '\n', 0x1a, '\n']
+const jpeg_signature: [u8] = [0xff, 0xd8]
+const exif_prefix: [u8] = ['E', 'x', 'i', 'f', 0, 0]
+
+pub fn read_header(file: [u8]) -> Header {
+  {
+    if file.strip_prefix(png_signature) is some(chunks) { return read_png(chunks) }
+    if file.strip_prefix(jpeg_signature) is some(segments) { return read_jpeg(segments) }
+    if file.starts_with("RIFF") and file.slice(8, 12) == "WEBP".bytes { return read_webp(file) }
+  } catch cursor.Error(_) {
+    fail Refusal.damaged
+  }
+
+  fail Refusal.unknown_format
+}
+
+fn read_png(chunks: [u8]) -> Header {
+  var input = cursor.new(chunks), header: Header? = none
+  loop {
+    size = input.be32()
+    name = input.bytes(4)
+    var chunk = cursor.new(input.bytes(size))
+    _checksum = input.be32()
+
+    if name == "IHDR".bytes and header is none {
+      header = Header { format: :png, width: chunk.be32(), height: chunk.be32() }
+    } else if name == "eXIf".bytes {
+      require_upright(chunk.rest)
+    } else if name == "IEND".bytes {
+      return header else fail Refusal.damaged
+    }
+  }
+}
+
+fn read_jpeg(segments: [u8]) -> Header {
+  var input = cursor.new(segments), header: Header? = none
+  loop {
+    if input.u8() != 0xff { fail Refusal.damaged }
+    var marker = input.u8()
+    while marker == 0xff { marker = input.u8() }  // A marker may be padded.
+    size = Size.of(Int(input.be16()) - 2) else fail Refusal.damaged
+    var segment = cursor.new(input.bytes(size))
+
+    match marker {
+      // The start of a frame, in each of JPEG's encodings.
+      0xc0..=0xc3 | 0xc5..=0xc7 | 0xc9..=0xcb | 0xcd..=0xcf => {
+        if header is not none { fail Refusal.damaged }
+        _precision = segment.u8()
+        height = segment.be16()
+        header = Header { format: :jpeg, width: segment.be16(), height }
+      }
+      0xe1 if segment.rest.starts_with(exif_prefix) => require_upright(segment.rest)
+      // The start of the pixels.
+      0xda => return header else fail Refusal.damaged
+      else => {}
+    }
+  }
+}
+
+fn read_webp(file: [u8]) -> Header {
+  var riff = cursor.new(file)
+  _ = riff.bytes(4)
+  var input = cursor.new(riff.bytes(riff.le32())), header: Header? = none
+  _ = input.bytes(4)
+
+  while not input.is_at_end() {
+    name = input.bytes(4)
+    chunk = input.bytes(input.le32())
+    _padding = input.bytes(chunk.size % 2)
+
+    if header is none { header = read_webp_size(name, chunk) }
+    if name == "EXIF".bytes { require_upright(chunk) }
+  }
+
+  header else fail Refusal.damaged
+}
+
+// A WebP's first chunk has its size, in one of three layouts.
+fn read_webp_size(name: [u8], chunk: [u8]) -> Header {
+  var input = cursor.new(chunk)
+  if name == "VP8 ".bytes {
+    _ = input.bytes(6)
+    Header { format: :webp, width: input.le16() & 0x3fff, height: input.le16() & 0x3fff }
+  } else if name == "VP8L".bytes {
+    _ = input.u8()
+    bits = input.le32()
+    Header { format: :webp, width: (bits & 0x3fff) + 1, height: ((bits >> 14) & 0x3fff) + 1 }
+  } else if name == "VP8X".bytes {
+    _ = input.bytes(4)
+    Header { format: :webp, width: Int(input.le24()) + 1, height: Int(input.le24()) + 1 }
+  } else {
+    fail Refusal.damaged
+  }
+}
+
+const orientation_tag = 0x0112
+
+// Exif data is laid out as a TIFF file, whose first directory may have an orientation.
+fn require_upright(exif: [u8]) {
+  tiff = exif.strip_prefix(exif_prefix) else exif
+  order: cursor.ByteOrder = if tiff.starts_with("II") { :little } else { :big }
+  var head = cursor.new(tiff), directory = cursor.new(tiff)
+  _ = head.bytes(4)
+  _ = directory.bytes(head.u32(order))
+
+  for _ in 0..directory.u16(order) {
+    var entry = cursor.new(directory.bytes(12))
+    tag = entry.u16(order)
+    _type_and_count = entry.bytes(6)
+    if tag == orientation_tag and entry.u16(order) is 2..=8 { fail Refusal.turned }
+  }
+}

@@ -8,12 +8,14 @@ import server/http
 import server/saved_state
 import ./access { Callers }
 import ./artwork_routes
+import ./picture_routes
 import ./state { database, designer_role }
 
 const bytes_per_designer = 100 << 30
 
 fn add_routes(edit router: http.Router<Text>) {
   artwork_routes.add_routes(edit router)
+  picture_routes.add_routes(edit router)
   router.health("/healthz", () => true)
 }
 

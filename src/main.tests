@@ -1,6 +1,6 @@
 // These tests run the real server on a simulated network, disk and clock.
 import multipart
-import server/scenarios { Reply, TestClient, anonymous, as_user }
+import server/scenarios { Reply, TestClient, anonymous, as_user, move_clock }
 
 const tokens: [Str] = [
   "DESIGNER_TOKENS=ann:[REDACTED]ann,bo:[REDACTED]bo",
@@ -116,5 +116,97 @@ test "an upload has to be an image of the size that it claims" with scenarios {
     expect send_upload(designer(), details, Draft { width: 1919 }.image()).contains("1919 by 1080")
     expect is_refused_for(send_upload(designer(), details, Draft { height: 1081 }.image()), "image")
     expect upload(Draft {}).text_at("media_type") == "image/png"
+  })
+}
+
+// Uploads the draft, and returns its id.
+fn add(draft: Draft) -> Text {
+  reply = upload(draft)
+  expect reply.status() == 201
+  reply.text_at("id")
+}
+
+// Asks for the episode's picture.
+fn ask(slot: Str = "width=300&height=300", country: Str = "US") -> Reply {
+  page_server().get("/picture?show=harbor&season=2&episode=5&country={country}&{slot}")
+}
+
+test "a page server gets a crop, and the original file" with scenarios {
+  with_server(() => {
+    expect ask().status() == 404 and ask().text_at("error") == "no_picture"
+
+    id = add(Draft {})
+    reply = ask()
+    expect reply.text_at("id") == id
+    expect reply.int_at("width") == 1920 and reply.int_at("height") == 1080
+    expect reply.json_at("crop") == `{"x":810,"y":0,"width":1080,"height":1080}`
+    expect reply.header("cache-control") == "no-store"
+
+    file = page_server().get(reply.text_at("file"))
+    expect file.bytes() == Draft {}.image() and file.header("content-type") == "image/png"
+    expect anonymous().get(reply.text_at("file")).status() == 401
+  })
+}
+
+test "the crop moves the face out from under the text" with scenarios {
+  with_server(() => {
+    _ = add(Draft {})
+    reply = ask("width=300&height=300&text=0,100,150,50")
+    expect reply.json_at("crop") == `{"x":660,"y":0,"width":1080,"height":1080}`
+    expect ask("width=300&height=300&text=0,0,300,300").status() == 404
+  })
+}
+
+test "a larger slot falls back to the season's artwork, and then the show's" with scenarios {
+  with_server(() => {
+    _ = add(Draft {})
+    _ = add(Draft { subject: show + `,"season":2`, width: 2560, height: 1440 })
+    _ = add(Draft { subject: show, width: 3840, height: 2160 })
+    expect ask("width=1920&height=1080").text_at("source") == "episode"
+    expect ask("width=1921&height=1080").text_at("source") == "season"
+    expect ask("width=2561&height=1440").text_at("source") == "show"
+    expect ask("width=3841&height=2160").status() == 404
+
+    show_page = page_server().get("/picture?show=harbor&country=US&width=300&height=300")
+    expect show_page.text_at("source") == "show"
+  })
+}
+
+test "a picture and its link work only in the licensed countries and days" with scenarios {
+  with_server(() => {
+    id = add(Draft { license: `{"countries":["US"],"from":"2027-03-02","through":"2027-03-02"}` })
+    link = "/artwork/{id}/file?country=US"
+
+    move_clock(14h + 58m)  // It's now just before midnight.
+    expect ask().status() == 404 and page_server().get(link).status() == 403
+
+    move_clock(2m)
+    expect ask().text_at("file") == link and page_server().get(link).status() == 200
+    expect ask(country: "CA").status() == 404
+    expect page_server().get("/artwork/{id}/file?country=CA").status() == 403
+    expect page_server().get("/artwork/{id}/file").status() == 400
+
+    move_clock(23h + 58m)
+    expect ask().status() == 200
+    cached = page_server().with_header("if-none-match", page_server().get(link).header("etag"))
+    expect cached.get(link).status() == 304
+
+    move_clock(2m)
+    expect ask().status() == 404 and cached.get(link).status() == 403
+  })
+}
+
+test "a slot that makes no sense is refused" with scenarios {
+  with_server(() => {
+    for text in ["", "0,0,10", "0,0,10,10,10", "-1,0,10,10", "0,0,0,10", "291,0,10,10", "a,b,c,d"] {
+      expect is_refused_for(ask("width=300&height=300&text={text}"), "text")
+    }
+
+    expect ask("width=300&height=300&text=0,0,9,9&text=20,20,9,9").status() == 400
+    expect is_refused_for(ask("width=0&height=300"), "width")
+    expect is_refused_for(ask("width=300"), "height")
+    expect is_refused_for(ask(country: "USA"), "country")
+    expect page_server().get("/picture?show=harbor&episode=5&country=US&width=9&height=9").status()
+      == 400
   })
 }

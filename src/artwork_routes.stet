@@ -3,7 +3,7 @@ import error
 import json { Json }
 import multipart
 import server/attachments
-import server/http { Created, Reply, Response, Staff }
+import server/http { Created, Reply, Request, Response, Staff }
 import server/verbs { Verbs }
 import ./geometry { Composition, Dimensions, Length, ProtectedRects }
 import ./image_files { Format }
@@ -15,6 +15,11 @@ const upload_limits = http.Options { max_body: 64 << 20, memory: 512 << 20, cpu:
 
 pub fn add_routes(edit router: http.Router<Text>) {
   router.with(upload_limits, group => group.write("POST /artwork", upload))
+  router.read("GET /artwork", list)
+  router.read("GET /artwork/:id", show)
+  router.stream("GET /artwork/:id/original", original)
+  router.write("PATCH /artwork/:id", amend)
+  router.write("DELETE /artwork/:id", delete)
 }
 
 // `protected` has no default, since forgetting it would let a crop cut through anything.
@@ -111,4 +116,67 @@ fn upload(designer: Staff<Text>, form: multipart.Form) -> Response {
       Created(describe(id, artwork)).respond()
     },
   )
+}
+
+type PageSize = Int where 1 <= it <= 200
+
+data ListQuery is http.Query { show: ShowName?, from: Text = "", limit: PageSize = 50 }
+
+data ListResponse { artwork: List<ArtworkResponse>, next: Text? }
+ListResponse is Json { writes_null = true }
+
+// Lists artwork by show, season and episode.
+fn list(_: Staff<Text>, request: Request, query: ListQuery) -> ListResponse {
+  database.read(request, state => {
+    all = state.artwork.all_by(it => it.subject)
+    rows = if query.show is some(name) { all.under(name) } else { all }
+    page = rows.page(query.from, query.limit, (id, artwork) => describe(id, artwork))
+    ListResponse { artwork: page.items, next: page.next }
+  })
+}
+
+fn show(_: Staff<Text>, id: Str) -> ArtworkResponse {
+  describe(id, error.found(database.state().artwork.get(id)))
+}
+
+// Designers may see a file whatever its licenses say, since they prepare it before those begin.
+fn original(_: Staff<Text>, edit out: http.Stream, request: Request, id: Str) {
+  artwork = error.found(database.state().artwork.get(id))
+  attachments.show(
+    request,
+    database.upload_folder(),
+    artwork.file,
+    artwork.format.media_type,
+    edit out,
+  )
+}
+
+data Editable is Json { protected: ProtectedRects, licenses: Licenses }
+
+fn amend(
+  designer: Staff<Text>,
+  request: Request,
+  id: Str,
+  patch: http.Patch<Editable>,
+) -> Response {
+  database.write(request, designer, (state, _) => {
+    var artwork = error.found(state.artwork.get(id))
+    edited = patch.applied_to(Editable {
+      protected: artwork.composition.protected,
+      licenses: artwork.licenses,
+    })
+
+    artwork.composition = compose(artwork.composition.size, edited.protected)
+    artwork.licenses = edited.licenses
+    state.artwork.put(id, artwork)
+    http.json_of(200, describe(id, artwork))
+  })
+}
+
+fn delete(designer: Staff<Text>, request: Request, id: Str) -> Response {
+  database.write(request, designer, (state, _) => {
+    if not state.artwork.has(id) { fail error.not_found() }
+    state.artwork.remove(id)
+    http.empty(204)
+  })
 }

@@ -210,3 +210,53 @@ test "a slot that makes no sense is refused" with scenarios {
       == 400
   })
 }
+
+test "a designer's edit changes the next pick, and keeps what it doesn't mention" with scenarios {
+  with_server(() => {
+    path = "/artwork/{add(Draft {})}"
+    link = ask().text_at("file")
+
+    moved = `{"protected":[{"x":0,"y":0,"width":50,"height":50}]}`
+    expect designer().patch(path, moved).json_at("licenses.0") == us_in_march
+    expect ask().int_at("crop.x") == 0
+
+    expect is_refused_for(
+      designer().patch(path, moved.replace(`"x":0`, `"x":1871`)),
+      "protected[0]",
+    )
+    expect designer().patch(path, `{"width":4000}`).status() == 400
+    expect designer().get(path).int_at("protected.0.x") == 0
+
+    expect designer().patch(path, `{"licenses":[]}`).int_at("protected.size") == 1
+    expect ask().status() == 404 and page_server().get(link).status() == 403
+    expect designer().get("{path}/original").bytes() == Draft {}.image()
+    expect page_server().get("{path}/original").status() == 403
+  })
+}
+
+test "deleted artwork is gone, and the show's takes its place" with scenarios {
+  with_server(() => {
+    fallback = add(Draft { subject: show })
+    path = "/artwork/{add(Draft {})}"
+    link = ask().text_at("file")
+
+    expect designer().delete(path).status() == 204
+    expect ask().text_at("id") == fallback
+    expect page_server().get(link).status() == 404 and designer().get(path).status() == 404
+    expect designer().delete(path).status() == 404 and designer().patch(path, `{}`).status() == 404
+  })
+}
+
+test "artwork is listed in pages, for one show or for all" with scenarios {
+  with_server(() => {
+    of_episode = add(Draft {})
+    _ = add(Draft { subject: `"show":"harbor-nights"` })
+    of_show = add(Draft { subject: show })
+    expect designer().get("/artwork").int_at("artwork.size") == 3
+
+    first = designer().get("/artwork?show=harbor&limit=1")
+    second = designer().get("/artwork?show=harbor&limit=1&from={first.text_at("next")}")
+    expect first.text_at("artwork.0.id") == of_show and second.text_at("artwork.0.id") == of_episode
+    expect second.json_at("next") == "null"
+  })
+}

@@ -56,5 +56,14 @@ pub State is saved_state.Stored {
 
     by_designer = artwork.all_changes(before.artwork, (_, _, _) => tx.role == designer_role)
     tx.guard_rule("only designers change artwork", by_designer)
+
+    // A page server fetches the file after it's given the crop, and the two have to match.
+    same_image = artwork.all_changes(before.artwork, (_, was, now) => match (was, now) {
+      (some(a), some(b)) => a.file == b.file and a.composition.size == b.composition.size
+      else => true
+    })
+
+    kept_same_image = tx.keeps_rule("an id always names the same image", same_image)
+    proved require kept_same_image
   }
 }

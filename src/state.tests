@@ -1,0 +1,36 @@
+// These tests break each rule in `State.rules` on purpose. The routes never do, so nothing else
+// would notice if a rule were weakened or removed.
+import server/attachments { fake_file }
+import ./geometry { Dimensions, Length }
+
+fn still(contents: Str = "pixels", width: Length = 1920) -> Artwork {
+  Artwork {
+    subject: Subject { show: "harbor" },
+    file: fake_file(contents),
+    format: :png,
+    composition: Composition { size: Dimensions { width, height: 1080 }, protected: [] },
+    licenses: [],
+  }
+}
+
+// Returns whether the rules allow this edit of a State that has one piece of artwork, "a".
+fn is_allowed(role: Int, make_edit: fn(edit State)) -> Bool {
+  var before = State {}
+  before.artwork.insert("a", still())
+  var after = copy before, tx = saved_state.fake_tx("ann", Moment.epoch(), role)
+  make_edit(edit after)
+  saved_state.run_rules(before, after, edit tx)
+  tx.broken_rule is none
+}
+
+test "only designers change artwork" {
+  role = each(designer_role, page_server_role)
+  expect is_allowed(role, state => state.artwork.insert("b", still("more")))
+    == (role == designer_role)
+  expect is_allowed(role, state => state.artwork.remove("a")) == (role == designer_role)
+}
+
+test "an id always names the same image" {
+  expect not is_allowed(designer_role, state => state.artwork.put("a", still("retouched")))
+  expect not is_allowed(designer_role, state => state.artwork.put("a", still(width: 2000)))
+}

@@ -4,11 +4,12 @@ import json { Json }
 import multipart
 import server/attachments
 import server/http { Created, Reply, Request, Response, Staff }
+import server/saved_state { Tx }
 import server/verbs { Verbs }
 import ./geometry { Composition, Dimensions, Length, ProtectedRects }
 import ./image_files { Format }
 import ./licensing { Licenses }
-import ./state { Artwork, database }
+import ./state { Artwork, State, database }
 import ./subjects { Number, ShowName }
 
 const upload_limits = http.Options { max_body: 64 << 20, memory: 512 << 20, cpu: 5s }
@@ -111,11 +112,25 @@ fn upload(designer: Staff<Text>, form: multipart.Form) -> Response {
     database,
     (state, tx, files) => {
       artwork = Artwork { subject, file: files[0], format, composition, licenses: details.licenses }
-      id = tx.new_id()
-      state.artwork.insert(id, artwork)
-      Created(describe(id, artwork)).respond()
+      save_once(edit state, edit tx, artwork)
     },
   )
+}
+
+// A subject has each file once, so an upload whose reply was lost can safely be sent again.
+fn save_once(edit state: State, edit tx: Tx, artwork: Artwork) -> Response {
+  for (id, stored) in state.artwork_of(artwork.subject) {
+    if stored.file.sha256 != artwork.file.sha256 { continue }
+    if stored.composition != artwork.composition or stored.licenses != artwork.licenses {
+      fail error.conflict("that image is already there with other details", code: "duplicate")
+    }
+
+    return http.json_of(200, describe(id, stored))
+  }
+
+  id = tx.new_id()
+  state.artwork.insert(id, artwork)
+  Created(describe(id, artwork)).respond()
 }
 
 type PageSize = Int where 1 <= it <= 200

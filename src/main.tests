@@ -1,5 +1,6 @@
 // These tests run the real server on a simulated network, disk and clock.
 import multipart
+import tasks
 import server/scenarios { Reply, TestClient, anonymous, as_user, move_clock }
 
 const tokens: [Str] = [
@@ -258,5 +259,66 @@ test "artwork is listed in pages, for one show or for all" with scenarios {
     second = designer().get("/artwork?show=harbor&limit=1&from={first.text_at("next")}")
     expect first.text_at("artwork.0.id") == of_show and second.text_at("artwork.0.id") == of_episode
     expect second.json_at("next") == "null"
+  })
+}
+
+test "a repeated upload is stored once, and can't change the details" with scenarios {
+  with_server(() => {
+    id = add(Draft {})
+    again = upload(Draft {})
+    expect again.status() == 200 and again.text_at("id") == id
+
+    image = Draft {}.image()
+    expect send_upload(designer(), Draft { protected: "" }.details(), image).status() == 409
+    expect send_upload(designer(), Draft { license: "" }.details(), image).status() == 409
+    expect send_upload(designer(), Draft { subject: show }.details(), image).status() == 201
+    expect page_server().get(ask().text_at("file")).bytes() == image
+  })
+}
+
+test "when two designers upload one image at once, it's stored once" with scenarios {
+  with_server(() => {
+    draft = Draft {}
+    statuses = simulate(only: [], () => tasks.map(["ann", "bo"], name => {
+      send_upload(caller(name), draft.details(), draft.image()).status()
+    }))
+
+    expect statuses.sorted() == [200, 201]
+    expect designer().get("/artwork").int_at("artwork.size") == 1
+  })
+}
+
+test "when two designers edit different details at once, both edits are kept" with scenarios {
+  with_server(() => {
+    path = "/artwork/{add(Draft {})}"
+    edits = [("ann", `{"protected":[]}`), ("bo", `{"licenses":[]}`)]
+    statuses = simulate(
+      only: [],
+      () => tasks.map(edits, ((name, body)) => caller(name).patch(path, body).status()),
+    )
+
+    expect statuses == [200, 200]
+    stored = designer().get(path)
+    expect stored.int_at("protected.size") == 0 and stored.int_at("licenses.size") == 0
+  })
+}
+
+// This runs many times, with a crash, a power loss, a full disk or a failed sync at each write.
+test "whatever fails, an acknowledged upload is kept and a retry doesn't save it twice"
+    with scenarios {
+  set_time_limit(5m)
+  with_server(() => {
+    drafts = [Draft {}, Draft { width: 2000 }]
+    replies = simulate(() => tasks.map(drafts, draft => upload(draft)))
+
+    for at, draft in drafts {
+      retry = upload(draft)
+      expect retry.status() is 200 | 201
+      id = retry.text_at("id")
+      if replies[at].end is :status(201) { expect id == replies[at].text_at("id") }
+      expect designer().get("/artwork/{id}/original").bytes() == draft.image()
+    }
+
+    expect designer().get("/artwork").int_at("artwork.size") == 2
   })
 }

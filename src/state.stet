@@ -43,6 +43,9 @@ pub fn State.artwork_of(self, subject: Subject) -> List<(Text, Artwork)> {
 
 pub const database = saved_state.Database<State>.new()
 
+// A pick may have to look at all of a subject's artwork, so this bounds its work.
+const max_per_subject = 200
+
 pub const page_server_role = 0
 pub const designer_role = 1
 
@@ -65,5 +68,20 @@ pub State is saved_state.Stored {
 
     kept_same_image = tx.keeps_rule("an id always names the same image", same_image)
     proved require kept_same_image
+
+    // A request may break this rule. It has a message, so that gets 409 and not 500.
+    within_limit = artwork.all_new_values(
+      before.artwork,
+      row => row.subject,
+      subject => {
+        artwork.count_by(it => it.subject, subject.key()) <= max_per_subject
+      },
+    )
+
+    tx.guard_rule(
+      "a subject has a limited amount of artwork",
+      within_limit,
+      message: "That show, season or episode has too much artwork.",
+    )
   }
 }

@@ -34,3 +34,19 @@ test "an id always names the same image" {
   expect not is_allowed(designer_role, state => state.artwork.put("a", still("retouched")))
   expect not is_allowed(designer_role, state => state.artwork.put("a", still(width: 2000)))
 }
+
+fn add_many(edit state: State, count: Int, subject: Subject) {
+  for i in 0..count {
+    state.artwork.insert("{i}", Artwork { ..still("{i}"), subject })
+  }
+}
+
+test "a subject has at most 200 pieces of artwork" {
+  show = still().subject
+  expect is_allowed(designer_role, state => add_many(edit state, 199, show))
+  expect not is_allowed(designer_role, state => add_many(edit state, 200, show))
+  expect is_allowed(designer_role, state => add_many(edit state, 200, Subject {
+    ..show,
+    season: 1,
+  }))
+}

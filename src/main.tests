@@ -1,6 +1,8 @@
 // These tests run the real server on a simulated network, disk and clock.
 import multipart
 import tasks
+import server/access_test { Customer }
+import server/request_search
 import server/scenarios { Reply, TestClient, anonymous, as_user, move_clock }
 
 const tokens: [Str] = [
@@ -50,7 +52,7 @@ fn png_chunk(name: Str, data: [u8]) -> List<u8> {
 }
 
 fn send_form(client: TestClient, parts: [multipart.Part]) -> Reply {
-  form = multipart.encode(parts)
+  form = multipart.encode(parts) catch _ { panic("the parts have plain names") }
   client.with_header("content-type", form.content_type)
     .call_with_bytes("POST", "/artwork", form.body)
 }
@@ -320,5 +322,37 @@ test "whatever fails, an acknowledged upload is kept and a retry doesn't save it
     }
 
     expect designer().get("/artwork").int_at("artwork.size") == 2
+  })
+}
+
+// Everyone works for one network, so the next two tests are about roles and not separate customers.
+// They find each route by themselves, and copy the set-up's requests.
+fn set_up_network(name: Str) -> Customer {
+  id = add(Draft { subject: "\"show\":\"{name}\"" })
+  picture = page_server().get("/picture?show={name}&country=US&width=30&height=30&text=0,25,30,5")
+  _ = page_server().get(picture.text_at("file"))
+  _ = designer().patch("/artwork/{id}", `{"protected":[]}`)
+  Customer {
+    people: [designer(), page_server()],
+    refused: [(page_server(), "/* except /picture /artwork/:id/file /healthz")],
+  }
+}
+
+test "a page server may only get pictures, and a stranger nothing" with scenarios {
+  set_time_limit(5m)
+  access_test.run(with_server, set_up_network, [:shared("/*")])
+}
+
+test "no sequence of requests breaks a rule or gets a 500" (seed: request_search.Seed)
+    with scenarios {
+  request_search.run(with_server, seed, set_up_network)
+}
+
+test "the server won't start if a name or a token has both roles" with scenarios {
+  page_servers = each("ann:[REDACTED]web", "web:[REDACTED]ann")
+  settings = [tokens[0], "PAGE_SERVER_TOKENS={page_servers}"]
+  scenarios.run(main, autostart: false, settings: settings, () => {
+    ended = scenarios.run_command("")
+    expect ended.exit_code == 2 and ended.stderr.contains("shares a name or a token")
   })
 }

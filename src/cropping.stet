@@ -157,7 +157,7 @@ fn covering_corners(
   large: Dimensions,
 ) -> Zone {
   claim every crop: Rect {
-    if is_between(crop, small, large) and result.has(corner_of(crop)) {
+    if is_between(crop, small, large) and contains(crop, rect) and result.has(corner_of(crop)) {
       not is_clear_of(rect, crop, text, slot)
     }
   }
@@ -172,9 +172,14 @@ fn covering_corners(
   text_right = (text.right() * small.width).ceil_div(slot.width)
   text_top = text.y * large.height / slot.height
   text_bottom = (text.bottom() * small.height).ceil_div(slot.height)
+
+  // Nothing fits past text that reaches the slot's far edge. Saying so only saves time: otherwise a
+  // range of sizes seems to have room there, and the search has to try nearly every length.
+  first_x = if text.right() == slot.width { 0 } else { rect.x - text_right + 1 }
+  first_y = if text.bottom() == slot.height { 0 } else { rect.y - text_bottom + 1 }
   Zone {
-    xs: Span { first: rect.x - text_right + 1, last: rect.right() - text_left - 1 },
-    ys: Span { first: rect.y - text_bottom + 1, last: rect.bottom() - text_top - 1 },
+    xs: Span { first: first_x, last: rect.right() - text_left - 1 },
+    ys: Span { first: first_y, last: rect.bottom() - text_top - 1 },
   }
 }
 

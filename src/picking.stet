@@ -16,8 +16,18 @@ spec fn is_usable(artwork: Artwork, crop: Rect, wanted: Wanted) -> Bool {
     and is_valid_crop(crop, artwork.composition, wanted.slot)
 }
 
+spec fn has_largest_crop(choice: Pick, slot: Slot) -> Bool {
+  every other: Rect {
+    if is_valid_crop(other, choice.artwork.composition, slot) {
+      other.width <= choice.crop.width and other.height <= choice.crop.height
+    }
+  }
+}
+
 spec fn is_sound(choice: Pick, state: State, wanted: Wanted) -> Bool {
-  state.artwork.row(choice.id) == choice.artwork and is_usable(choice.artwork, choice.crop, wanted)
+  state.artwork.row(choice.id) == choice.artwork
+    and is_usable(choice.artwork, choice.crop, wanted)
+    and has_largest_crop(choice, wanted.slot)
 }
 
 // Searches the episode's, the season's and the show's artwork in turn.
@@ -70,7 +80,9 @@ fn best_of(state: State, subject: Subject, wanted: Wanted) -> Pick? {
 
 fn best_among(candidates: [(Text, Artwork)], wanted: Wanted) -> Pick? {
   claim if result is some(choice) {
-    candidates.has((choice.id, choice.artwork)) and is_usable(choice.artwork, choice.crop, wanted)
+    candidates.has((choice.id, choice.artwork))
+      and is_usable(choice.artwork, choice.crop, wanted)
+      and has_largest_crop(choice, wanted.slot)
   }
 
   claim if result is none {

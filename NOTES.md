@@ -13,3 +13,19 @@
 5. No picture is offered that would need enlarging.
 6. An episode's own usable artwork always beats its season's, and a season's beats its show's.
 7. Only designers change artwork, and an upload that was acknowledged is kept, byte for byte, until one of them deletes it.
+
+## Other rules
+- Shows, seasons and episodes aren't registered. An episode that has no artwork gets its season's, whether or not it exists.
+- A show's name is up to 100 lower-case letters, digits and hyphens. Seasons and episodes are numbered from 0 to 999,999,999.
+- A country is two capital letters. It isn't checked against a list, so `UK` doesn't match `GB`, and there's no code for the whole world.
+- A pick is always for today, by the server's clock, and mustn't be cached. The page server is trusted to name the viewer's country.
+- Artwork with no licenses is kept but never offered.
+- Among one subject's usable images, the one whose crop keeps the largest share of it wins. Of equals, the newest wins.
+- A crop is centered on the protected rectangles as nearly as it can be, or on the image if there are none.
+- A protected rectangle may touch the edge of the crop or of the text. For a margin, draw it larger.
+- An upload has to list `protected`, even if that's empty.
+- An upload is refused if its file's size isn't the one given, or if its Exif data rotates or mirrors it. Only headers are read, so damaged pixels aren't noticed.
+- Uploading the same file for the same subject again returns the stored artwork with 200, or 409 if the details differ.
+- Any designer may amend or delete any artwork. To change its file or subject, upload it anew and delete the old one.
+- A misspelled field in JSON is refused, but an unknown query parameter is ignored.
+- The limits are 30,000 pixels a side, 64 MiB an upload, 64 protected rectangles and 50 licenses an image, 300 countries a license, 200 images a subject and 100 GiB a designer.

@@ -199,6 +199,43 @@ test "a picture and its link work only in the licensed countries and days" with 
   })
 }
 
+test "each country gets the picture that's licensed there, and a link that works there"
+    with scenarios {
+  with_server(() => {
+    american = Draft {}
+    european = Draft { license: us_in_march.replace(`"US"`, `"GB","IE"`) }
+    japanese = Draft { subject: show, license: us_in_march.replace("US", "JP") }
+    ids = [american, european, japanese].map(draft => add(draft))
+
+    for (country, id, draft) in [
+      ("US", ids[0], american),
+      ("GB", ids[1], european),
+      ("IE", ids[1], european),
+      ("JP", ids[2], japanese),
+    ] {
+      reply = ask(country: country)
+      expect reply.text_at("id") == id
+      expect reply.text_at("file") == "/artwork/{id}/file?country={country}"
+      expect page_server().get(reply.text_at("file")).bytes() == draft.image()
+
+      for other in ids {
+        status = page_server().get("/artwork/{other}/file?country={country}").status()
+        expect status == if other == id { 200 } else { 403 }
+      }
+    }
+
+    expect ask(country: "FR").status() == 404
+  })
+}
+
+// A copy that was reused without asking could be shown after its license had ended.
+test "a cache has to ask before it reuses a file" with scenarios {
+  with_server(() => {
+    link = "/artwork/{add(Draft {})}/file?country=US"
+    expect page_server().get(link).header("cache-control") == "private, no-cache"
+  })
+}
+
 test "a slot that makes no sense is refused" with scenarios {
   with_server(() => {
     for text in ["", "0,0,10", "0,0,10,10,10", "-1,0,10,10", "0,0,0,10", "291,0,10,10", "a,b,c,d"] {

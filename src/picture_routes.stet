@@ -4,11 +4,12 @@ import json { Json }
 import time
 import server/attachments
 import server/http { Request, SignedIn }
+import server/saved_state
 import server/verbs { Verbs }
 import ./geometry { Dimensions, Length, Offset, Rect, Slot }
-import ./licensing { Country }
+import ./licensing { Country, is_licensed }
 import ./picking { Pick, Wanted }
-import ./state { database }
+import ./state { State, database }
 import ./subjects { Number, ShowName }
 
 pub fn add_routes(edit router: http.Router<Text>) {
@@ -41,7 +42,60 @@ data PictureResponse is Json {
 
 type Source = episode | season | show
 
+spec fn is_asked_by(wanted: Wanted, query: PictureQuery) -> Bool {
+  (subject, slot) = (wanted.subject, wanted.slot)
+  has_same_text = match (query.text, slot.text) {
+    (none, none) => true
+    (some(text), some(area)) => spells(text, area)
+    else => false
+  }
+
+  (subject.show, subject.season, subject.episode) == (query.show, query.season, query.episode)
+    and (slot.size.width, slot.size.height) == (query.width, query.height)
+    and has_same_text
+    and wanted.country == query.country
+}
+
+spec fn spells(text: Str, area: Rect) -> Bool {
+  parts = text.parts(',')
+  parts.size == 4
+    and parsed_int(parts[0]) == area.x
+    and parsed_int(parts[1]) == area.y
+    and parsed_int(parts[2]) == area.width
+    and parsed_int(parts[3]) == area.height
+}
+
+spec fn describes(reply: PictureResponse, choice: Pick, country: Country) -> Bool {
+  artwork = choice.artwork
+  depth = match reply.source {
+    :show => 0
+    :season => 1
+    :episode => 2
+  }
+
+  reply.id == choice.id
+    and reply.crop == choice.crop
+    and reply.file.bytes
+      == "/artwork/".bytes + choice.id.bytes + "/file?country=".bytes + country.bytes
+    and reply.media_type == artwork.format.media_type
+    and reply.width == artwork.composition.size.width
+    and reply.height == artwork.composition.size.height
+    and depth == artwork.subject.depth()
+}
+
 fn picture(_: SignedIn<Text>, request: Request, query: PictureQuery) -> PictureResponse {
+  // The picker is asked just what the caller asked, for today.
+  claim before picking.pick(_, wanted) {
+    is_asked_by(wanted, query) and any Clock.now returned now { wanted.day == time.date(now) }
+  }
+
+  // The reply is the picker's answer.
+  claim if succeeds {
+    any picking.pick(_, _) returned picked {
+      picked is some(choice) and describes(result, choice, query.country)
+    }
+  }
+
   wanted = Wanted {
     subject: subjects.from_request(query.show, query.season, query.episode),
     slot: read_slot(query),
@@ -104,6 +158,17 @@ fn licensed_file(
   id: Str,
   query: FileQuery,
 ) {
+  // Only that artwork's file is sent, and only if it's licensed for that country today.
+  claim before attachments.show(_, _, file, _, _) {
+    any saved_state.Database<State>.state(_) returned state {
+      state.artwork.row(id) is some(artwork)
+        and artwork.file == file
+        and any Clock.now returned now {
+          is_licensed(artwork.licenses, query.country, time.date(now))
+        }
+    }
+  }
+
   artwork = error.found(database.state().artwork.get(id))
   if not licensing.allow(artwork.licenses, query.country, today()) {
     fail error.forbidden("it isn't licensed for that country today", code: "not_licensed")

@@ -55,3 +55,26 @@ pub spec fn is_clear_of(rect: Rect, crop: Rect, text: Rect, slot: Dimensions) ->
   is_below = (rect.y - crop.y) * slot.height >= (text.y + text.height) * crop.height
   is_left or is_right or is_above or is_below
 }
+
+// Whether no valid crop of the same size has its center nearer to that of what's protected.
+pub spec fn is_best_centered(crop: Rect, image: Composition, slot: Slot) -> Bool {
+  every other: Rect {
+    if is_valid_crop(other, image, slot)
+        and other.width == crop.width
+        and other.height == crop.height {
+      off_center(crop, image) <= off_center(other, image)
+    }
+  }
+}
+
+// The square of the distance, in half pixels, from the crop's center to that of the smallest box
+// around the protected rectangles. If there are none, that box is the image.
+pub spec fn off_center(crop: Rect, image: Composition) -> Int {
+  left = image.protected.map(rect => rect.x).min() else 0
+  right = image.protected.map(rect => rect.x + rect.width).max() else image.size.width
+  top = image.protected.map(rect => rect.y).min() else 0
+  bottom = image.protected.map(rect => rect.y + rect.height).max() else image.size.height
+  across = (2 * crop.x + crop.width) - (left + right)
+  down = (2 * crop.y + crop.height) - (top + bottom)
+  across * across + down * down
+}

@@ -4,14 +4,16 @@
 // corner. For one length, the image's edges and the protected rectangles confine the corner to a
 // zone, and each rectangle rules out the part of that zone where it would be under the text.
 import ./crop_rules {
-  contains, has_shape, is_clear_of, is_clear_of_text, is_valid_crop, lies_within,
+  contains, has_shape, is_best_centered, is_clear_of, is_clear_of_text, is_valid_crop, lies_within,
+  off_center,
 }
 import ./geometry { Composition, Dimensions, Length, Offset, Rect, Slot }
-import ./zones { Point, Span, Zone }
+import ./zones { Point, Span, Target, Zone }
 
 // Returns the largest valid crop, centered on the protected rectangles as nearly as it can be.
 pub fn find_crop(image: Composition, slot: Slot) -> Rect? {
   claim if result is some(crop) { is_valid_crop(crop, image, slot) }
+  claim if result is some(crop) { is_best_centered(crop, image, slot) }
 
   // No valid crop is overlooked.
   claim every other: Rect {
@@ -39,6 +41,8 @@ fn search(image: Composition, slot: Slot, shortest: Length, longest: Length) -> 
   claim if result is some(crop) {
     is_valid_crop(crop, image, slot) and shortest <= crop_length(crop, slot.size) <= longest
   }
+
+  claim if result is some(crop) { is_best_centered(crop, image, slot) }
 
   claim every other: Rect {
     if is_valid_crop(other, image, slot) and shortest <= crop_length(other, slot.size) <= longest {
@@ -184,10 +188,17 @@ fn covering_corners(
 }
 
 // Returns the corner that would center a crop on what's protected, or if nothing is, on the image.
-fn centered_corner(image: Composition, crop: Dimensions) -> Point {
+// It isn't rounded, since that could make the farther of two corners seem the nearer.
+fn centered_corner(image: Composition, size: Dimensions) -> Target {
+  claim every crop: Rect {
+    if crop.width == size.width and crop.height == size.height {
+      zones.distance(corner_of(crop), result) == off_center(crop, image)
+    }
+  }
+
   left = image.protected.map(rect => rect.x).min() else 0
   right = image.protected.map(rect => rect.right()).max() else image.size.width
   top = image.protected.map(rect => rect.y).min() else 0
   bottom = image.protected.map(rect => rect.bottom()).max() else image.size.height
-  Point { x: (left + right - crop.width) / 2, y: (top + bottom - crop.height) / 2 }
+  Target { twice_x: left + right - size.width, twice_y: top + bottom - size.height }
 }

@@ -26,6 +26,27 @@ test "the crop is centered on a face, as far as the image's edge allows" {
     == rect(840, 0, 1080, 1080)
 }
 
+test "the crop is centered vertically too" {
+  banner = slot_of(960, 200)
+  expect find_crop(full_hd([]), banner) == rect(0, 340, 1920, 400)
+  expect find_crop(full_hd([rect(800, 500, 200, 300)]), banner) == rect(0, 450, 1920, 400)
+  expect find_crop(full_hd([rect(800, 900, 200, 100)]), banner) == rect(0, 680, 1920, 400)
+
+  // The center is midway between the outermost edges, and isn't the average of the faces.
+  faces = [rect(100, 500, 50, 50), rect(200, 510, 50, 50), rect(300, 700, 50, 100)]
+  expect find_crop(full_hd(faces), banner) == rect(0, 450, 1920, 400)
+}
+
+test "when the center is between two pixels, the crop still goes to the nearer side of the text" {
+  // The centered corner is at 410.5, and the text leaves 310 and 510.
+  slot = slot_of(1080, 1080, rect(491, 0, 99, 1080))
+  expect find_crop(full_hd([rect(900, 200, 101, 300)]), slot) == rect(510, 0, 1080, 1080)
+
+  // The comparison with every rectangle found this one.
+  small = Composition { size: Dimensions { width: 10, height: 10 }, protected: [rect(2, 4, 3, 1)] }
+  expect find_crop(small, slot_of(7, 6, rect(3, 2, 4, 4))) == rect(0, 3, 8, 7)
+}
+
 test "an image is never enlarged" {
   expect find_crop(full_hd([]), slot_of(1920, 1080)) == rect(0, 0, 1920, 1080)
   expect find_crop(full_hd([]), slot_of(1921, 1080)) is none
@@ -119,6 +140,17 @@ fn model_crops(image: Composition, slot: Slot) -> List<Rect> {
   crops
 }
 
+// The distance from the crop's center to the middle of what's protected, or else of the image.
+fn model_off_center(crop: Rect, image: Composition) -> F64 {
+  whole = rect(0, 0, image.size.width, image.size.height)
+  focus: List<Rect> = if image.protected.is_empty() { [whole] } else { image.protected }
+  columns = focus.flat_map(face => [face.x, face.x + face.width]).sorted()
+  rows = focus.flat_map(face => [face.y, face.y + face.height]).sorted()
+  across = F64(crop.x) + F64(crop.width) / 2.0 - F64(columns[0] + columns[columns.size - 1]) / 2.0
+  down = F64(crop.y) + F64(crop.height) / 2.0 - F64(rows[0] + rows[rows.size - 1]) / 2.0
+  (across * across + down * down).sqrt()
+}
+
 fn random_rect(edit rng: random.Rng, within: Dimensions, largest: Int) -> Rect {
   width = 1 + rng.below(min(largest, within.width))
   height = 1 + rng.below(min(largest, within.height))
@@ -141,6 +173,10 @@ test "the search agrees with trying every rectangle" (seed: Int) {
     some(crop) => {
       expect valid.has(crop)
       expect valid.all(other => other.width <= crop.width and other.height <= crop.height)
+
+      as_large = valid.filter(other => other.area() == crop.area())
+      expect as_large.map(other => model_off_center(other, image)).min()
+        == model_off_center(crop, image)
     }
     none => expect valid.is_empty()
   }

@@ -59,17 +59,44 @@ pub fn subtract(whole: Zone, holes: [Zone]) -> List<Zone> {
   pieces
 }
 
+// A place that may be midway between points, so its coordinates are counted in halves.
+pub data Target { twice_x: Int, twice_y: Int }
+
+// The square of the distance in halves.
+pub spec fn distance(point: Point, target: Target) -> Int {
+  square(2 * point.x - target.twice_x) + square(2 * point.y - target.twice_y)
+}
+
+spec fn square(n: Int) -> Int { n * n }
+
+fn Zone.nearest_point(self, target: Target) -> Point {
+  require not @is_empty()
+
+  claim @has(result)
+  claim every other: Point {
+    if @has(other) { distance(result, target) <= distance(other, target) }
+  }
+
+  Point {
+    x: (target.twice_x / 2).clamp(@xs.first, @xs.last),
+    y: (target.twice_y / 2).clamp(@ys.first, @ys.last),
+  }
+}
+
 // Returns the point in any of the zones that's closest to `target`.
-pub fn nearest_point(zones: [Zone], target: Point) -> Point? {
+pub fn nearest_point(zones: [Zone], target: Target) -> Point? {
   require zones.all(zone => not zone.is_empty())
 
   claim (result is none) == zones.is_empty()
   claim if result is some(point) { is_in_any(zones, point) }
+  claim every other: Point {
+    if result is some(point) and is_in_any(zones, other) {
+      distance(point, target) <= distance(other, target)
+    }
+  }
 
-  closest = zones.map(zone => Point {
-    x: target.x.clamp(zone.xs.first, zone.xs.last),
-    y: target.y.clamp(zone.ys.first, zone.ys.last),
-  })
-
-  closest.min_by(point => (point.x - target.x).pow(2) + (point.y - target.y).pow(2))
+  closest = zones.map(zone => zone.nearest_point(target))
+  closest.min_by(
+    point => (2 * point.x - target.twice_x).pow(2) + (2 * point.y - target.twice_y).pow(2)
+  )
 }

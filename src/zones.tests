@@ -9,22 +9,26 @@ fn SmallZone.zone(self) -> Zone {
 
 const grid = Zone { xs: Span { first: 0, last: 7 }, ys: Span { first: 0, last: 7 } }
 
+// A target may be between the grid's points, or outside it.
+type Halves = Int where -3 <= it <= 17
+
 test "the nearest point is as close as any that's left" (
   small_holes: List<SmallZone>,
-  x: Cell,
-  y: Cell,
+  twice_x: Halves,
+  twice_y: Halves,
 ) {
   holes = small_holes.map(hole => hole.zone())
   var distances = List<Int>()
   for column in 0..8 {
     for row in 0..8 {
       if holes.any(hole => hole.has(Point { x: column, y: row })) { continue }
-      distances.push((column - x).pow(2) + (row - y).pow(2))
+      distances.push((2 * column - twice_x).pow(2) + (2 * row - twice_y).pow(2))
     }
   }
 
-  nearest = nearest_point(subtract(grid, holes), Point { x, y })
-  expect nearest.map(point => (point.x - x).pow(2) + (point.y - y).pow(2)) == distances.min()
+  nearest = nearest_point(subtract(grid, holes), Target { twice_x, twice_y })
+  expect nearest.map(point => (2 * point.x - twice_x).pow(2) + (2 * point.y - twice_y).pow(2))
+    == distances.min()
 }
 
 // Overlapping pieces would still be right, but could multiply with every hole.

@@ -3,7 +3,7 @@ import multipart
 import tasks
 import server/access_test { Customer }
 import server/request_search
-import server/scenarios { Reply, TestClient, anonymous, as_user, move_clock }
+import server/scenarios { Reply, TestClient, anonymous, as_user, move_clock, power_loss, start }
 
 const tokens: [Str] = [
   "DESIGNER_TOKENS=ann:[REDACTED]ann,bo:[REDACTED]bo",
@@ -14,6 +14,12 @@ fn with_server(scene: fn()) { scenarios.run(main, settings: tokens, scene) }
 
 fn caller(name: Str) -> TestClient {
   as_user(name).with_header("authorization", "Bearer [REDACTED]{name}")
+}
+
+// Cuts the power, which loses whatever wasn't synced, and starts the server again.
+fn restart() {
+  power_loss()
+  start([])
 }
 
 fn designer() -> TestClient { caller("ann") }
@@ -172,6 +178,41 @@ test "a larger slot falls back to the season's artwork, and then the show's" wit
 
     show_page = page_server().get("/picture?show=harbor&country=US&width=300&height=300")
     expect show_page.text_at("source") == "show"
+  })
+}
+
+// The picker is proved to prefer the greater id. This shows that the server's ids mean "newer".
+test "of equals the latest upload wins, even after a restart or if the clock goes back"
+    with scenarios {
+  with_server(() => {
+    for scale in 1..=12 {
+      match scale % 4 {
+        1 => move_clock(-1h)
+        2 => restart()
+        else => {}
+      }
+
+      id = add(Draft { width: 160 * scale, height: 90 * scale, protected: "" })
+      expect ask("width=50&height=50").text_at("id") == id
+    }
+  })
+}
+
+test "only uploading anew makes artwork newer, and being newer only breaks a tie" with scenarios {
+  with_server(() => {
+    (older, newer) = (add(Draft {}), add(Draft { width: 3840, height: 2160 }))
+    expect upload(Draft {}).status() == 200
+    expect designer().patch("/artwork/{older}", `{"protected":[]}`).status() == 200
+    expect ask().text_at("id") == newer
+
+    expect designer().delete("/artwork/{older}").status() == 204
+    again = add(Draft {})
+    expect ask().text_at("id") == again
+
+    // This is one column wider, so a square keeps less of it, and a banner of its shape keeps more.
+    wider = add(Draft { width: 1921 })
+    expect ask().text_at("id") == again
+    expect ask("width=1921&height=1080").text_at("id") == wider
   })
 }
 

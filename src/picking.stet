@@ -1,6 +1,8 @@
 // Chooses the artwork for a slot.
+part ranking_lemmas
+
 import time { Date }
-import ./crop_rules { is_valid_crop }
+import ./crop_rules { is_best_centered, is_valid_crop }
 import ./cropping
 import ./geometry { Dimensions, Rect, Slot }
 import ./licensing { Country, is_licensed }
@@ -28,6 +30,34 @@ spec fn is_sound(choice: Pick, state: State, wanted: Wanted) -> Bool {
   state.artwork.row(choice.id) == choice.artwork
     and is_usable(choice.artwork, choice.crop, wanted)
     and has_largest_crop(choice, wanted.slot)
+    and is_best_centered(choice.crop, choice.artwork.composition, wanted.slot)
+}
+
+// Whether the choice keeps a larger share of its image than `crop` does of the other, or the same
+// share and is no older. The fractions are multiplied out, and a later upload has a greater id.
+spec fn ranks_as_high(choice: Pick, id: Text, other: Artwork, crop: Rect) -> Bool {
+  (ours, theirs) = (choice.artwork.composition.size, other.composition.size)
+  our_share = (choice.crop.width * choice.crop.height) * (theirs.width * theirs.height)
+  their_share = (crop.width * crop.height) * (ours.width * ours.height)
+  our_share > their_share or (our_share == their_share and choice.id >= id)
+}
+
+spec fn is_best_of_its_subject(choice: Pick, state: State, wanted: Wanted) -> Bool {
+  every id: Text, crop: Rect {
+    if state.artwork.row(id) is some(other)
+        and other.subject == choice.artwork.subject
+        and is_usable(other, crop, wanted) {
+      ranks_as_high(choice, id, other, crop)
+    }
+  }
+}
+
+spec fn is_best_among(choice: Pick, candidates: [(Text, Artwork)], wanted: Wanted) -> Bool {
+  every (id, other) in candidates {
+    every crop: Rect {
+      if is_usable(other, crop, wanted) { ranks_as_high(choice, id, other, crop) }
+    }
+  }
 }
 
 // Searches the episode's, the season's and the show's artwork in turn.
@@ -35,6 +65,8 @@ pub fn pick(state: State, wanted: Wanted) -> Pick? {
   claim if result is some(choice) {
     is_sound(choice, state, wanted) and choice.artwork.subject.includes(wanted.subject)
   }
+
+  claim if result is some(choice) { is_best_of_its_subject(choice, state, wanted) }
 
   // If any stored artwork is usable, there's a pick, and it's at least as specific.
   claim every id: Text, crop: Rect {
@@ -67,6 +99,8 @@ fn best_of(state: State, subject: Subject, wanted: Wanted) -> Pick? {
     is_sound(choice, state, wanted) and choice.artwork.subject == subject
   }
 
+  claim if result is some(choice) { is_best_of_its_subject(choice, state, wanted) }
+
   claim every id: Text, crop: Rect {
     if state.artwork.row(id) is some(other)
         and other.subject == subject
@@ -79,10 +113,17 @@ fn best_of(state: State, subject: Subject, wanted: Wanted) -> Pick? {
 }
 
 fn best_among(candidates: [(Text, Artwork)], wanted: Wanted) -> Pick? {
+  // The oldest comes first.
+  proved require every j in 0..candidates.size {
+    every i in 0..j { candidates[i].0 < candidates[j].0 }
+  }
+
+  claim if result is some(choice) { is_best_among(choice, candidates, wanted) }
   claim if result is some(choice) {
     candidates.has((choice.id, choice.artwork))
       and is_usable(choice.artwork, choice.crop, wanted)
       and has_largest_crop(choice, wanted.slot)
+      and is_best_centered(choice.crop, choice.artwork.composition, wanted.slot)
   }
 
   claim if result is none {
@@ -99,10 +140,24 @@ fn best_among(candidates: [(Text, Artwork)], wanted: Wanted) -> Pick? {
       }
     }
 
+    invariant if best is some(leader) {
+      candidates[..done].has((leader.id, leader.artwork))
+        and is_best_among(leader, candidates[..done], wanted)
+    }
+
     if not licensing.allow(artwork.licenses, wanted.country, wanted.day) { continue }
     crop = cropping.find_crop(artwork.composition, wanted.slot) else continue
     choice = Pick { id, artwork, crop }
-    if best is some(older) and older.keeps_more_than(choice) { continue }
+    if best is some(older) and older.keeps_more_than(choice) {
+      proof outranks_every_crop(older, choice, wanted)
+      continue
+    }
+
+    proof outranks_every_crop(choice, choice, wanted)
+    prove if best is not none { is_best_among(choice, candidates[..done], wanted) } by {
+      if best is some(older) { takes_the_lead(choice, older, candidates[..done], wanted) }
+    }
+
     best = choice
   }
 

@@ -38,6 +38,10 @@ pub fn State.artwork_of(self, subject: Subject) -> List<(Text, Artwork)> {
     }
   }
 
+  claim every j in 0..result.size {
+    every i in 0..j { result[i].0 < result[j].0 }
+  }
+
   @artwork.all_with_key(it => it.subject, subject.key()).to_list()
 }
 

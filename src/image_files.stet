@@ -109,6 +109,7 @@ fn read_webp_size(name: [u8], chunk: [u8]) -> Header {
 }
 
 const orientation_tag = 0x0112
+const long_type = 4
 
 // Exif data is laid out as a TIFF file, whose first directory may have an orientation.
 fn require_upright(exif: [u8]) {
@@ -121,7 +122,11 @@ fn require_upright(exif: [u8]) {
   for _ in 0..directory.u16(order) {
     var entry = cursor.new(directory.bytes(12))
     tag = entry.u16(order)
-    _type_and_count = entry.bytes(6)
-    if tag == orientation_tag and entry.u16(order) is 2..=8 { fail Refusal.turned }
+    value_type = entry.u16(order)
+    _count = entry.u32(order)
+
+    // An orientation should have 16 bits, but some viewers obey one that has 32.
+    value = if value_type == long_type { Int(entry.u32(order)) } else { Int(entry.u16(order)) }
+    if tag == orientation_tag and value is 2..=8 { fail Refusal.turned }
   }
 }

@@ -4,6 +4,9 @@ import codec
 const png: [u8] = embed "samples/gradient.png"
 const jpeg: [u8] = embed "samples/gradient.jpg"
 
+// This was put together by hand, with two scans, and Go's decoder reads it.
+const progressive_jpeg: [u8] = embed "samples/gray_progressive.jpg"
+
 fn from_hex(hex: Str) -> List<u8> { codec.from_hex(hex) else panic("that isn't hex") }
 
 // The WebP samples are just headers, written by hand.
@@ -25,6 +28,7 @@ fn extended() -> List<u8> {
 test "each kind of file has its format and size read" {
   expect read_header(png) == Header { format: :png, width: 48, height: 27 }
   expect read_header(jpeg) == Header { format: :jpeg, width: 48, height: 27 }
+  expect read_header(progressive_jpeg) == Header { format: :jpeg, width: 48, height: 27 }
   for chunks in [lossy(), lossless(), extended()] {
     expect read_header(webp(chunks)) == Header { format: :webp, width: 48, height: 27 }
   }
@@ -36,6 +40,64 @@ test "other files, and those whose headers are cut short, are refused" {
   expect read_header(png[..png.size - 1]) fails Refusal.damaged
   expect read_header(jpeg[..100]) fails Refusal.damaged
   expect read_header(webp(lossy())[..25]) fails Refusal.damaged
+}
+
+fn segment(marker: u8, data: [u8]) -> List<u8> {
+  start: [u8] = [0xff, marker]
+  concat([start, u16(data.size + 2).be_bytes(), data])
+}
+
+fn frame(marker: u8, width: u16, height: u16) -> List<u8> {
+  segment(marker, concat([
+    from_hex("08"),
+    height.be_bytes(),
+    width.be_bytes(),
+    from_hex("01011100"),
+  ]))
+}
+
+// A JPEG's headers, up to the start of its pixels.
+fn jpeg_of(segments: [u8]) -> List<u8> {
+  concat([jpeg[..2], segments, segment(0xda, from_hex("010100003f00"))])
+}
+
+test "each of JPEG's frame markers gives the size, and no other marker does" {
+  // These are SOF0 to SOF15 in table B.1 of ITU T.81, where the gaps are DHT, JPG and DAC.
+  frame_markers = from_hex("c0c1c2c3c5c6c7c9cacbcdcecf")
+  marker = u8(each(0xc0..0xff))
+  file = jpeg_of(frame(marker, 30_000, 1080))
+  if frame_markers.has(marker) {
+    expect read_header(file) == Header { format: :jpeg, width: 30_000, height: 1080 }
+  } else {
+    expect read_header(file) fails Refusal.damaged
+  }
+}
+
+test "a JPEG's thumbnail, other metadata and padding don't hide its size" {
+  thumbnail = segment(0xe1, concat([exif_prefix, exif(:big, 1), jpeg]))
+  xmp = segment(0xe1, "http://ns.adobe.com/xap/1.0/")
+  file = jpeg_of(concat([thumbnail, xmp, from_hex("ffff"), frame(0xc2, 1920, 1080)]))
+  expect read_header(file) == Header { format: :jpeg, width: 1920, height: 1080 }
+}
+
+test "a file with no size, or a JPEG with two, is refused" {
+  expect read_header(jpeg_of("")) fails Refusal.damaged
+  expect read_header(jpeg_of(frame(0xc0, 48, 27) + frame(0xc0, 96, 54))) fails Refusal.damaged
+  expect read_header(concat([png[..8], png[33..]])) fails Refusal.damaged
+  expect read_header(webp("")) fails Refusal.damaged
+  expect read_header(webp(webp_chunk("ALPH", "0123456789"))) fails Refusal.damaged
+}
+
+test "a large WebP's size is read whole, without the bits beside it" {
+  // The first has its scaling bits set, and the second its alpha bit.
+  for (name, hex, width, height) in [
+    ("VP8 ", "3001009d012affff28e3", 16_383, 9000),
+    ("VP8L", "2fffffc918", 16_384, 9000),
+    ("VP8X", "000000002f7500272300", 30_000, 9000),
+  ] {
+    expect read_header(webp(webp_chunk(name, from_hex(hex))))
+      == Header { format: :webp, width, height }
+  }
 }
 
 // Exif data whose second entry is the orientation.
@@ -65,6 +127,23 @@ test "an image that viewers would turn is refused, and an upright one isn't" {
   (format, order) = (each(Format.all), each(cursor.ByteOrder.all))
   expect read_header(with_exif(format, exif(order, 1))) == Header { format, width: 48, height: 27 }
   expect read_header(with_exif(format, exif(order, each(2..9)))) fails Refusal.turned
+}
+
+test "an orientation that's stored in 32 bits counts too" {
+  format = each(Format.all)
+  for (upright, turned) in [
+    (
+      "4d4d002a000000080001011200040000000100000001",
+      "4d4d002a000000080001011200040000000100000006",
+    ),
+    (
+      "49492a00080000000100120104000100000001000000",
+      "49492a00080000000100120104000100000006000000",
+    ),
+  ] {
+    expect read_header(with_exif(format, from_hex(upright))).width == 48
+    expect read_header(with_exif(format, from_hex(turned))) fails Refusal.turned
+  }
 }
 
 test "damage never causes a panic" (format: Format, changes: List<(u16, u8)>) {

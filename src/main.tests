@@ -1,4 +1,5 @@
 // These tests run the real server on a simulated network, disk and clock.
+import codec
 import multipart
 import tasks
 import server/access_test { Customer }
@@ -154,6 +155,30 @@ test "a page server gets a crop, and the original file" with scenarios {
     file = page_server().get(reply.text_at("file"))
     expect file.bytes() == Draft {}.image() and file.header("content-type") == "image/png"
     expect anonymous().get(reply.text_at("file")).status() == 401
+  })
+}
+
+const progressive_jpeg: [u8] = embed "samples/gray_progressive.jpg"
+
+test "a JPEG is offered and sent as one, unless it's turned" with scenarios {
+  with_server(() => {
+    details = Draft { width: 48, height: 27, protected: "" }.details()
+    quarter_turn = codec.from_hex(
+      "ffe1001e4578696600004d4d002a000000080001011200030000000100060000"
+    ) else panic("that isn't hex")
+    turned = concat([progressive_jpeg[..2], quarter_turn, progressive_jpeg[2..]])
+    refusal = send_upload(designer(), details, turned)
+    expect is_refused_for(refusal, "image") and refusal.contains("rotated")
+
+    id = send_upload(designer(), details, progressive_jpeg).text_at("id")
+    reply = ask("width=20&height=20")
+    expect reply.text_at("media_type") == "image/jpeg"
+    for file in [
+      page_server().get(reply.text_at("file")),
+      designer().get("/artwork/{id}/original"),
+    ] {
+      expect file.bytes() == progressive_jpeg and file.header("content-type") == "image/jpeg"
+    }
   })
 }
 

@@ -428,6 +428,114 @@ test "whatever fails, an acknowledged upload is kept and a retry doesn't save it
   })
 }
 
+// What a designer can do to stored artwork that changes what may be shown.
+type Change = withdraw_license | move_face | delete
+
+fn Change.send(self, id: Str) -> Reply {
+  match self {
+    :withdraw_license => designer().patch("/artwork/{id}", `{"licenses":[]}`)
+    :move_face =>
+      designer().patch("/artwork/{id}", `{"protected":[{"x":0,"y":0,"width":50,"height":50}]}`)
+    :delete => designer().delete("/artwork/{id}")
+  }
+}
+
+// What a page server gets: whose artwork is picked, its crop's left edge, and the status of the
+// link to the episode's file.
+fn shown(id: Str) -> (Text, Int, Int) {
+  reply = ask()
+  file = page_server().get("/artwork/{id}/file?country=US")
+  if file.status() == 200 { expect file.bytes() == Draft {}.image() }
+  (reply.text_at("source"), reply.int_at("crop.x"), file.status())
+}
+
+fn shown_after(change: Change?) -> (Text, Int, Int) {
+  match change {
+    none => ("episode", 810, 200)
+    some(:withdraw_license) => ("show", 810, 403)
+    some(:move_face) => ("episode", 0, 200)
+    some(:delete) => ("show", 810, 404)
+  }
+}
+
+test "a withdrawn license, a moved face and a deletion each outlast a power loss" with scenarios {
+  change = each(Change.all)
+  with_server(() => {
+    _ = add(Draft { subject: show })
+    id = add(Draft {})
+    expect change.send(id).status() == if change is :delete { 204 } else { 200 }
+    restart()
+    expect shown(id) == shown_after(change)
+  })
+}
+
+fn check_change_under_faults(change: Change) {
+  with_server(() => {
+    // The show has the same file, which has to survive the deletion of the episode's.
+    fallback =
+      send_upload(designer(), Draft { subject: show }.details(), Draft {}.image()).text_at("id")
+    id = add(Draft {})
+    reply = simulate(() => change.send(id))
+
+    // A change that wasn't acknowledged may have been made or not, but never in part.
+    seen = shown(id)
+    if reply.end is :status(200 | 204) {
+      expect seen == shown_after(change)
+    } else {
+      expect seen == shown_after(change) or seen == shown_after(none)
+    }
+
+    // Once a page server has seen it, it's never undone.
+    restart()
+    if seen == shown_after(change) { expect shown(id) == seen }
+
+    is_gone = shown(id) == shown_after(:delete)
+    expect change.send(id).status()
+      == if is_gone { 404 } else if change is :delete { 204 } else { 200 }
+    restart()
+    expect shown(id) == shown_after(change)
+    expect designer().get("/artwork/{fallback}/original").bytes() == Draft {}.image()
+  })
+}
+
+test "whatever fails, an acknowledged withdrawal of a license stays in force" with scenarios {
+  set_time_limit(5m)
+  check_change_under_faults(:withdraw_license)
+}
+
+test "whatever fails, an acknowledged move of a protected rectangle stays in force" with scenarios {
+  set_time_limit(5m)
+  check_change_under_faults(:move_face)
+}
+
+test "whatever fails, an acknowledged deletion stays in force" with scenarios {
+  set_time_limit(5m)
+  check_change_under_faults(:delete)
+}
+
+test "an edit or an upload that races with a deletion doesn't bring the artwork back"
+    with scenarios {
+  with_server(() => {
+    draft = Draft {}
+    path = "/artwork/{add(draft)}"
+    statuses = simulate(only: [], () => tasks.map_index(3, turn => match turn {
+      0 => designer().delete(path).status()
+      1 => caller("bo").patch(path, "\{\"licenses\":[{us_in_march}]}").status()
+      else => upload(draft).status()
+    }))
+
+    expect statuses[0] == 204 and statuses[1] is 200 | 404 and statuses[2] is 200 | 201
+    expect designer().get(path).status() == 404
+
+    // An upload that came after the deletion is new artwork, and has its file.
+    if statuses[2] == 201 {
+      expect page_server().get(ask().text_at("file")).bytes() == draft.image()
+    } else {
+      expect ask().status() == 404
+    }
+  })
+}
+
 // Everyone works for one network, so the next two tests are about roles and not separate customers.
 // They find each route by themselves, and copy the set-up's requests.
 fn set_up_network(name: Str) -> Customer {

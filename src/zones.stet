@@ -69,6 +69,31 @@ pub spec fn distance(point: Point, target: Target) -> Int {
 
 spec fn square(n: Int) -> Int { n * n }
 
+// Returns the number that's closest to half of `twice`, or the lower of two that are as close.
+fn Span.nearest(self, twice: Int) -> Int {
+  require @first <= @last
+
+  claim @has(result)
+  claim every other: Int {
+    if @has(other) { square(2 * result - twice) <= square(2 * other - twice) }
+  }
+
+  nearest = twice.floor_div(2).clamp(@first, @last)
+  prove every other: Int {
+    if @has(other) { square(2 * nearest - twice) <= square(2 * other - twice) }
+  } by {
+    squares_keep_order(2 * nearest - twice, 2 * other - twice)
+  }
+
+  nearest
+}
+
+proof fn squares_keep_order(a: Int, b: Int) {
+  require -b <= a <= b or b <= a <= -b
+
+  claim square(a) <= square(b)
+}
+
 fn Zone.nearest_point(self, target: Target) -> Point {
   require not @is_empty()
 
@@ -77,10 +102,7 @@ fn Zone.nearest_point(self, target: Target) -> Point {
     if @has(other) { distance(result, target) <= distance(other, target) }
   }
 
-  Point {
-    x: (target.twice_x / 2).clamp(@xs.first, @xs.last),
-    y: (target.twice_y / 2).clamp(@ys.first, @ys.last),
-  }
+  Point { x: @xs.nearest(target.twice_x), y: @ys.nearest(target.twice_y) }
 }
 
 // Returns the point in any of the zones that's closest to `target`.
@@ -96,7 +118,12 @@ pub fn nearest_point(zones: [Zone], target: Target) -> Point? {
   }
 
   closest = zones.map(zone => zone.nearest_point(target))
-  closest.min_by(
-    point => (2 * point.x - target.twice_x).pow(2) + (2 * point.y - target.twice_y).pow(2)
-  )
+  closest.min_by(point => target.distance_to(point))
+}
+
+fn Target.distance_to(self, point: Point) -> Int {
+  claim result == distance(point, self)
+
+  (across, down) = (2 * point.x - @twice_x, 2 * point.y - @twice_y)
+  across * across + down * down
 }

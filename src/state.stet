@@ -64,14 +64,29 @@ pub State is saved_state.Stored {
     by_designer = artwork.all_changes(before.artwork, (_, _, _) => tx.role == designer_role)
     tx.guard_rule("only designers change artwork", by_designer)
 
+    // This much of that rule can be proved, since `Staff` would also admit a higher role if there
+    // were one. A caller who isn't signed in has a page server's role too.
+    by_staff = artwork.all_changes(before.artwork, (_, _, _) => tx.role != page_server_role)
+    kept_by_staff = tx.keeps_rule("page servers never change artwork", by_staff)
+    proved require kept_by_staff
+
     // A page server fetches the file after it's given the crop, and the two have to match.
     same_image = artwork.all_changes(before.artwork, (_, was, now) => match (was, now) {
-      (some(a), some(b)) => a.file == b.file and a.composition.size == b.composition.size
+      (some(a), some(b)) =>
+        a.file == b.file and a.format == b.format and a.composition.size == b.composition.size
       else => true
     })
 
     kept_same_image = tx.keeps_rule("an id always names the same image", same_image)
     proved require kept_same_image
+
+    same_subject = artwork.all_changes(before.artwork, (_, was, now) => match (was, now) {
+      (some(a), some(b)) => a.subject == b.subject
+      else => true
+    })
+
+    kept_same_subject = tx.keeps_rule("artwork never moves to another subject", same_subject)
+    proved require kept_same_subject
 
     // A request may break this rule. It has a message, so that gets 409 and not 500.
     within_limit = artwork.all_new_values(

@@ -1,7 +1,9 @@
 // These tests break each rule in `State.rules` on purpose. The routes never do, so nothing else
 // would notice if a rule were weakened or removed.
+import time { Date }
 import server/attachments { fake_file }
 import ./geometry { Dimensions, Length }
+import ./licensing { License }
 
 fn still(contents: Str = "pixels", width: Length = 1920) -> Artwork {
   Artwork {
@@ -24,15 +26,32 @@ fn is_allowed(role: Int, make_edit: fn(edit State)) -> Bool {
 }
 
 test "only designers change artwork" {
-  role = each(designer_role, page_server_role)
+  role = each(designer_role, page_server_role, designer_role + 1)
   expect is_allowed(role, state => state.artwork.insert("b", still("more")))
     == (role == designer_role)
   expect is_allowed(role, state => state.artwork.remove("a")) == (role == designer_role)
+
+  day = Date { year: 2027, month: 3, day: 1 }
+  licensed = Artwork {
+    ..still(),
+    licenses: [License { countries: ["US"], from: day, through: day }],
+  }
+
+  expect is_allowed(role, state => state.artwork.put("a", licensed)) == (role == designer_role)
 }
 
 test "an id always names the same image" {
   expect not is_allowed(designer_role, state => state.artwork.put("a", still("retouched")))
   expect not is_allowed(designer_role, state => state.artwork.put("a", still(width: 2000)))
+  expect not is_allowed(designer_role, state => state.artwork.put("a", Artwork {
+    ..still(),
+    format: :jpeg,
+  }))
+}
+
+test "artwork never moves to another subject" {
+  moved = Artwork { ..still(), subject: Subject { show: "harbor", season: 1 } }
+  expect not is_allowed(designer_role, state => state.artwork.put("a", moved))
 }
 
 fn add_many(edit state: State, count: Int, subject: Subject) {

@@ -118,6 +118,53 @@ test "an upload with a mistake is refused, and the reply says where it is" with 
   })
 }
 
+// Returns the items of a JSON list that has `count` copies of `item`.
+fn repeated(item: Str, count: Size) -> Text { List.filled(count, copy item).join(",") }
+
+test "an upload may reach each limit, but not pass it" with scenarios {
+  with_server(() => {
+    for (past, status) in [(0, 201), (1, 400)] {
+      countries = repeated(`"US"`, 300 + past)
+      expect upload(Draft { width: 30_000 + past }).status() == status
+      expect upload(Draft { protected: repeated(face, 64 + past) }).status() == status
+      expect upload(Draft { license: repeated(us_in_march, 50 + past) }).status() == status
+      expect upload(Draft { license: us_in_march.replace(`"US"`, countries) }).status() == status
+      expect upload(Draft { subject: "\"show\":\"{"a".repeat(100 + past)}\"" }).status() == status
+      expect upload(Draft { subject: "{show},\"season\":{999_999_999 + past}" }).status() == status
+    }
+
+    // The most licenses, with the most countries, fit in an edit too.
+    widest = repeated(us_in_march.replace(`"US"`, repeated(`"US"`, 300)), 50)
+    expect designer().patch("/artwork/{add(Draft {})}", "\{\"licenses\":[{widest}]}").status()
+      == 200
+  })
+}
+
+test "a full subject refuses only new artwork, until some is deleted" with scenarios {
+  set_time_limit(2m)
+  with_server(() => {
+    ids = List.filled_by(200, i => add(Draft { width: 2000 + i }))
+    expect upload(Draft {}).status() == 409 and upload(Draft { width: 2000 }).status() == 200
+    expect designer().patch("/artwork/{ids[0]}", `{"protected":[]}`).status() == 200
+    expect designer().delete("/artwork/{ids[0]}").status() == 204
+    expect upload(Draft {}).status() == 201
+  })
+}
+
+test "a null, a repeat or a misspelling can't clear the protected rectangles" with scenarios {
+  with_server(() => {
+    draft = Draft {}
+    path = "/artwork/{add(draft)}"
+    for member in [`"protected":null`, "\"protected\":[{face}],\"protected\":[]", `"protect":[]`] {
+      details = Draft { subject: show, protected: "" }.details().replace(`"protected":[]`, member)
+      expect send_upload(designer(), details, draft.image()).status() == 400
+      expect designer().patch(path, "\{{member}}").status() == 400
+    }
+
+    expect designer().get(path).json_at("protected") == "[{face}]"
+  })
+}
+
 test "an upload has to be an image of the size that it claims" with scenarios {
   with_server(() => {
     details = Draft {}.details()

@@ -81,17 +81,9 @@ fn Span.nearest(self, twice: Int) -> Int {
   nearest = twice.floor_div(2).clamp(@first, @last)
   prove every other: Int {
     if @has(other) { square(2 * nearest - twice) <= square(2 * other - twice) }
-  } by {
-    squares_keep_order(2 * nearest - twice, 2 * other - twice)
   }
 
   nearest
-}
-
-proof fn squares_keep_order(a: Int, b: Int) {
-  require -b <= a <= b or b <= a <= -b
-
-  claim square(a) <= square(b)
 }
 
 fn Zone.nearest_point(self, target: Target) -> Point {

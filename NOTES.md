@@ -13,6 +13,7 @@
 5. No picture is offered that would need enlarging.
 6. An episode's own usable artwork always beats its season's, and a season's beats its show's.
 7. Only designers change artwork, and an upload that was acknowledged is kept, byte for byte, until one of them deletes it.
+8. An amendment or a deletion that was acknowledged stays in force, even after a crash.
 
 ## Other rules
 - Shows, seasons and episodes aren't registered. An episode that has no artwork gets its season's, whether or not it exists.
@@ -20,8 +21,8 @@
 - A country is two capital letters. It isn't checked against a list, so `UK` doesn't match `GB`, and there's no code for the whole world.
 - A pick is always for today, by the server's clock, and mustn't be cached. The page server is trusted to name the viewer's country.
 - Artwork with no licenses is kept but never offered.
-- Among one subject's usable images, the one whose crop keeps the largest share of it wins. Of equals, the newest wins.
-- A crop is centered on the protected rectangles as nearly as it can be, or on the image if there are none.
+- Among one subject's usable images, the one whose crop keeps the largest share of it wins. Of equals, the newest wins. Amending artwork or repeating its upload doesn't make it newer.
+- A crop is the largest that's valid. It's centered as nearly as it can be on the smallest box around the protected rectangles, or on the image if there are none.
 - A protected rectangle may touch the edge of the crop or of the text. For a margin, draw it larger.
 - An upload has to list `protected`, even if that's empty.
 - An upload is refused if its file's size isn't the one given, or if its Exif data rotates or mirrors it. Only headers are read, so damaged pixels aren't noticed.

@@ -49,14 +49,31 @@ For any stored artwork, and any slot, country and day, the picker's answer obeys
 
 - The crop lies within the image, has the slot's shape to the nearest pixel, and needs no enlarging.
 - It contains every protected rectangle, and the text covers no part of one.
-- It's the largest such crop of that image.
+- It's the largest such crop of that image. No other of its size is centered more nearly on the protected rectangles, or on the image if there are none.
 - The image belongs to that episode, its season or its show, and one of its licenses covers both the country and the day.
 - If any of that artwork is licensed and has such a crop, a picture is picked. An episode's beats its season's, and a season's beats its show's.
+- Among one subject's usable images, the one whose crop keeps the largest share wins, and of equals the one with the greatest id. That a later upload gets a greater id is only tested.
 
-It's also proved that no route can replace a stored image's file or size. The proofs assume that the store's tables work as documented, and cover the calls that return. Overflow is checked at run time.
+Of the routes:
 
-## What's only tested, or checked at run time
+- `GET /picture` asks the picker about the query's own subject, size, text area and country, on the clock's date in UTC. A successful reply has the picker's id and crop, that image's size, media type and source, and a link to it for the same country.
+- `GET /artwork/:id/file` only hands over that artwork's file, and only if it's licensed for the query's country on the clock's date.
+- No route lets a page server, or a caller who isn't signed in, add, change or delete artwork.
+- No route changes stored artwork's file, format, size or subject.
 
-Tested: reading requests and the date, writing the picker's answer as JSON, the license check on a file's link, reading an image's size and rotation, centering a crop, choosing among one subject's images, who may call each route, simultaneous edits, and that uploads survive crashes and disk faults. The crop search is also compared with trying every rectangle in small images.
+The proofs start from a query that's already parsed and a caller whose role is known, and end before the reply is written as JSON or the file is read from disk. They assume that the store's tables and the server library work as documented. They cover the calls that return, and say nothing about how long one takes.
 
-Checked on every change: only designers change artwork, and a subject has at most 200 images.
+## What's only tested
+
+- Parsing requests, writing replies and their cache headers, and which token has which role.
+- That a valid request is accepted, that an upload or an edit stores what was sent, and that the next pick sees it. Generated runs of uploads, edits, deletions, restarts and days are compared with a plain list.
+- That a page server can't use a designer's routes to read, and a stranger can only use `/healthz`.
+- That an acknowledged upload, withdrawn license, amended rectangle or deletion survives crashes, power losses and disk faults, and that simultaneous changes don't undo one another.
+- Reading an image's format, size and rotation. PNG and baseline JPEG are tested on a real encoder's files, and progressive JPEG, WebP and Exif on hand-made ones.
+- The limits in NOTES.md, except that no test fills a designer's 100 GiB or sends over 64 MiB. test/largest.stet runs the built server on the largest upload and a pick among 600 images.
+
+The crop search is also compared with trying every rectangle in small images, which checks the definitions that it's proved against.
+
+## What's checked at run time
+
+On every change: that the caller's role is exactly a designer's, and that a subject has at most 200 images. Overflow, and the ranges of sizes and coordinates, are checked wherever the compiler hasn't proved them.

@@ -364,6 +364,13 @@ test "a slot that makes no sense is refused" with scenarios {
   })
 }
 
+test "a misspelled text area is refused, and isn't taken for no text" with scenarios {
+  with_server(() => {
+    _ = add(Draft {})
+    expect is_refused_for(ask("width=300&height=300&txt=0,100,150,50"), "txt")
+  })
+}
+
 test "a designer's edit changes the next pick, and keeps what it doesn't mention" with scenarios {
   with_server(() => {
     path = "/artwork/{add(Draft {})}"

@@ -58,14 +58,17 @@ fn png_chunk(name: Str, data: [u8]) -> List<u8> {
   concat([u32(data.size).be_bytes(), name, data, "crc "])
 }
 
-fn send_form(client: TestClient, parts: [multipart.Part]) -> Reply {
+fn send_form(client: TestClient, parts: [multipart.Part], target: Str = "/artwork") -> Reply {
   form = multipart.encode(parts) catch _ { panic("the parts have plain names") }
-  client.with_header("content-type", form.content_type)
-    .call_with_bytes("POST", "/artwork", form.body)
+  client.with_header("content-type", form.content_type).call_with_bytes("POST", target, form.body)
+}
+
+fn form_of(details: Str, image: [u8]) -> List<multipart.Part> {
+  [:field("details", details), :file("image", "still", "", image)]
 }
 
 fn send_upload(client: TestClient, details: Str, image: [u8]) -> Reply {
-  send_form(client, [:field("details", details), :file("image", "still", "", image)])
+  send_form(client, form_of(details, image))
 }
 
 fn upload(draft: Draft) -> Reply { send_upload(designer(), draft.details(), draft.image()) }
@@ -737,6 +740,87 @@ test "the server agrees with a plain list of artwork" (steps: Steps) with scenar
       for country in ["US", "GB"] { model.check(country) }
       expect designer().get("/artwork").int_at("artwork.size") == model.artwork.size
     }
+  })
+}
+
+// Each route, with a request that it accepts.
+table Route | method: Str | target: Str                                        | status: Int {
+  pick      | "GET"       | "/picture?show=harbor&country=US&width=9&height=9" | 200
+  file      | "GET"       | "/artwork/ID/file?country=US"                      | 200
+  upload    | "POST"      | "/artwork?"                                        | 201
+  list      | "GET"       | "/artwork?show=harbor"                             | 200
+  details   | "GET"       | "/artwork/ID?"                                     | 200
+  original  | "GET"       | "/artwork/ID/original?"                            | 200
+  amend     | "PATCH"     | "/artwork/ID?"                                     | 200
+  delete    | "DELETE"    | "/artwork/ID?"                                     | 204
+}
+
+// The query parameters that README.md gives each route.
+table Route.reads(self, name: Str) -> Bool {
+  :pick | "show" or "season" or "episode" or "country" or "width" or "height" or "text" => true
+  :file | "country"                   => true
+  :list | "show" or "from" or "limit" => true
+  _     | _                           => false
+}
+
+fn Route.send(self, id: Str, more_query: Str) -> Reply {
+  target = @target.replace("ID", id) + more_query
+  match self {
+    :upload => send_form(designer(), form_of(Draft {}.details(), Draft {}.image()), target)
+    :amend => designer().patch(target, `{"licenses":[]}`)
+    else => designer().call(@method, target, "")
+  }
+}
+
+// A name that a caller might send: one that means something on some route, a slip in one, or any.
+type Word = show | season | episode | country | width | height | text | from | limit | protected
+
+type Name =
+  | exact(Word)
+  | without_letter(Word, u8)
+  | in_capitals(Word)
+  | as_list(Word)
+  | after_escaped_ampersand(Word)
+  | other(Text)
+
+fn Name.spelling(self) -> Text {
+  match self {
+    :exact(word) => word.name
+    :without_letter(word, position) => {
+      at = Int(position) % word.name.size
+      word.name[..at] + word.name[at + 1..]
+    }
+    :in_capitals(word) => word.name.upper_ascii()
+    :as_list(word) => "{word.name}[]"
+    :after_escaped_ampersand(word) => "amp;{word.name}"
+    :other(text) => text
+  }
+}
+
+test "no route ignores a query parameter" (route: Route, name: Name) with scenarios {
+  if route.reads(name.spelling()) { return }
+  with_server(() => {
+    id = add(Draft { subject: show })
+    stored = designer().get("/artwork").body
+    expect route.send(id, "&{name.spelling().percent_encode()}=1").status() == 400
+    expect designer().get("/artwork").body == stored
+    expect route.send(id, "").status() == route.status
+  })
+}
+
+test "an upload ignores no part of its form" (word: Word, is_file: Bool, is_first: Bool)
+    with scenarios {
+  with_server(() => {
+    // The last two have a known name, but are the wrong kind of part for it.
+    for name in [word.name, if is_file { "details" } else { "image" }] {
+      extra: multipart.Part = if is_file { :file(name, "a", "", "5") } else { :field(name, "5") }
+      (details, image) = (Draft {}.details(), Draft {}.image())
+      var parts = form_of(details, image)
+      parts.insert(if is_first { 0 } else { 2 }, extra)
+      expect is_refused_for(send_form(designer(), parts), name)
+    }
+
+    expect designer().get("/artwork").int_at("artwork.size") == 0
   })
 }
 

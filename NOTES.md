@@ -28,5 +28,5 @@
 - An upload is refused if its file's size isn't the one given, or if its Exif data rotates or mirrors it. Only headers are read, so damaged pixels aren't noticed.
 - Uploading the same file for the same subject again returns the stored artwork with 200, or 409 if the details differ.
 - Any designer may amend or delete any artwork. To change its file or subject, upload it anew and delete the old one.
-- A misspelled field in JSON is refused, but an unknown query parameter is ignored.
+- A JSON field, a query parameter or a part of an upload's form that the route doesn't read is refused with 400. That includes a parameter that's only there to get past a cache. `/healthz` ignores its query.
 - The limits are 30,000 pixels a side, 64 MiB an upload, 64 protected rectangles and 50 licenses an image, 300 countries a license, 200 images a subject and 100 GiB a designer.

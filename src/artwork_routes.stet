@@ -9,6 +9,7 @@ import server/verbs { Verbs }
 import ./geometry { Composition, Dimensions, Length, ProtectedRects }
 import ./image_files { Format }
 import ./licensing { Licenses }
+import ./query_names { unknown_name }
 import ./state { Artwork, State, database }
 import ./subjects { Number, ShowName }
 
@@ -68,6 +69,17 @@ fn compose(size: Dimensions, protected: ProtectedRects) -> Composition {
   Composition { size, protected }
 }
 
+// A part that was ignored, such as an `episode` beside the details, would misfile the artwork.
+fn refuse_unknown_parts(form: multipart.Form) {
+  for (name, _) in form.fields.all {
+    if name != "details" { fail unknown_name(name) }
+  }
+
+  for file in form.files {
+    if file.header.field_name != "image" { fail unknown_name(file.header.field_name) }
+  }
+}
+
 fn read_details(form: multipart.Form) -> Details {
   text = error.check_field("details", form.fields.get("details"), "is needed")
   json.decode_strict<Details>(text) catch e {
@@ -101,6 +113,7 @@ fn upload(designer: Staff<Text>, form: multipart.Form) -> Response {
   size = Dimensions { width: details.width, height: details.height }
   composition = compose(size, details.protected)
   image = form.file("image") else fail error.with_field(error.bad_request("is needed"), "image")
+  refuse_unknown_parts(form)
   format = check_image(image.content, size)
 
   folder = database.upload_folder()

@@ -9,6 +9,7 @@ import server/saved_state
 import ./access { Callers }
 import ./artwork_routes
 import ./picture_routes
+import ./query_names { KnownNamesOnly }
 import ./state { database, designer_role }
 
 const bytes_per_designer = 100 << 30
@@ -43,6 +44,7 @@ fn main() {
         http.coded_errors,
         add_routes,
         store: database.upkeep(),
+        order: KnownNamesOnly {},
       )
     })
   }

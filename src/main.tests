@@ -808,6 +808,15 @@ test "no route ignores a query parameter" (route: Route, name: Name) with scenar
   })
 }
 
+test "HEAD takes the same parameters as GET, and a stranger still gets 401" with scenarios {
+  with_server(() => {
+    link = "/artwork/{add(Draft {})}/file?country=US"
+    expect page_server().call("HEAD", link, "").status() == 200
+    expect page_server().call("HEAD", "{link}&day=1", "").status() == 400
+    expect anonymous().get("{link}&day=1").status() == 401
+  })
+}
+
 test "an upload ignores no part of its form" (word: Word, is_file: Bool, is_first: Bool)
     with scenarios {
   with_server(() => {

@@ -232,6 +232,16 @@ test "a JPEG is offered and sent as one, unless it's turned" with scenarios {
   })
 }
 
+test "a JPEG that's cut short doesn't take the place of the season's picture" with scenarios {
+  with_server(() => {
+    _ = add(Draft { subject: show + `,"season":2` })
+    details = Draft { width: 48, height: 27, protected: "" }.details()
+    cut_short = progressive_jpeg[..progressive_jpeg.size - 5]
+    expect is_refused_for(send_upload(designer(), details, cut_short), "image")
+    expect ask("width=20&height=20").text_at("source") == "season"
+  })
+}
+
 test "the crop moves the face out from under the text" with scenarios {
   with_server(() => {
     _ = add(Draft {})

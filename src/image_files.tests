@@ -42,6 +42,27 @@ test "other files, and those whose headers are cut short, are refused" {
   expect read_header(webp(lossy())[..25]) fails Refusal.damaged
 }
 
+test "a file of any format is refused wherever it's cut, but may have more after its end" {
+  // The thumbnail has an end marker of its own.
+  with_thumbnail = with_exif(:jpeg, exif(:big, 1) + jpeg)
+  samples: List<List<u8>> = [
+    png,
+    jpeg,
+    progressive_jpeg,
+    with_thumbnail,
+    webp(lossy()),
+    webp(lossless()),
+    webp(extended()),
+  ]
+
+  for file in samples {
+    for size in 0..file.size { expect read_header(file[..size]) fails }
+
+    // Some cameras put a video or a second picture there.
+    expect read_header(concat([file, jpeg[..100]])) == read_header(file)
+  }
+}
+
 fn segment(marker: u8, data: [u8]) -> List<u8> {
   start: [u8] = [0xff, marker]
   concat([start, u16(data.size + 2).be_bytes(), data])
@@ -56,9 +77,9 @@ fn frame(marker: u8, width: u16, height: u16) -> List<u8> {
   ]))
 }
 
-// A JPEG's headers, up to the start of its pixels.
+// A JPEG with these headers, and one byte of pixels.
 fn jpeg_of(segments: [u8]) -> List<u8> {
-  concat([jpeg[..2], segments, segment(0xda, from_hex("010100003f00"))])
+  concat([jpeg[..2], segments, segment(0xda, from_hex("010100003f00")), from_hex("00ffd9")])
 }
 
 test "each of JPEG's frame markers gives the size, and no other marker does" {

@@ -4,6 +4,7 @@
 - **When does a license's day begin?** The spec gives dates but no time zone. Days are counted in UTC, and a license includes its first and last day. So in Los Angeles a license begins on the afternoon before its first day, and in Tokyo it runs into the morning after its last. If a contract means local days, the designer has to enter it a day shorter at that end.
 - **Is "the original file" the bytes or a link?** A pick answers with the crop and a link to the untouched file, so a page server needn't download megabytes to lay out a page.
 - **Can text cover several areas?** The spec speaks of "the text area", so a slot has at most one.
+- **Should an upload's pixels be decoded?** They aren't. A file whose headers and end are in order is accepted and offered, even if the pixels between them are damaged or absent, so a designer has to look at the original.
 
 ## Rules that must always hold
 1. A crop lies within the image, and has the slot's shape.
@@ -25,7 +26,7 @@
 - A crop is the largest that's valid. It's centered as nearly as it can be on the smallest box around the protected rectangles, or on the image if there are none.
 - A protected rectangle may touch the edge of the crop or of the text. For a margin, draw it larger.
 - An upload has to list `protected`, even if that's empty.
-- An upload is refused if its file's size isn't the one given, or if its Exif data rotates or mirrors it. Only headers are read, so damaged pixels aren't noticed.
+- An upload is refused if its file's size isn't the one given, if the file is cut short, or if its Exif data rotates or mirrors it.
 - Uploading the same file for the same subject again returns the stored artwork with 200, or 409 if the details differ.
 - Any designer may amend or delete any artwork. To change its file or subject, upload it anew and delete the old one.
 - A JSON field, a query parameter or a part of an upload's form that the route doesn't read is refused with 400. That includes a parameter that's only there to get past a cache. `/healthz` ignores its query.

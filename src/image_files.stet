@@ -1,4 +1,5 @@
-// Reads an image file's format and size from its headers. The pixels are never decoded.
+// Reads an image file's format and size from its headers, and checks that it isn't cut short. The
+// pixels are never decoded.
 import cursor
 
 pub table Format | media_type: Str {
@@ -15,6 +16,7 @@ pub type Refusal = unknown_format | damaged | turned
 
 const png_signature: [u8] = [0x89, 'P', 'N', 'G', '\r', '\n', 0x1a, '\n']
 const jpeg_signature: [u8] = [0xff, 0xd8]
+const jpeg_end_marker: [u8] = [0xff, 0xd9]
 const exif_prefix: [u8] = ['E', 'x', 'i', 'f', 0, 0]
 
 pub fn read_header(file: [u8]) -> Header {
@@ -65,8 +67,11 @@ fn read_jpeg(segments: [u8]) -> Header {
         header = Header { format: :jpeg, width: segment.be16(), height }
       }
       0xe1 if segment.rest.starts_with(exif_prefix) => require_upright(segment.rest)
-      // The start of the pixels.
-      0xda => return header else fail Refusal.damaged
+      // The start of the pixels. They can't contain the end marker, and other data may follow it.
+      0xda => {
+        if not input.rest.contains(jpeg_end_marker) { fail Refusal.damaged }
+        return header else fail Refusal.damaged
+      }
       else => {}
     }
   }

@@ -167,6 +167,11 @@ test "an orientation that's stored in 32 bits counts too" {
   }
 }
 
+test "a big-endian orientation that's stored as a signed number counts too" {
+  quarter_turn = from_hex("4d4d002a000000080001011200090000000100000006")
+  expect read_header(with_exif(:jpeg, quarter_turn)) fails Refusal.turned
+}
+
 test "damage never causes a panic" (format: Format, changes: List<(u16, u8)>) {
   var file = with_exif(format, exif(:big, 1))
   for (at, byte) in changes { file[Int(at) % file.size] = byte }

@@ -7,6 +7,8 @@ const jpeg: [u8] = embed "samples/gradient.jpg"
 // This was put together by hand, with two scans, and Go's decoder reads it.
 const progressive_jpeg: [u8] = embed "samples/gray_progressive.jpg"
 
+const exif_header: [u8] = ['E', 'x', 'i', 'f', 0, 0]
+
 fn from_hex(hex: Str) -> List<u8> { codec.from_hex(hex) else panic("that isn't hex") }
 
 // The WebP samples are just headers, written by hand.
@@ -95,7 +97,7 @@ test "each of JPEG's frame markers gives the size, and no other marker does" {
 }
 
 test "a JPEG's thumbnail, other metadata and padding don't hide its size" {
-  thumbnail = segment(0xe1, concat([exif_prefix, exif(:big, 1), jpeg]))
+  thumbnail = segment(0xe1, concat([exif_header, exif(:big, 1), jpeg]))
   xmp = segment(0xe1, "http://ns.adobe.com/xap/1.0/")
   file = jpeg_of(concat([thumbnail, xmp, from_hex("ffff"), frame(0xc2, 1920, 1080)]))
   expect read_header(file) == Header { format: :jpeg, width: 1920, height: 1080 }
@@ -138,7 +140,7 @@ fn with_exif(format: Format, data: [u8]) -> List<u8> {
     :png => concat([png[..33], u32(data.size).be_bytes(), "eXIf", data, "crc ", png[33..]])
     :jpeg => {
       marker: [u8] = [0xff, 0xe1]
-      concat([jpeg[..2], marker, u16(data.size + 8).be_bytes(), exif_prefix, data, jpeg[2..]])
+      concat([jpeg[..2], marker, u16(data.size + 8).be_bytes(), exif_header, data, jpeg[2..]])
     }
     :webp => webp(extended() + webp_chunk("EXIF", data))
   }
@@ -170,6 +172,46 @@ test "an orientation that's stored in 32 bits counts too" {
 test "a big-endian orientation that's stored as a signed number counts too" {
   quarter_turn = from_hex("4d4d002a000000080001011200090000000100000006")
   expect read_header(with_exif(:jpeg, quarter_turn)) fails Refusal.turned
+}
+
+// TIFF's types of whole number, from section 2 of its specification.
+table NumberType | code: Int | bytes: Size {
+  byte           | 1         | 1
+  short          | 3         | 2
+  long           | 4         | 4
+  signed_byte    | 6         | 1
+  signed_short   | 8         | 2
+  signed_long    | 9         | 4
+}
+
+fn number(value: Int, size: Size, order: cursor.ByteOrder) -> List<u8> {
+  little = List.filled_by(size, at => u8.wrap(value >> (8 * at)))
+  if order is :little { little } else { little.reversed() }
+}
+
+test "an orientation counts however it's written" {
+  (order, kind, orientation) = (each(cursor.ByteOrder.all), each(NumberType.all), each(1..=8))
+  tiff = concat([
+    if order is :little { "II" } else { "MM" },
+    number(42, 2, order),
+    number(8, 4, order),  // where the directory is
+    number(1, 2, order),  // how many entries it has
+    number(0x0112, 2, order),
+    number(kind.code, 2, order),
+    number(1, 4, order),  // how many values the entry has
+    number(orientation, kind.bytes, order),
+    List.filled(4 - kind.bytes, u8(0)),
+  ])
+
+  // The byte after "Exif\0" is only padding, so it may be anything.
+  oddly_padded = concat([jpeg[..2], segment(0xe1, from_hex("4578696600ff") + tiff), jpeg[2..]])
+  for file in Format.all.map(format => with_exif(format, tiff)) + [oddly_padded] {
+    if orientation == 1 {
+      expect read_header(file).width == 48
+    } else {
+      expect read_header(file) fails Refusal.turned
+    }
+  }
 }
 
 test "damage never causes a panic" (format: Format, changes: List<(u16, u8)>) {

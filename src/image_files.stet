@@ -17,7 +17,7 @@ pub type Refusal = unknown_format | damaged | turned
 const png_signature: [u8] = [0x89, 'P', 'N', 'G', '\r', '\n', 0x1a, '\n']
 const jpeg_signature: [u8] = [0xff, 0xd8]
 const jpeg_end_marker: [u8] = [0xff, 0xd9]
-const exif_prefix: [u8] = ['E', 'x', 'i', 'f', 0, 0]
+const exif_prefix: [u8] = ['E', 'x', 'i', 'f', 0]  // A byte of padding comes next.
 
 pub fn read_header(file: [u8]) -> Header {
   {
@@ -114,11 +114,13 @@ fn read_webp_size(name: [u8], chunk: [u8]) -> Header {
 }
 
 const orientation_tag = 0x0112
-const long_type = 4
 
 // Exif data is laid out as a TIFF file, whose first directory may have an orientation.
 fn require_upright(exif: [u8]) {
-  tiff = exif.strip_prefix(exif_prefix) else exif
+  var input = cursor.new(exif)
+  if exif.starts_with(exif_prefix) { _ = input.bytes(exif_prefix.size + 1) }
+
+  tiff = input.rest
   order: cursor.ByteOrder = if tiff.starts_with("II") { :little } else { :big }
   var head = cursor.new(tiff), directory = cursor.new(tiff)
   _ = head.bytes(4)
@@ -130,8 +132,13 @@ fn require_upright(exif: [u8]) {
     value_type = entry.u16(order)
     _count = entry.u32(order)
 
-    // An orientation should have 16 bits, but some viewers obey one that has 32.
-    value = if value_type == long_type { Int(entry.u32(order)) } else { Int(entry.u16(order)) }
+    // An orientation should have 16 bits, but some viewers obey any whole number.
+    value = match value_type {
+      1 | 6 => Int(entry.u8())        // BYTE and SBYTE
+      4 | 9 => Int(entry.u32(order))  // LONG and SLONG
+      else => Int(entry.u16(order))
+    }
+
     if tag == orientation_tag and value is 2..=8 { fail Refusal.turned }
   }
 }

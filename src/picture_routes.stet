@@ -169,6 +169,9 @@ fn licensed_file(
     }
   }
 
+  // No file leaves by another way.
+  claim never uses files except [attachments.show]
+
   artwork = error.found(database.state().artwork.get(id))
   if not licensing.allow(artwork.licenses, query.country, today()) {
     fail error.forbidden("it isn't licensed for that country today", code: "not_licensed")

@@ -27,7 +27,7 @@ A page server asks for a 20 by 20 picture whose left half will be under text:
     {"id":"…","source":"episode","file":"/artwork/…/file?country=US","media_type":"image/png",
      "width":48,"height":27,"crop":{"x":16,"y":0,"width":27,"height":27}}
 
-`file` is the path of the untouched original, and `crop` is the part of it to scale down into the slot. `text` is optional, and is `x,y,width,height` in the slot's pixels. Coordinates start at the top left. If nothing fits, the reply is 404 with the error `no_picture`.
+`file` is the path of the untouched original, and `crop` is the part of it to scale down into the slot. `text` is optional, and is `x,y,width,height` in the slot's pixels. Coordinates start at the top left. If nothing fits, the reply is 404 with the error `no_picture`. A parameter that's misspelled gets 400.
 
 | Route | Who | What it does |
 |-|-|-|
@@ -65,12 +65,12 @@ The proofs start from a query that's already parsed and a caller whose role is k
 
 ## What's only tested
 
-- Parsing requests, writing replies and their cache headers, and which token has which role.
-- That a valid request is accepted, that an upload or an edit stores what was sent, and that the next pick sees it. Generated runs of uploads, edits, deletions, restarts and days are compared with a plain list.
+- Parsing requests, refusing names that a route doesn't read, writing replies and their cache headers, and which token has which role.
+- That a valid request is accepted, that an upload or an edit stores what was sent, and that the next pick is made from what's then stored. Generated runs of uploads, edits, deletions, restarts and days are compared with a plain list.
 - That a page server can't use a designer's routes to read, and a stranger can only use `/healthz`.
-- That an acknowledged upload, withdrawn license, amended rectangle or deletion survives crashes, power losses and disk faults, and that simultaneous changes don't undo one another.
-- Reading an image's format, size and rotation. PNG and baseline JPEG are tested on a real encoder's files, and progressive JPEG, WebP and Exif on hand-made ones.
-- The limits in NOTES.md, except that no test fills a designer's 100 GiB or sends over 64 MiB. test/largest.stet runs the built server on the largest upload and a pick among 600 images.
+- That an acknowledged upload, withdrawn license, amended rectangle or deletion survives crashes, power losses and disk faults, that simultaneous edits of different details are both kept, and that an edit doesn't undo a deletion. Of two edits of the same list, the later wins.
+- Reading an image's format, size and rotation, and noticing that it's cut short. PNG and baseline JPEG are tested on a real encoder's files, and progressive JPEG, WebP and Exif on hand-made ones.
+- The limits in NOTES.md, except that no test fills a designer's 100 GiB or 100,000 files, or sends over 64 MiB. test/largest.stet runs the built server on the largest upload and a pick among 600 images.
 
 The crop search is also compared with trying every rectangle in small images, which checks the definitions that it's proved against.
 

@@ -1,15 +1,9 @@
 # Notes
 
 ## Open questions
-- **When does a license's day begin?** The spec gives dates but no time zone. Days are counted in UTC, and a license includes its first and last day. So in Los Angeles a license begins on the afternoon before its first day, and in Tokyo it runs into the morning after its last. If a contract means local days, the designer has to enter it a day shorter at that end.
-- **Is "the original file" the bytes or a link?** A pick answers with the crop and a link to the untouched file, so a page server needn't download megabytes to lay out a page.
-- **Can text cover several areas?** The spec speaks of "the text area", so a slot has at most one.
-- **Should an upload's pixels be decoded?** They aren't. A file whose headers and end are in order is accepted and offered, even if the pixels between them are damaged or absent, so a designer has to look at the original.
 - **Should countries be checked against a list?** They aren't, so a license for `UK` or `EU` is accepted, and then never matches a viewer in `GB`. A list would catch that, but would have to be kept up to date.
 - **Should an edit that's based on old details be refused?** An edit replaces a whole list, and `If-Match` is ignored. So a designer who read the licenses before another withdrew one puts it back by saving theirs.
 - **Should a pixel of rounding decide between two images?** It does. For a 1024 by 300 slot, a 1920 by 1080 image beats a newer copy of 3840 by 2160, which wins at 1280 by 720. So to replace an image, delete the old one. The alternative is to treat shares that are that close as equal.
-- **Should a protected rectangle have a least size?** It has none. Hundreds of huge images with many rectangles of a few pixels, under text that comes within a few pixels of the slot's edge, can make a pick take 18 s. After 30 s it gets 504.
-- **Is 100,000 files enough for one designer?** That's the server library's limit. For images under 1 MiB it comes before the 100 GiB, which matters if one token imports a whole archive.
 
 ## Rules that must always hold
 1. A crop lies within the image, and has the slot's shape.
@@ -25,13 +19,18 @@
 - Shows, seasons and episodes aren't registered. An episode that has no artwork gets its season's, whether or not it exists.
 - A show's name is up to 100 lower-case letters, digits and hyphens. Seasons and episodes are numbered from 0 to 999,999,999.
 - A country is two capital letters, and there's no code for the whole world.
+- License days are UTC days, and a license includes its first and last. If a contract means local days, the designer has to enter it a day shorter at the end that would overrun.
+- A pick gives the crop and a link to the untouched original, and not the file's bytes.
+- A slot has at most one text area.
 - A pick is always for today, by the server's clock, and mustn't be cached. The page server is trusted to name the viewer's country.
 - Artwork with no licenses is kept but never offered.
 - Among one subject's usable images, the one whose crop keeps the largest share of it wins. Of equals, the newest wins. Amending artwork or repeating its upload doesn't make it newer.
 - A crop is the largest that's valid. It's centered as nearly as it can be on the smallest box around the protected rectangles, or on the image if there are none.
 - A protected rectangle may touch the edge of the crop or of the text. For a margin, draw it larger.
+- A protected rectangle has no least size. Beware that hundreds of huge images with many rectangles of a few pixels, under text that comes within a few pixels of the slot's edge, can make a pick take 18 s. After 30 s it gets 504.
 - An upload has to list `protected`, even if that's empty.
 - An upload is refused if its file's size isn't the one given, if the file is cut short, or if its Exif data rotates or mirrors it. Artwork that's already stored isn't checked again.
+- Pixels aren't decoded. A file whose headers and end are in order is accepted and offered, even if its pixels are damaged or absent.
 - Uploading the same file for the same subject again returns the stored artwork with 200, or 409 if the details differ.
 - Any designer may amend or delete any artwork. To change its file or subject, upload it anew and delete the old one.
 - A JSON field, a query parameter or a part of an upload's form that the route doesn't read is refused with 400. That includes a parameter that's only there to get past a cache. `/healthz` ignores its query.

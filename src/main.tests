@@ -603,6 +603,26 @@ test "an edit or an upload that races with a deletion doesn't bring the artwork 
   })
 }
 
+// A license for March, in countries that are given as in "US CA".
+fn license_for(countries: Str) -> Text { us_in_march.replace("US", countries.replace(" ", `","`)) }
+
+fn relicense(client: TestClient, id: Str, countries: Str) -> Reply {
+  client.patch("/artwork/{id}", "\{\"licenses\":[{license_for(countries)}]}")
+}
+
+fn if_match(tags: Str, name: Str = "ann") -> TestClient {
+  caller(name).with_header("if-match", tags)
+}
+
+test "a stale edit doesn't put back a withdrawn license" with scenarios {
+  with_server(() => {
+    id = add(Draft { license: license_for("US CA") })
+    expect relicense(caller("bo"), id, "US").status() == 200
+    expect relicense(if_match(`"stale"`), id, "US CA GB").status() == 412
+    expect ask(country: "CA").status() == 404
+  })
+}
+
 // A small world, for comparing the server with a plain list. Every slot in it is 90 by 90.
 table Owner   | details: Str                             | source: Str {
   of_episode  | episode                                  | "episode"

@@ -498,12 +498,12 @@ test "whatever fails, an acknowledged upload is kept and a retry doesn't save it
 // What a designer can do to stored artwork that changes what may be shown.
 type Change = withdraw_license | move_face | delete
 
-fn Change.send(self, id: Str) -> Reply {
+fn Change.send(self, id: Str, client: TestClient) -> Reply {
   match self {
-    :withdraw_license => designer().patch("/artwork/{id}", `{"licenses":[]}`)
+    :withdraw_license => client.patch("/artwork/{id}", `{"licenses":[]}`)
     :move_face =>
-      designer().patch("/artwork/{id}", `{"protected":[{"x":0,"y":0,"width":50,"height":50}]}`)
-    :delete => designer().delete("/artwork/{id}")
+      client.patch("/artwork/{id}", `{"protected":[{"x":0,"y":0,"width":50,"height":50}]}`)
+    :delete => client.delete("/artwork/{id}")
   }
 }
 
@@ -530,7 +530,7 @@ test "a withdrawn license, a moved face and a deletion each outlast a power loss
   with_server(() => {
     _ = add(Draft { subject: show })
     id = add(Draft {})
-    expect change.send(id).status() == if change is :delete { 204 } else { 200 }
+    expect change.send(id, designer()).status() == if change is :delete { 204 } else { 200 }
     restart()
     expect shown(id) == shown_after(change)
   })
@@ -542,7 +542,7 @@ fn check_change_under_faults(change: Change) {
     fallback =
       send_upload(designer(), Draft { subject: show }.details(), Draft {}.image()).text_at("id")
     id = add(Draft {})
-    reply = simulate(() => change.send(id))
+    reply = simulate(() => change.send(id, designer()))
 
     // A change that wasn't acknowledged may have been made or not, but never in part.
     seen = shown(id)
@@ -557,7 +557,7 @@ fn check_change_under_faults(change: Change) {
     if seen == shown_after(change) { expect shown(id) == seen }
 
     is_gone = shown(id) == shown_after(:delete)
-    expect change.send(id).status()
+    expect change.send(id, designer()).status()
       == if is_gone { 404 } else if change is :delete { 204 } else { 200 }
     restart()
     expect shown(id) == shown_after(change)
@@ -620,6 +620,107 @@ test "a stale edit doesn't put back a withdrawn license" with scenarios {
     expect relicense(caller("bo"), id, "US").status() == 200
     expect relicense(if_match(`"stale"`), id, "US CA GB").status() == 412
     expect ask(country: "CA").status() == 404
+  })
+}
+
+// An item of an If-Match list. A number counts back through the tags that the artwork has had, so
+// 0 is the current one.
+type Item = tag(Age) | weak(Age) | unquoted(Age) | cut_short(Age) | of_twin | quoted_star | blank
+type Age = Int where 0 <= it <= 2
+
+fn Item.spelling(self, history: [Text], twin: Str) -> Text {
+  match self {
+    :tag(age) => history[age % history.size]
+    :weak(age) => "W/{history[age % history.size]}"
+    :unquoted(age) => history[age % history.size].replace(`"`, "")
+    :cut_short(age) => history[age % history.size].first_bytes(9) + `"`
+    :of_twin => twin
+    :quoted_star => `"*"`
+    :blank => ""
+  }
+}
+
+type Condition = absent | star | one(Item) | two(Item, Item)
+type Action = change(Change) | restore_license | restore_face | change_nothing
+type Attempts = List<(Action, Condition)> where it.size <= 12
+
+fn Action.send(self, id: Str, client: TestClient) -> Reply {
+  match self {
+    :change(change) => change.send(id, client)
+    :restore_license => relicense(client, id, "US")
+    :restore_face => client.patch("/artwork/{id}", "\{\"protected\":[{face}]}")
+    :change_nothing => client.patch("/artwork/{id}", `{}`)
+  }
+}
+
+test "a change that names a tag takes effect only on the details that it stood for" (
+  attempts: Attempts,
+) with scenarios {
+  set_time_limit(5m)
+  with_server(() => {
+    twin = upload(Draft { subject: show }).header("etag")
+    first = upload(Draft {})
+    id = first.text_at("id")
+
+    // The tags so far, newest first, and the details that each has stood for.
+    var history: List<Text> = [first.header("etag")]
+    var details = Map<Text, Text>(), current = copy first.body
+    details[history[0]] = current
+
+    for (action, condition) in attempts {
+      items: List<Item> = match condition {
+        :absent | :star => []
+        :one(item) => [item]
+        :two(a, b) => [a, b]
+      }
+
+      named = items.map(item => item.spelling(history, twin))
+      (client, goes_ahead) = match condition {
+        :absent => (designer(), true)
+        :star => (if_match("*"), true)
+        else => (if_match(named.join(", ")), named.has(history[0]))
+      }
+
+      reply = action.send(id, client)
+      stored = designer().get("/artwork/{id}")
+      if goes_ahead and action is :change(:delete) {
+        expect reply.status() == 204 and stored.status() == 404
+        return
+      }
+
+      tag = stored.header("etag")
+      if goes_ahead {
+        expect reply.status() == 200 and reply.body == stored.body and reply.header("etag") == tag
+      } else {
+        expect reply.status() == 412 and stored.body == current
+      }
+
+      expect (tag == history[0]) == (stored.body == current)
+      expect details.get_or_insert(tag, stored.body) == stored.body
+      if tag != history[0] { history.insert(0, tag) }
+      current = stored.body
+    }
+  })
+}
+
+test "of two changes that arrive at once with one tag, only one is made" with scenarios {
+  set_time_limit(5m)
+  rival = each(Change.move_face, Change.delete)
+  with_server(() => {
+    _ = add(Draft { subject: show })
+    first = upload(Draft {})
+    id = first.text_at("id")
+    changes = [("ann", Change.withdraw_license), ("bo", rival)]
+    statuses = simulate(only: [], () => tasks.map(changes, ((name, change)) => {
+      change.send(id, if_match(first.header("etag"), name)).status()
+    }))
+
+    if statuses[0] == 200 {
+      expect statuses[1] == 412 and shown(id) == shown_after(:withdraw_license)
+    } else {
+      expect statuses == if rival is :delete { [404, 204] } else { [412, 200] }
+      expect shown(id) == shown_after(rival)
+    }
   })
 }
 

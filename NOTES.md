@@ -2,7 +2,6 @@
 
 ## Open questions
 - **Should countries be checked against a list?** They aren't, so a license for `UK` or `EU` is accepted, and then never matches a viewer in `GB`. A list would catch that, but would have to be kept up to date.
-- **Should an edit that's based on old details be refused?** An edit replaces a whole list, and `If-Match` is ignored. So a designer who read the licenses before another withdrew one puts it back by saving theirs.
 - **Should a pixel of rounding decide between two images?** It does. For a 1024 by 300 slot, a 1920 by 1080 image beats a newer copy of 3840 by 2160, which wins at 1280 by 720. So to replace an image, delete the old one. The alternative is to treat shares that are that close as equal.
 
 ## Rules that must always hold
@@ -14,6 +13,7 @@
 6. An episode's own usable artwork always beats its season's, and a season's beats its show's.
 7. Only designers change artwork, and an upload that was acknowledged is kept, byte for byte, until one of them deletes it.
 8. An amendment or a deletion that was acknowledged stays in force, even after a crash.
+9. An edit or a deletion that names a tag takes effect only on the details that the tag stood for, even when two arrive at once.
 
 ## Other rules
 - Shows, seasons and episodes aren't registered. An episode that has no artwork gets its season's, whether or not it exists.
@@ -33,5 +33,7 @@
 - Pixels aren't decoded. A file whose headers and end are in order is accepted and offered, even if its pixels are damaged or absent.
 - Uploading the same file for the same subject again returns the stored artwork with 200, or 409 if the details differ.
 - Any designer may amend or delete any artwork. To change its file or subject, upload it anew and delete the old one.
+- An artwork's tag changes just when its `protected` or `licenses` does, and comes back if they do. No two pieces of artwork share a tag, and a list of artwork gives none.
+- `If-Match` is checked after 401, 403 and 404, and before an edit's body. A weak tag or an empty value never matches, and `*` only counts by itself. An edit or a deletion ignores other `If-` headers.
 - A JSON field, a query parameter or a part of an upload's form that the route doesn't read is refused with 400. That includes a parameter that's only there to get past a cache. `/healthz` ignores its query.
 - The limits are 30,000 pixels a side, 64 MiB an upload, 64 protected rectangles and 50 licenses an image, 300 countries a license, and 200 images a subject. A designer may store 100 GiB (then 403) in 100,000 files (then 507).

@@ -41,6 +41,8 @@ A page server asks for a 20 by 20 picture whose left half will be under text:
 | `DELETE /artwork/:id` | Designers | Deletes it and its file |
 | `GET /healthz` | Anyone | Says that the server is up |
 
+The reply to an upload, an edit or `GET /artwork/:id` has an `ETag` for that artwork's details. Send it back as `If-Match` with a `PATCH` or a `DELETE`. If the details have changed in the meantime, the request gets 412 with the error `stale`, and changes nothing. With `If-Match: *`, or without the header, it goes ahead whatever they are.
+
 NOTES.md has the limits and the finer rules.
 
 ## What's proved
@@ -68,7 +70,8 @@ The proofs start from a query that's already parsed and a caller whose role is k
 - Parsing requests, refusing names that a route doesn't read, writing replies and their cache headers, and which token has which role.
 - That a valid request is accepted, that an upload or an edit stores what was sent, and that the next pick is made from what's then stored. Generated runs of uploads, edits, deletions, restarts and days are compared with a plain list.
 - That a page server can't use a designer's routes to read, and a stranger can only use `/healthz`.
-- That an acknowledged upload, withdrawn license, amended rectangle or deletion survives crashes, power losses and disk faults, that simultaneous edits of different details are both kept, and that an edit doesn't undo a deletion. Of two edits of the same list, the later wins.
+- That an acknowledged upload, withdrawn license, amended rectangle or deletion survives crashes, power losses and disk faults, that simultaneous edits of different details are both kept, and that an edit doesn't undo a deletion. Of two edits of the same list without `If-Match`, the later wins.
+- That an edit or a deletion that names a tag takes effect only on the details that the tag stood for, even when two arrive at once.
 - Reading an image's format, size and rotation, and noticing that it's cut short. PNG and baseline JPEG are tested on a real encoder's files, and progressive JPEG, WebP and Exif on hand-made ones.
 - The limits in NOTES.md, except that no test fills a designer's 100 GiB or 100,000 files, or sends over 64 MiB. test/largest.stet runs the built server on the largest upload and a pick among 600 images.
 

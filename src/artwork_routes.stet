@@ -1,9 +1,11 @@
 // The routes by which designers manage artwork.
+import codec
 import error
 import json { Json }
 import multipart
+import sha256
 import server/attachments
-import server/http { Created, Reply, Request, Response, Staff }
+import server/http { Request, Response, Staff }
 import server/saved_state { Tx }
 import server/verbs { Verbs }
 import ./geometry { Composition, Dimensions, Length, ProtectedRects }
@@ -59,6 +61,14 @@ fn describe(id: Str, artwork: Artwork) -> ArtworkResponse {
     protected: artwork.composition.protected,
     licenses: artwork.licenses,
   }
+}
+
+// The tag is a hash, so it needn't be stored, and can't fall out of step with the details.
+fn ArtworkResponse.etag(self) -> Text { "\"{codec.hex(sha256.sha256(json.encode(self)))}\"" }
+
+fn respond_with(status: http.Success, id: Str, artwork: Artwork) -> Response {
+  details = describe(id, artwork)
+  http.json_of(status, details).header("etag", details.etag())
 }
 
 fn compose(size: Dimensions, protected: ProtectedRects) -> Composition {
@@ -138,12 +148,12 @@ fn save_once(edit state: State, edit tx: Tx, artwork: Artwork) -> Response {
       fail error.conflict("that image is already there with other details", code: "duplicate")
     }
 
-    return http.json_of(200, describe(id, stored))
+    return respond_with(200, id, stored)
   }
 
   id = tx.new_id()
   state.artwork.insert(id, artwork)
-  Created(describe(id, artwork)).respond()
+  respond_with(201, id, artwork)
 }
 
 type PageSize = Int where 1 <= it <= 200
@@ -163,8 +173,8 @@ fn list(_: Staff<Text>, request: Request, query: ListQuery) -> ListResponse {
   })
 }
 
-fn show(_: Staff<Text>, id: Str) -> ArtworkResponse {
-  describe(id, error.found(database.state().artwork.get(id)))
+fn show(_: Staff<Text>, id: Str) -> Response {
+  respond_with(200, id, error.found(database.state().artwork.get(id)))
 }
 
 // Designers may see a file whatever its licenses say, since they prepare it before those begin.
@@ -179,6 +189,22 @@ fn original(_: Staff<Text>, edit out: http.Stream, request: Request, id: Str) {
   )
 }
 
+// Returns the artwork, unless the request's If-Match is out of date. Call it inside the write that
+// makes the change, or two requests could both pass with one tag.
+//
+// `request.check_preconditions` would also refuse a list of over 2 KB, and some requests that have
+// no If-Match.
+fn artwork_to_change(state: State, request: Request, id: Str) -> Artwork {
+  artwork = error.found(state.artwork.get(id))
+  if_match = request.header_bytes("if-match") else return artwork
+  current = describe(id, artwork).etag()
+  if if_match != "*" and not if_match.split(',').any(tag => tag.trim() == current.bytes) {
+    fail error.new(412, "the artwork has changed, so read it again", code: "stale")
+  }
+
+  artwork
+}
+
 data Editable is Json { protected: ProtectedRects, licenses: Licenses }
 
 fn amend(
@@ -188,7 +214,7 @@ fn amend(
   patch: http.Patch<Editable>,
 ) -> Response {
   database.write(request, designer, (state, _) => {
-    var artwork = error.found(state.artwork.get(id))
+    var artwork = artwork_to_change(state, request, id)
     edited = patch.applied_to(Editable {
       protected: artwork.composition.protected,
       licenses: artwork.licenses,
@@ -197,13 +223,13 @@ fn amend(
     artwork.composition = compose(artwork.composition.size, edited.protected)
     artwork.licenses = edited.licenses
     state.artwork.put(id, artwork)
-    http.json_of(200, describe(id, artwork))
+    respond_with(200, id, artwork)
   })
 }
 
 fn delete(designer: Staff<Text>, request: Request, id: Str) -> Response {
   database.write(request, designer, (state, _) => {
-    if not state.artwork.has(id) { fail error.not_found() }
+    _ = artwork_to_change(state, request, id)
     state.artwork.remove(id)
     http.empty(204)
   })

@@ -610,8 +610,9 @@ fn relicense(client: TestClient, id: Str, countries: Str) -> Reply {
   client.patch("/artwork/{id}", "\{\"licenses\":[{license_for(countries)}]}")
 }
 
+// The test client leaves out an empty header, so this adds a space, which HTTP strips.
 fn if_match(tags: Str, name: Str = "ann") -> TestClient {
-  caller(name).with_header("if-match", tags)
+  caller(name).with_header("if-match", " {tags}")
 }
 
 test "a stale edit doesn't put back a withdrawn license" with scenarios {
@@ -620,6 +621,73 @@ test "a stale edit doesn't put back a withdrawn license" with scenarios {
     expect relicense(caller("bo"), id, "US").status() == 200
     expect relicense(if_match(`"stale"`), id, "US CA GB").status() == 412
     expect ask(country: "CA").status() == 404
+  })
+}
+
+test "a tag outlasts a restart, and an edit has to list the current one" with scenarios {
+  with_server(() => {
+    draft = Draft { license: license_for("US CA") }
+    first = upload(draft)
+    (id, a) = (first.text_at("id"), first.header("etag"))
+    expect a.starts_with(`"`) and a.ends_with(`"`)
+    expect designer().get("/artwork/{id}").header("etag") == a and upload(draft).header("etag") == a
+    restart()
+    expect designer().get("/artwork/{id}").header("etag") == a
+
+    withdrawal = relicense(if_match(a), id, "US")
+    b = withdrawal.header("etag")
+    expect withdrawal.status() == 200 and b != a
+    expect relicense(if_match(a), id, "US CA GB").status() == 412
+    expect ask(country: "CA").status() == 404
+    expect relicense(if_match("{a}, {b}"), id, "US GB").status() == 200
+  })
+}
+
+test "a deletion needs the current tag, and 401, 403 and 404 come first" with scenarios {
+  with_server(() => {
+    first = upload(Draft { protected: "" })
+    (path, a) = ("/artwork/{first.text_at("id")}", first.header("etag"))
+    amended = designer().patch(path, "\{\"protected\":[{face}]}")
+    b = amended.header("etag")
+    expect amended.status() == 200 and b != a
+
+    for tags in [a, "W/{b}", "", "*, {a}"] { expect if_match(tags).delete(path).status() == 412 }
+    expect ask().text_at("id") == first.text_at("id")
+
+    for change in Change.all {
+      expect change.send(first.text_at("id"), if_match(a, "eve")).status() == 401
+      expect change.send(first.text_at("id"), if_match(a, "web")).status() == 403
+      expect change.send("unknown", if_match(a)).status() == 404
+      expect change.send("unknown", if_match("*")).status() == 404
+    }
+
+    expect if_match(b).delete(path).status() == 204
+    expect if_match(b).delete(path).status() == 404
+  })
+}
+
+test "If-Match may be a long list, and is the only condition that's read" with scenarios {
+  with_server(() => {
+    first = upload(Draft {})
+    id = first.text_at("id")
+    long_list = "{repeated(`"stale"`, 1000)},{first.header("etag")}"
+    expect relicense(if_match(long_list), id, "CA").status() == 200
+    expect relicense(designer().with_header("if-none-match", "*"), id, "GB").status() == 200
+  })
+}
+
+test "when two designers edit one list at once with its tag, the second is refused" with scenarios {
+  with_server(() => {
+    first = upload(Draft {})
+    id = first.text_at("id")
+    edits = [("ann", "CA"), ("bo", "GB")]
+    statuses = simulate(only: [], () => tasks.map(edits, ((name, country)) => {
+      relicense(if_match(first.header("etag"), name), id, country).status()
+    }))
+
+    expect statuses.sorted() == [200, 412]
+    winner = if statuses[0] == 200 { "CA" } else { "GB" }
+    expect designer().get("/artwork/{id}").json_at("licenses") == "[{license_for(winner)}]"
   })
 }
 

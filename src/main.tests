@@ -792,6 +792,25 @@ test "of two changes that arrive at once with one tag, only one is made" with sc
   })
 }
 
+test "a license for UK is refused, and the designer is told to use GB" with scenarios {
+  with_server(() => {
+    refusal = upload(Draft { license: license_for("US UK EU") })
+    expect is_refused_for(refusal, "licenses[0].countries[1]")
+    expect refusal.text_at("message").contains("GB")
+    expect designer().get("/artwork").int_at("artwork.size") == 0
+
+    accepted = upload(Draft { license: license_for("US GB XK") })
+    expect accepted.status() == 201
+    id = accepted.text_at("id")
+    expect is_refused_for(relicense(designer(), id, "EU"), "licenses[0].countries[0]")
+    expect designer().get("/artwork/{id}").header("etag") == accepted.header("etag")
+
+    nowhere = ask(country: "ZZ")
+    expect nowhere.status() == 404 and nowhere.text_at("error") == "no_picture"
+    expect page_server().get("/artwork/{id}/file?country=ZZ").status() == 403
+  })
+}
+
 // A small world, for comparing the server with a plain list. Every slot in it is 90 by 90.
 table Owner   | details: Str                             | source: Str {
   of_episode  | episode                                  | "episode"

@@ -811,6 +811,38 @@ test "a license for UK is refused, and the designer is told to use GB" with scen
   })
 }
 
+table Code      | text: Str | is_real: Bool {
+  first         | "AD"      | true
+  last          | "ZW"      | true
+  britain       | "GB"      | true
+  kosovo        | "XK"      | true
+  uk            | "UK"      | false
+  union         | "EU"      | false
+  lower_case    | "gb"      | false
+  three_letters | "USA"     | false
+}
+
+test "an upload or an edit is refused for its first country that doesn't exist" (codes: [Code; 3])
+    with scenarios {
+  with_server(() => {
+    fields = ["licenses[0].countries[0]", "licenses[1].countries[0]", "licenses[1].countries[1]"]
+    licenses = "{license_for(codes[0].text)},{license_for("{codes[1].text} {codes[2].text}")}"
+    path = "/artwork/{add(Draft {})}"
+    stored = designer().get("/artwork").body
+    for reply in [
+      upload(Draft { license: licenses }),
+      designer().patch(path, "\{\"licenses\":[{licenses}]}"),
+    ] {
+      if codes.find_where(code => not code.is_real) is some(at) {
+        expect is_refused_for(reply, fields[at]) and designer().get("/artwork").body == stored
+        expect reply.text_at("message").contains("GB") == (codes[at] is :uk)
+      } else {
+        expect reply.json_at("licenses") == "[{licenses}]"
+      }
+    }
+  })
+}
+
 // A small world, for comparing the server with a plain list. Every slot in it is 90 by 90.
 table Owner   | details: Str                             | source: Str {
   of_episode  | episode                                  | "episode"

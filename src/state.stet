@@ -3,6 +3,7 @@
 import server/attachments
 import server/saved_state { Tx }
 import server/store
+import ./countries
 import ./geometry { Composition }
 import ./image_files { Format }
 import ./licensing { Licenses }
@@ -87,6 +88,16 @@ pub State is saved_state.Stored {
 
     kept_same_subject = tx.keeps_rule("artwork never moves to another subject", same_subject)
     proved require kept_same_subject
+
+    // Older artwork may have other codes, and keeps them until its licenses are replaced.
+    are_listed = artwork.all_new_values(
+      before.artwork,
+      row => row.licenses,
+      licenses => licenses.all(license => license.countries.all(code => countries.is_listed(code))),
+    )
+
+    kept_are_listed = tx.keeps_rule("new licenses name only listed countries", are_listed)
+    proved require kept_are_listed
 
     // A request may break this rule. It has a message, so that gets 409 and not 500.
     within_limit = artwork.all_new_values(

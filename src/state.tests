@@ -54,6 +54,19 @@ test "artwork never moves to another subject" {
   expect not is_allowed(designer_role, state => state.artwork.put("a", moved))
 }
 
+test "new licenses name only listed countries" {
+  (code, is_listed) = each(("GB", true), ("XK", true), ("UK", false), ("EU", false))
+  day = Date { year: 2027, month: 3, day: 1 }
+  american = License { countries: ["US"], from: day, through: day }
+  licensed = Artwork {
+    ..still(),
+    licenses: [american, License { ..american, countries: ["CA", code] }],
+  }
+
+  expect is_allowed(designer_role, state => state.artwork.insert("b", licensed)) == is_listed
+  expect is_allowed(designer_role, state => state.artwork.put("a", licensed)) == is_listed
+}
+
 fn add_many(edit state: State, count: Int, subject: Subject) {
   for i in 0..count {
     state.artwork.insert("{i}", Artwork { ..still("{i}"), subject })

@@ -1,7 +1,6 @@
 # Notes
 
 ## Open questions
-- **Should countries be checked against a list?** They aren't, so a license for `UK` or `EU` is accepted, and then never matches a viewer in `GB`. A list would catch that, but would have to be kept up to date.
 - **Should a pixel of rounding decide between two images?** It does. For a 1024 by 300 slot, a 1920 by 1080 image beats a newer copy of 3840 by 2160, which wins at 1280 by 720. So to replace an image, delete the old one. The alternative is to treat shares that are that close as equal.
 
 ## Rules that must always hold
@@ -14,11 +13,13 @@
 7. Only designers change artwork, and an upload that was acknowledged is kept, byte for byte, until one of them deletes it.
 8. An amendment or a deletion that was acknowledged stays in force, even after a crash.
 9. An edit or a deletion that names a tag takes effect only on the details that the tag stood for, even when two arrive at once.
+10. No license that's entered names a country outside the list in src/countries.stet.
 
 ## Other rules
 - Shows, seasons and episodes aren't registered. An episode that has no artwork gets its season's, whether or not it exists.
 - A show's name is up to 100 lower-case letters, digits and hyphens. Seasons and episodes are numbered from 0 to 999,999,999.
-- A country is two capital letters, and there's no code for the whole world.
+- The country of a pick or a file link is any two capital letters. There's no code for the whole world.
+- Artwork that's already stored with an unlisted country is still listed and picked for it, and can be deleted or have only `protected` amended. Sending that country again gets 400, even in a repeat of its upload.
 - License days are UTC days, and a license includes its first and last. If a contract means local days, the designer has to enter it a day shorter at the end that would overrun.
 - A pick gives the crop and a link to the untouched original, and not the file's bytes.
 - A slot has at most one text area.

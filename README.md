@@ -19,6 +19,8 @@ A designer uploads an image. Leave out `episode` for a season's artwork, and `se
         "protected": [{"x": 30, "y": 5, "width": 8, "height": 10}],
         "licenses": [{"countries": ["US", "CA"], "from": "2027-01-01", "through": "2035-12-31"}]}'
 
+A license may name the 249 country codes of ISO 3166-1, and `XK` for Kosovo. Any other, such as `UK` for `GB`, gets 400, and `field` names the first such entry.
+
 A page server asks for a 20 by 20 picture whose left half will be under text:
 
     curl -H 'Authorization: Bearer [REDACTED]' \
@@ -62,6 +64,7 @@ Of the routes:
 - `GET /artwork/:id/file` only hands over that artwork's file, and only if it's licensed for the query's country on the clock's date.
 - No route lets a page server, or a caller who isn't signed in, add, change or delete artwork.
 - No route changes stored artwork's file, format, size or subject.
+- Whenever a route adds artwork or changes its licenses, every country in them is on the list in src/countries.stet. Older artwork keeps any other codes until then.
 
 The proofs start from a query that's already parsed and a caller whose role is known, and end before the reply is written as JSON or the file is read from disk. They assume that the store's tables and the server library work as documented. They cover the calls that return, and say nothing about how long one takes.
 

@@ -10,7 +10,7 @@ import server/saved_state { Tx }
 import server/verbs { Verbs }
 import ./geometry { Composition, Dimensions, Length, ProtectedRects }
 import ./image_files { Format }
-import ./licensing { Licenses }
+import ./licensing { Licenses, NewLicenses }
 import ./query_names { unknown_name }
 import ./state { Artwork, State, database }
 import ./subjects { Number, ShowName }
@@ -34,7 +34,7 @@ data Details is Json {
   width: Length,
   height: Length,
   protected: ProtectedRects,
-  licenses: Licenses,
+  licenses: NewLicenses,
 }
 
 data ArtworkResponse is Json {
@@ -134,7 +134,8 @@ fn upload(designer: Staff<Text>, form: multipart.Form) -> Response {
     [image.content],
     database,
     (state, tx, files) => {
-      artwork = Artwork { subject, file: files[0], format, composition, licenses: details.licenses }
+      licenses = licensing.to_stored(details.licenses)
+      artwork = Artwork { subject, file: files[0], format, composition, licenses }
       save_once(edit state, edit tx, artwork)
     },
   )
@@ -205,23 +206,24 @@ fn artwork_to_change(state: State, request: Request, id: Str) -> Artwork {
   artwork
 }
 
-data Editable is Json { protected: ProtectedRects, licenses: Licenses }
+// This has only what was sent, so that licenses that an edit leaves alone aren't checked again.
+data Amendment { protected: ProtectedRects? = none, licenses: NewLicenses? = none }
+Amendment is Json { null_is_none = false }
 
 fn amend(
   designer: Staff<Text>,
   request: Request,
   id: Str,
-  patch: http.Patch<Editable>,
+  patch: http.Patch<Amendment>,
 ) -> Response {
   database.write(request, designer, (state, _) => {
     var artwork = artwork_to_change(state, request, id)
-    edited = patch.applied_to(Editable {
-      protected: artwork.composition.protected,
-      licenses: artwork.licenses,
-    })
+    sent = patch.applied_to(Amendment {})
+    if sent.protected is some(protected) {
+      artwork.composition = compose(artwork.composition.size, protected)
+    }
 
-    artwork.composition = compose(artwork.composition.size, edited.protected)
-    artwork.licenses = edited.licenses
+    if sent.licenses is some(licenses) { artwork.licenses = licensing.to_stored(licenses) }
     state.artwork.put(id, artwork)
     respond_with(200, id, artwork)
   })

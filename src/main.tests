@@ -2,9 +2,16 @@
 import codec
 import multipart
 import tasks
+import time { Date }
 import server/access_test { Customer }
 import server/request_search
+import server/rules
 import server/scenarios { Reply, TestClient, anonymous, as_user, move_clock, power_loss, start }
+import server/store
+import ./geometry { Composition, Dimensions }
+import ./licensing { License }
+import ./state { Artwork, ArtworkIndexes }
+import ./subjects { Subject }
 
 const tokens: [Str] = [
   "DESIGNER_TOKENS=ann:[REDACTED]ann,bo:[REDACTED]bo",
@@ -840,6 +847,78 @@ test "an upload or an edit is refused for its first country that doesn't exist" 
         expect reply.json_at("licenses") == "[{licenses}]"
       }
     }
+  })
+}
+
+// The same data as `State`, without its rules.
+type OldState {
+  artwork: store.Table<Text, Artwork, store.InMemory, ArtworkIndexes> = store.Table(),
+}
+
+OldState is store.Tables
+
+OldState is saved_state.Stored {
+  keeps_files = true
+  fn rules(_before: OldState, _after: OldState, edit _tx: saved_state.Tx) {}
+}
+
+// Stores artwork for US and UK under the id "old", as a server with no list of countries could.
+fn store_old_artwork() {
+  old_database = saved_state.Database<OldState>.new()
+  day = Date { year: 2027, month: 3, day: 1 }
+  image = Draft {}.image()
+  with saved_state.Store = old_database.open() {
+    folder = old_database.upload_folder()
+    attachments.create_many(
+      rules.no_caller(),
+      "ann",
+      folder,
+      [image],
+      old_database,
+      (stored, _, files) => {
+        stored.artwork.insert("old", Artwork {
+          subject: Subject { show: "harbor" },
+          file: files[0],
+          format: :png,
+          composition: Composition {
+            size: Dimensions { width: 1920, height: 1080 },
+            protected: [],
+          },
+          licenses: [License { countries: ["US", "UK"], from: day, through: day }],
+        })
+      },
+    )
+  }
+}
+
+fn with_old_artwork(scene: fn()) {
+  scenarios.run(() => {
+    store_old_artwork()
+    main()
+  }, settings: tokens, scene)
+}
+
+test "older artwork with an unlisted country works as before, until its licenses are sent"
+    with scenarios {
+  with_old_artwork(() => {
+    expect designer().get("/artwork").json_at("artwork.0.licenses.0.countries") == `["US","UK"]`
+    expect ["US", "UK", "GB"].map(country => ask(country: country).status()) == [200, 200, 404]
+    expect page_server().get(ask(country: "UK").text_at("file")).bytes() == Draft {}.image()
+
+    tag = designer().get("/artwork/old").header("etag")
+    amended = Change.move_face.send("old", if_match(tag))
+    expect amended.status() == 200 and amended.json_at("licenses.0.countries") == `["US","UK"]`
+
+    unchanged = "\{\"licenses\":{amended.json_at("licenses")}}"
+    expect is_refused_for(designer().patch("/artwork/old", unchanged), "licenses[0].countries[1]")
+    expect relicense(designer(), "old", "US GB").status() == 200
+    expect ask(country: "GB").text_at("id") == "old"
+  })
+}
+
+test "older artwork with an unlisted country can be deleted" with scenarios {
+  with_old_artwork(() => {
+    expect designer().delete("/artwork/old").status() == 204 and ask().status() == 404
   })
 }
 

@@ -308,6 +308,21 @@ test "only uploading anew makes artwork newer, and being newer only breaks a tie
   })
 }
 
+test "a pixel of rounding doesn't let an old image beat its larger copy" with scenarios {
+  with_server(() => {
+    _ = add(Draft { protected: "" })
+    newer = add(Draft { width: 3840, height: 2160, protected: "" })
+    for (slot, width, height) in [
+      ("width=1024&height=300", 3840, 1125),
+      ("width=540&height=960", 1215, 2160),
+    ] {
+      reply = ask(slot)
+      expect reply.text_at("id") == newer
+      expect reply.int_at("crop.width") == width and reply.int_at("crop.height") == height
+    }
+  })
+}
+
 test "a picture and its link work only in the licensed countries and days" with scenarios {
   with_server(() => {
     id = add(Draft { license: `{"countries":["US"],"from":"2027-03-02","through":"2027-03-02"}` })

@@ -42,12 +42,35 @@ spec fn ranks_as_high(choice: Pick, id: Text, other: Artwork, crop: Rect) -> Boo
   our_share > their_share or (our_share == their_share and choice.id >= id)
 }
 
+// Whether this is any usable crop of any of the subject's own artwork.
+spec fn competes(rival: Pick, subject: Subject, state: State, wanted: Wanted) -> Bool {
+  state.artwork.row(rival.id) == rival.artwork
+    and rival.artwork.subject == subject
+    and is_usable(rival.artwork, rival.crop, wanted)
+}
+
+// Whether the share of its image that the choice keeps is at least this percentage of the rival's.
+// The fractions are multiplied out, so that nothing is rounded.
+spec fn share_reaches(choice: Pick, percent: Int, rival: Pick) -> Bool {
+  (ours, theirs) = (choice.artwork.composition.size, rival.artwork.composition.size)
+  our_share = (choice.crop.width * choice.crop.height) * (theirs.width * theirs.height)
+  their_share = (rival.crop.width * rival.crop.height) * (ours.width * ours.height)
+  100 * our_share >= percent * their_share
+}
+
+spec fn is_near_best(choice: Pick, state: State, wanted: Wanted) -> Bool {
+  every rival: Pick {
+    if competes(rival, choice.artwork.subject, state, wanted) { share_reaches(choice, 99, rival) }
+  }
+}
+
+// The choice keeps at least 99% of the best share, and nothing newer does. A later upload has a
+// greater id.
 spec fn is_best_of_its_subject(choice: Pick, state: State, wanted: Wanted) -> Bool {
-  every id: Text, crop: Rect {
-    if state.artwork.row(id) is some(other)
-        and other.subject == choice.artwork.subject
-        and is_usable(other, crop, wanted) {
-      ranks_as_high(choice, id, other, crop)
+  is_near_best(choice, state, wanted) and every rival: Pick {
+    if competes(rival, choice.artwork.subject, state, wanted)
+        and is_near_best(rival, state, wanted) {
+      rival.id <= choice.id
     }
   }
 }

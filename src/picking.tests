@@ -75,3 +75,26 @@ test "among a subject's own artwork, the least cropped wins, and then the newest
   expect picked([still(episode, 3840, 2160), still(episode)]) == 1
   expect picked([still(episode, 30_000, 30_000), still(episode, 30_000, 30_000)]) == 1
 }
+
+// Shapes up to 10 to 1, so that no crop is small enough for a pixel to be 1% of it.
+type SlotSide = Int where 108 <= it <= 1080
+type Scale = Int where 3 <= it <= 12
+
+test "a newer copy of an image wins in any slot, whatever their sizes" (
+  width: SlotSide,
+  height: SlotSide,
+  older: Scale,
+  newer: Scale,
+) {
+  copies = [older, newer].map(scale => still(show, 640 * scale, 360 * scale))
+  expect picked(copies, width: width, height: height) == 1
+}
+
+// A square keeps this many thousandths of an image that's this high and 1000 wide.
+type Height = Int where 975 <= it <= 1000
+
+test "the newest image that keeps at least 99% of the best share wins" (heights: List<Height>) {
+  best = heights.max() else return
+  expect picked(heights.map(height => still(show, 1000, height)), width: 50, height: 50)
+    == heights.find_last_where(height => 100 * height >= 99 * best)
+}

@@ -1,7 +1,7 @@
 # Notes
 
 ## Open questions
-- **Should a pixel of rounding decide between two images?** It does. For a 1024 by 300 slot, a 1920 by 1080 image beats a newer copy of 3840 by 2160, which wins at 1280 by 720. So to replace an image, delete the old one. The alternative is to treat shares that are that close as equal.
+None.
 
 ## Rules that must always hold
 1. A crop lies within the image, and has the slot's shape.
@@ -14,6 +14,7 @@
 8. An amendment or a deletion that was acknowledged stays in force, even after a crash.
 9. An edit or a deletion that names a tag takes effect only on the details that the tag stood for, even when two arrive at once.
 10. No license that's entered names a country outside the list in src/countries.stet.
+11. Within a subject, the newest usable image that keeps at least 99% of the best share wins.
 
 ## Other rules
 - Shows, seasons and episodes aren't registered. An episode that has no artwork gets its season's, whether or not it exists.
@@ -25,7 +26,7 @@
 - A slot has at most one text area.
 - A pick is always for today, by the server's clock, and mustn't be cached. The page server is trusted to name the viewer's country.
 - Artwork with no licenses is kept but never offered.
-- Among one subject's usable images, the one whose crop keeps the largest share of it wins. Of equals, the newest wins. Amending artwork or repeating its upload doesn't make it newer.
+- Amending artwork or repeating its upload doesn't make it newer.
 - A crop is the largest that's valid. It's centered as nearly as it can be on the smallest box around the protected rectangles, or on the image if there are none.
 - A protected rectangle may touch the edge of the crop or of the text. For a margin, draw it larger.
 - A protected rectangle has no least size. Beware that hundreds of huge images with many rectangles of a few pixels, under text that comes within a few pixels of the slot's edge, can make a pick take 18 s. After 30 s it gets 504.

@@ -31,6 +31,8 @@ A page server asks for a 20 by 20 picture whose left half will be under text:
 
 `file` is the path of the untouched original, and `crop` is the part of it to scale down into the slot. `text` is optional, and is `x,y,width,height` in the slot's pixels. Coordinates start at the top left. If nothing fits, the reply is 404 with the error `no_picture`. A parameter that's misspelled gets 400.
 
+An episode's usable artwork beats its season's, which beats its show's. Among one subject's usable images, the service finds the largest share of an image that a crop keeps. Every image that keeps at least 99% of that share counts as equal, and the newest of those wins. Crops are whole pixels, so rounding can still decide between very small crops, with a side of about 100 pixels or less.
+
 | Route | Who | What it does |
 |-|-|-|
 | `GET /picture` | Both roles | Picks a picture. Leave out `episode`, or `season` too, for a season's or a show's page |
@@ -56,7 +58,7 @@ For any stored artwork, and any slot, country and day, the picker's answer obeys
 - It's the largest such crop of that image. No other of its size is centered more nearly on the protected rectangles, or on the image if there are none.
 - The image belongs to that episode, its season or its show, and one of its licenses covers both the country and the day.
 - If any of that artwork is licensed and has such a crop, a picture is picked. An episode's beats its season's, and a season's beats its show's.
-- Among one subject's usable images, the one whose crop keeps the largest share wins, and of equals the one with the greatest id. That a later upload gets a greater id is only tested.
+- Among one subject's usable images, the winner's crop keeps at least 99% of the largest share that any crop keeps, and no image with a greater id has a crop that does. That a later upload gets a greater id is only tested.
 
 Of the routes:
 

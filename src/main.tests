@@ -301,10 +301,13 @@ test "only uploading anew makes artwork newer, and being newer only breaks a tie
     again = add(Draft {})
     expect ask().text_at("id") == again
 
-    // This is one column wider, so a square keeps less of it, and a banner of its shape keeps more.
-    wider = add(Draft { width: 1921 })
+    // This is over 1% wider, so a square keeps less of it, and a banner of its shape keeps more.
+    wider = add(Draft { width: 1940 })
     expect ask().text_at("id") == again
-    expect ask("width=1921&height=1080").text_at("id") == wider
+    expect ask("width=1940&height=1080").text_at("id") == wider
+
+    barely_wider = add(Draft { width: 1939 })
+    expect ask().text_at("id") == barely_wider
   })
 }
 
@@ -320,6 +323,28 @@ test "a pixel of rounding doesn't let an old image beat its larger copy" with sc
       expect reply.text_at("id") == newer
       expect reply.int_at("crop.width") == width and reply.int_at("crop.height") == height
     }
+  })
+}
+
+test "the 99% is of the best share among the images that are usable" with scenarios {
+  with_server(() => {
+    ids = [(100, 100), (100, 99), (200, 197)].map(((width, height)) => {
+      add(Draft { subject: show, width, height, protected: "" })
+    })
+
+    expect ask("width=50&height=50").text_at("id") == ids[1]
+    expect Change.withdraw_license.send(ids[0], designer()).status() == 200
+    expect ask("width=50&height=50").text_at("id") == ids[2]
+  })
+}
+
+test "a season's newer artwork doesn't beat an episode's by keeping more" with scenarios {
+  with_server(() => {
+    id = add(Draft { width: 200, height: 100, protected: "" })
+    _ = add(Draft { subject: show + `,"season":2`, width: 100, height: 100, protected: "" })
+    reply = ask("width=50&height=50")
+    expect reply.text_at("id") == id
+    expect reply.json_at("crop") == `{"x":50,"y":0,"width":100,"height":100}`
   })
 }
 
@@ -945,12 +970,14 @@ table Owner   | details: Str                             | source: Str {
   of_neighbor | `"show":"harbor","season":5,"episode":2` | "episode"
 }
 
-// `kept` is the percentage of the image that's in its largest square.
-table Shape | width: Int | height: Int | kept: Int {
-  wide      | 180        | 90          | 50
-  tall      | 100        | 200         | 50
-  square    | 120        | 120         | 100
-  too_small | 89         | 89          | 100
+// `kept` is how many thousandths of the image are in its largest square.
+table Shape   | width: Int | height: Int | kept: Int {
+  wide        | 180        | 90          | 500
+  tall        | 100        | 200         | 500
+  square      | 120        | 120         | 1000
+  near_square | 200        | 198         | 990
+  less_square | 394        | 400         | 985
+  too_small   | 89         | 89          | 1000
 }
 
 // The days are in March.
@@ -1045,8 +1072,8 @@ fn Model.pick(self, country: Str) -> ModelArtwork? {
         and (artwork.shape is :square or not artwork.is_all_title)
     })
 
-    // The sort is stable, so the last of equals is the newest.
-    if usable.sorted_by(artwork => artwork.shape.kept).last() is some(best) { return best }
+    most = usable.map(artwork => artwork.shape.kept).max() else continue
+    return usable.last_where(artwork => 100 * artwork.shape.kept >= 99 * most)
   }
 
   none

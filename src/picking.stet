@@ -33,15 +33,6 @@ spec fn is_sound(choice: Pick, state: State, wanted: Wanted) -> Bool {
     and is_best_centered(choice.crop, choice.artwork.composition, wanted.slot)
 }
 
-// Whether the choice keeps a larger share of its image than `crop` does of the other, or the same
-// share and is no older. The fractions are multiplied out, and a later upload has a greater id.
-spec fn ranks_as_high(choice: Pick, id: Text, other: Artwork, crop: Rect) -> Bool {
-  (ours, theirs) = (choice.artwork.composition.size, other.composition.size)
-  our_share = (choice.crop.width * choice.crop.height) * (theirs.width * theirs.height)
-  their_share = (crop.width * crop.height) * (ours.width * ours.height)
-  our_share > their_share or (our_share == their_share and choice.id >= id)
-}
-
 // Whether this is any usable crop of any of the subject's own artwork.
 spec fn competes(rival: Pick, subject: Subject, state: State, wanted: Wanted) -> Bool {
   state.artwork.row(rival.id) == rival.artwork
@@ -71,14 +62,6 @@ spec fn is_best_of_its_subject(choice: Pick, state: State, wanted: Wanted) -> Bo
     if competes(rival, choice.artwork.subject, state, wanted)
         and is_near_best(rival, state, wanted) {
       rival.id <= choice.id
-    }
-  }
-}
-
-spec fn is_best_among(choice: Pick, candidates: [(Text, Artwork)], wanted: Wanted) -> Bool {
-  every (id, other) in candidates {
-    every crop: Rect {
-      if is_usable(other, crop, wanted) { ranks_as_high(choice, id, other, crop) }
     }
   }
 }
@@ -116,7 +99,7 @@ pub fn pick(state: State, wanted: Wanted) -> Pick? {
   }
 }
 
-// Of one subject's own artwork, returns the one that's cropped least, or the newest of those.
+// Of one subject's own artwork, returns the newest that's cropped about as little as any.
 fn best_of(state: State, subject: Subject, wanted: Wanted) -> Pick? {
   claim if result is some(choice) {
     is_sound(choice, state, wanted) and choice.artwork.subject == subject
@@ -132,63 +115,112 @@ fn best_of(state: State, subject: Subject, wanted: Wanted) -> Pick? {
     }
   }
 
-  best_among(state.artwork_of(subject), wanted)
+  picks = largest_crops(state, subject, wanted)
+  choice = try newest_near_best(picks)
+  proof largest_crops_decide(choice, picks, state, wanted)
+  choice
 }
 
-fn best_among(candidates: [(Text, Artwork)], wanted: Wanted) -> Pick? {
-  // The oldest comes first.
-  proved require every j in 0..candidates.size {
-    every i in 0..j { candidates[i].0 < candidates[j].0 }
-  }
+// Returns the largest crop of each of the subject's usable images, oldest first.
+fn largest_crops(state: State, subject: Subject, wanted: Wanted) -> List<Pick> {
+  claim are_largest_crops(result, subject, state, wanted)
+  claim is_oldest_first(result)
 
-  claim if result is some(choice) { is_best_among(choice, candidates, wanted) }
-  claim if result is some(choice) {
-    candidates.has((choice.id, choice.artwork))
-      and is_usable(choice.artwork, choice.crop, wanted)
-      and has_largest_crop(choice, wanted.slot)
-      and is_best_centered(choice.crop, choice.artwork.composition, wanted.slot)
-  }
-
-  claim if result is none {
-    every candidate in candidates {
-      every crop: Rect { not is_usable(candidate.1, crop, wanted) }
+  candidates = state.artwork_of(subject)
+  spec stored = candidates
+  var picks = List<Pick>()
+  for done, (id, artwork) in take candidates {
+    invariant is_oldest_first(picks)
+    invariant every choice in picks {
+      is_sound(choice, state, wanted) and stored[..done].has((choice.id, choice.artwork))
     }
-  }
 
-  var best: Pick? = none
-  for done, (id, artwork) in candidates {
-    invariant if best is none {
-      every candidate in candidates[..done] {
-        every crop: Rect { not is_usable(candidate.1, crop, wanted) }
+    invariant every (earlier_id, earlier) in stored[..done] {
+      every crop: Rect {
+        if is_usable(earlier, crop, wanted) {
+          any choice in picks { choice.id == earlier_id }
+        }
       }
-    }
-
-    invariant if best is some(leader) {
-      candidates[..done].has((leader.id, leader.artwork))
-        and is_best_among(leader, candidates[..done], wanted)
     }
 
     if not licensing.allow(artwork.licenses, wanted.country, wanted.day) { continue }
     crop = cropping.find_crop(artwork.composition, wanted.slot) else continue
-    choice = Pick { id, artwork, crop }
-    if best is some(older) and older.keeps_more_than(choice) {
-      proof outranks_every_crop(older, choice, wanted)
-      continue
-    }
-
-    proof outranks_every_crop(choice, choice, wanted)
-    prove if best is not none { is_best_among(choice, candidates[..done], wanted) } by {
-      if best is some(older) { takes_the_lead(choice, older, candidates[..done], wanted) }
-    }
-
-    best = choice
+    picks.push(Pick { id, artwork, crop })
   }
 
-  best
+  picks
 }
 
-// Compares the shares of their images that two crops keep.
-fn Pick.keeps_more_than(self, other: Pick) -> Bool {
-  @crop.area() * other.artwork.composition.size.area()
-    > other.crop.area() * @artwork.composition.size.area()
+spec fn are_largest_crops(picks: [Pick], subject: Subject, state: State, wanted: Wanted) -> Bool {
+  are_sound = every choice in picks {
+    is_sound(choice, state, wanted) and choice.artwork.subject == subject
+  }
+
+  are_sound and every id: Text, crop: Rect {
+    if state.artwork.row(id) is some(other)
+        and other.subject == subject
+        and is_usable(other, crop, wanted) {
+      any choice in picks { choice.id == id }
+    }
+  }
+}
+
+spec fn is_oldest_first(picks: [Pick]) -> Bool {
+  every j in 0..picks.size {
+    every i in 0..j { picks[i].id < picks[j].id }
+  }
+}
+
+spec fn is_best_among(choice: Pick, picks: [Pick]) -> Bool {
+  picks.has(choice) and is_near_best_among(choice, picks) and every rival in picks {
+    if is_near_best_among(rival, picks) { rival.id <= choice.id }
+  }
+}
+
+spec fn is_near_best_among(choice: Pick, picks: [Pick]) -> Bool {
+  every rival in picks { share_reaches(choice, 99, rival) }
+}
+
+// Crops are whole pixels, so two sizes of one image seldom keep quite the same share. The best
+// share has to be found first, or a run of images, each near the one before, could drift from it.
+fn newest_near_best(picks: [Pick]) -> Pick? {
+  proved require is_oldest_first(picks)
+
+  claim if result is some(choice) { is_best_among(choice, picks) } else { picks.is_empty() }
+
+  best = try least_cropped(picks)
+  proof the_best_decides(best, picks)
+  picks.last_where(choice => choice.keeps_at_least(99, best))
+}
+
+fn least_cropped(picks: [Pick]) -> Pick? {
+  claim if result is some(best) {
+    picks.has(best) and every rival in picks { share_reaches(best, 100, rival) }
+  } else {
+    picks.is_empty()
+  }
+
+  if picks.is_empty() { return none }
+  var best = 0
+  for at, choice in picks {
+    invariant 0 <= best < picks.size
+    invariant every rival in picks[..at] { share_reaches(picks[best], 100, rival) }
+
+    if choice.keeps_at_least(100, picks[best]) {
+      proof reaches_all(choice, 100, picks[best], picks[..at])
+      best = at
+    }
+  }
+
+  picks[best]
+}
+
+// Whether this crop's share of its image is at least that percentage of the other's. For the
+// largest images, the products don't fit in an Int.
+fn Pick.keeps_at_least(self, percent: u8, other: Pick) -> Bool {
+  claim result == share_reaches(self, percent, other)
+
+  ours = i128(@crop.area() * other.artwork.composition.size.area())
+  theirs = i128(other.crop.area() * @artwork.composition.size.area())
+  100 * ours >= i128(percent) * theirs
 }

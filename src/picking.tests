@@ -98,3 +98,9 @@ test "the newest image that keeps at least 99% of the best share wins" (heights:
   expect picked(heights.map(height => still(show, 1000, height)), width: 50, height: 50)
     == heights.find_last_where(height => 100 * height >= 99 * best)
 }
+
+test "99% is compared exactly, even for the largest images" {
+  square = still(show, 30_000, 30_000)
+  expect picked([square, still(show, 30_000, 29_700)], width: 50, height: 50) == 1
+  expect picked([square, still(show, 30_000, 29_699)], width: 50, height: 50) == 0
+}

@@ -1,57 +1,94 @@
-// The steps that show that the best artwork so far stays ahead of all that came before it.
+// The steps that show that it's enough to compare each image's largest crop with the best of them.
 part of picking
 
-// What ranks as high as an image's largest crop does so for all of its crops.
-proof fn outranks_every_crop(choice: Pick, rival: Pick, wanted: Wanted) {
-  require has_largest_crop(rival, wanted.slot)
-  require ranks_as_high(choice, rival.id, rival.artwork, rival.crop)
+// A smaller crop of an image keeps a smaller share, so it can't change which image wins.
+proof fn largest_crops_decide(choice: Pick, picks: [Pick], state: State, wanted: Wanted) {
+  require are_largest_crops(picks, choice.artwork.subject, state, wanted)
+  require is_best_among(choice, picks)
 
-  claim every crop: Rect {
-    if is_usable(rival.artwork, crop, wanted) {
-      ranks_as_high(choice, rival.id, rival.artwork, crop)
-    }
-  }
-}
+  claim is_best_of_its_subject(choice, state, wanted)
 
-// What ranks as high as the best so far does so for all that came before.
-proof fn takes_the_lead(choice: Pick, leader: Pick, earlier: [(Text, Artwork)], wanted: Wanted) {
-  require is_best_among(leader, earlier, wanted)
-  require ranks_as_high(choice, leader.id, leader.artwork, leader.crop)
-
-  claim is_best_among(choice, earlier, wanted)
-
-  prove every (id, other) in earlier {
-    every crop: Rect {
-      if is_usable(other, crop, wanted) { ranks_as_high(choice, id, other, crop) }
+  prove every rival: Pick {
+    if competes(rival, choice.artwork.subject, state, wanted) {
+      share_reaches(choice, 99, rival)
+        and (rival.id <= choice.id or not is_near_best(rival, state, wanted))
     }
   } by {
-    ranking_is_transitive(choice, leader, id, other, crop)
+    if picks.first_where(it => it.id == rival.id) is some(largest) {
+      smaller_keeps_less(largest, rival, wanted)
+      shares_are_ordered(choice, 99, largest, rival)
+      prove if is_near_best(rival, state, wanted) { is_near_best_among(largest, picks) } by {
+        prove every other in picks { share_reaches(largest, 99, other) } by {
+          prove competes(other, rival.artwork.subject, state, wanted)
+          larger_reaches_too(largest, rival, other)
+        }
+      }
+    }
   }
 }
 
-proof fn ranking_is_transitive(first: Pick, second: Pick, id: Text, other: Artwork, crop: Rect) {
-  require ranks_as_high(first, second.id, second.artwork, second.crop)
-  require ranks_as_high(second, id, other, crop)
+proof fn smaller_keeps_less(largest: Pick, smaller: Pick, wanted: Wanted) {
+  require largest.artwork == smaller.artwork
+  require has_largest_crop(largest, wanted.slot)
+    and is_usable(smaller.artwork, smaller.crop, wanted)
 
-  claim ranks_as_high(first, id, other, crop)
+  claim share_reaches(largest, 100, smaller)
+}
 
-  (a, b, c) =
-    (first.artwork.composition.size, second.artwork.composition.size, other.composition.size)
+proof fn larger_reaches_too(first: Pick, second: Pick, third: Pick) {
+  require share_reaches(first, 100, second) and share_reaches(second, 99, third)
+
+  claim share_reaches(first, 99, third)
+
   fractions_are_ordered(
-    first.crop.width * first.crop.height,
-    a.width * a.height,
-    second.crop.width * second.crop.height,
-    b.width * b.height,
-    crop.width * crop.height,
-    c.width * c.height,
+    100 * first.crop.area(),
+    first.artwork.composition.size.area(),
+    100 * second.crop.area(),
+    second.artwork.composition.size.area(),
+    99 * third.crop.area(),
+    third.artwork.composition.size.area(),
   )
 }
 
-// If a/b >= c/d >= e/f, then a/b >= e/f, and those are equal only if all three are.
+proof fn the_best_decides(best: Pick, picks: [Pick]) {
+  require picks.has(best) and every rival in picks { share_reaches(best, 100, rival) }
+
+  claim every choice in picks {
+    share_reaches(choice, 99, best) == is_near_best_among(choice, picks)
+  } by {
+    if share_reaches(choice, 99, best) { reaches_all(choice, 99, best, picks) }
+  }
+}
+
+// What reaches some percentage of the best share reaches as much of every other.
+proof fn reaches_all(choice: Pick, percent: u8, best: Pick, picks: [Pick]) {
+  require share_reaches(choice, percent, best)
+  require every rival in picks { share_reaches(best, 100, rival) }
+
+  claim every rival in picks { share_reaches(choice, percent, rival) } by {
+    shares_are_ordered(choice, percent, best, rival)
+  }
+}
+
+proof fn shares_are_ordered(first: Pick, percent: u8, second: Pick, third: Pick) {
+  require share_reaches(first, percent, second) and share_reaches(second, 100, third)
+
+  claim share_reaches(first, percent, third)
+
+  fractions_are_ordered(
+    100 * first.crop.area(),
+    first.artwork.composition.size.area(),
+    percent * second.crop.area(),
+    second.artwork.composition.size.area(),
+    percent * third.crop.area(),
+    third.artwork.composition.size.area(),
+  )
+}
+
+// If a/b >= c/d >= e/f, then a/b >= e/f.
 proof fn fractions_are_ordered(a: Int, b: Int, c: Int, d: Int, e: Int, f: Int) {
   require b > 0 and d > 0 and f > 0
   require a * d >= c * b and c * f >= e * d
 
   claim a * f >= e * b
-  claim if a * f == e * b { a * d == c * b and c * f == e * d }
 }

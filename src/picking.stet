@@ -130,7 +130,6 @@ fn largest_crops(state: State, subject: Subject, wanted: Wanted) -> List<Pick> {
   spec stored = candidates
   var picks = List<Pick>()
   for done, (id, artwork) in take candidates {
-    invariant is_oldest_first(picks)
     invariant every choice in picks {
       is_sound(choice, state, wanted) and stored[..done].has((choice.id, choice.artwork))
     }
@@ -203,7 +202,6 @@ fn least_cropped(picks: [Pick]) -> Pick? {
   if picks.is_empty() { return none }
   var best = 0
   for at, choice in picks {
-    invariant 0 <= best < picks.size
     invariant every rival in picks[..at] { share_reaches(picks[best], 100, rival) }
 
     if choice.keeps_at_least(100, picks[best]) {

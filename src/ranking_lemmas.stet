@@ -19,7 +19,6 @@ proof fn largest_crops_decide(choice: Pick, picks: [Pick], state: State, wanted:
       shares_are_ordered(choice, 99, largest, rival)
       prove if is_near_best(rival, state, wanted) { is_near_best_among(largest, picks) } by {
         prove every other in picks { share_reaches(largest, 99, other) } by {
-          prove competes(other, rival.artwork.subject, state, wanted)
           larger_reaches_too(largest, rival, other)
         }
       }

@@ -74,6 +74,7 @@ The proofs start from a query that's already parsed and a caller whose role is k
 
 - Parsing requests, refusing names that a route doesn't read, writing replies and their cache headers, and which token has which role.
 - That a valid request is accepted, that an upload or an edit stores what was sent, and that the next pick is made from what's then stored. Generated runs of uploads, edits, deletions, restarts and days are compared with a plain list.
+- Looking a code up in the list of countries, that an unlisted one gets 400, and that older artwork with one still works.
 - That a page server can't use a designer's routes to read, and a stranger can only use `/healthz`.
 - That an acknowledged upload, withdrawn license, amended rectangle or deletion survives crashes, power losses and disk faults, that simultaneous edits of different details are both kept, and that an edit doesn't undo a deletion. Of two edits of the same list without `If-Match`, the later wins.
 - That an edit or a deletion that names a tag takes effect only on the details that the tag stood for, even when two arrive at once.

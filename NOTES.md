@@ -15,6 +15,10 @@ None.
 9. An edit or a deletion that names a tag takes effect only on the details that the tag stood for, even when two arrive at once.
 10. No license that's entered names a country outside the list in src/countries.stet.
 11. Within a subject, the newest usable image that keeps at least 99% of the best share wins.
+12. For each day, a forecast gives just the image, source and crop that a pick on that day would give from the same artwork, and a gap just where it would give none.
+13. Every reason in a forecast is true of its image on every day of its period.
+14. A forecast changes nothing, and only designers can get one.
+15. A forecast is worked out from the artwork as stored at one moment, and is never cut short.
 
 ## Other rules
 - Shows, seasons and episodes aren't registered. An episode that has no artwork gets its season's, whether or not it exists.
@@ -39,3 +43,7 @@ None.
 - `If-Match` is checked after 401, 403 and 404, and before an edit's body. A weak tag or an empty value never matches, and `*` only counts by itself. An edit or a deletion ignores other `If-` headers.
 - A JSON field, a query parameter or a part of an upload's form that the route doesn't read is refused with 400. That includes a parameter that's only there to get past a cache. `/healthz` ignores its query.
 - The limits are 30,000 pixels a side, 64 MiB an upload, 64 protected rectangles and 50 licenses an image, 300 countries a license, and 200 images a subject. A designer may store 100 GiB (then 403) in 100,000 files (then 507).
+- A forecast takes 1 to 100 pages, 1 to 20 slots and 1 to 366 days, in at most 10,000 combinations of page, slot and country. Its reply holds at most 200,000 periods and `passed_over` entries, and rows that `only_gaps` leaves out don't count.
+- A forecast refuses `null` for an optional field, as a pick refuses a blank parameter.
+- A forecast's `without` may repeat an id, and may name artwork of the show that none of its pages searches.
+- A forecast that's refused for a repeat names the later entry, as in `pages[1]`, `slots[1].name` or `countries[1]`. A range that's backward or too long names `through`.

@@ -6,12 +6,15 @@ import ./crop_rules { is_best_centered, is_valid_crop }
 import ./cropping
 import ./geometry { Dimensions, Rect, Slot }
 import ./licensing { Country, is_licensed }
+import ./ranking { Share, is_best_among, is_near_best_among, reaches }
 import ./state { Artwork, State }
 import ./subjects { Subject }
 
 pub data Wanted { subject: Subject, slot: Slot, country: Country, day: Date }
 
 pub data Pick { id: Text, artwork: Artwork, crop: Rect }
+
+fn Pick.share(self) -> Share { Share(@crop, @artwork.composition.size) }
 
 spec fn is_usable(artwork: Artwork, crop: Rect, wanted: Wanted) -> Bool {
   is_licensed(artwork.licenses, wanted.country, wanted.day)
@@ -116,9 +119,10 @@ fn best_of(state: State, subject: Subject, wanted: Wanted) -> Pick? {
   }
 
   picks = largest_crops(state, subject, wanted)
-  choice = try newest_near_best(picks)
-  proof largest_crops_decide(choice, picks, state, wanted)
-  choice
+  shares = picks.map(choice => choice.share())
+  at = try ranking.newest_near_best(shares)
+  proof largest_crops_decide(at, picks, shares, subject, state, wanted)
+  picks[at]
 }
 
 // Returns the largest crop of each of the subject's usable images, oldest first.
@@ -168,57 +172,4 @@ spec fn is_oldest_first(picks: [Pick]) -> Bool {
   every j in 0..picks.size {
     every i in 0..j { picks[i].id < picks[j].id }
   }
-}
-
-spec fn is_best_among(choice: Pick, picks: [Pick]) -> Bool {
-  picks.has(choice) and is_near_best_among(choice, picks) and every rival in picks {
-    if is_near_best_among(rival, picks) { rival.id <= choice.id }
-  }
-}
-
-spec fn is_near_best_among(choice: Pick, picks: [Pick]) -> Bool {
-  every rival in picks { share_reaches(choice, 99, rival) }
-}
-
-// Crops are whole pixels, so two sizes of one image seldom keep quite the same share. The best
-// share has to be found first, or a run of images, each near the one before, could drift from it.
-fn newest_near_best(picks: [Pick]) -> Pick? {
-  proved require is_oldest_first(picks)
-
-  claim if result is some(choice) { is_best_among(choice, picks) } else { picks.is_empty() }
-
-  best = try least_cropped(picks)
-  proof the_best_decides(best, picks)
-  picks.last_where(choice => choice.keeps_at_least(99, best))
-}
-
-fn least_cropped(picks: [Pick]) -> Pick? {
-  claim if result is some(best) {
-    picks.has(best) and every rival in picks { share_reaches(best, 100, rival) }
-  } else {
-    picks.is_empty()
-  }
-
-  if picks.is_empty() { return none }
-  var best = 0
-  for at, choice in picks {
-    invariant every rival in picks[..at] { share_reaches(picks[best], 100, rival) }
-
-    if choice.keeps_at_least(100, picks[best]) {
-      proof reaches_all(choice, 100, picks[best], picks[..at])
-      best = at
-    }
-  }
-
-  picks[best]
-}
-
-// Whether this crop's share of its image is at least that percentage of the other's. For the
-// largest images, the products don't fit in an Int.
-fn Pick.keeps_at_least(self, percent: u8, other: Pick) -> Bool {
-  claim result == share_reaches(self, percent, other)
-
-  ours = i128(@crop.area() * other.artwork.composition.size.area())
-  theirs = i128(other.crop.area() * @artwork.composition.size.area())
-  100 * ours >= i128(percent) * theirs
 }

@@ -10,7 +10,7 @@ import ./geometry { Dimensions, Length, Offset, Rect, Slot }
 import ./licensing { Country, is_licensed }
 import ./picking { Pick, Wanted }
 import ./state { State, database }
-import ./subjects { Number, ShowName }
+import ./subjects { Number, ShowName, Source }
 
 pub fn add_routes(edit router: http.Router<Text>) {
   router.read("GET /picture", picture)
@@ -39,8 +39,6 @@ data PictureResponse is Json {
   height: Int,
   crop: Rect,
 }
-
-type Source = episode | season | show
 
 spec fn is_asked_by(wanted: Wanted, query: PictureQuery) -> Bool {
   (subject, slot) = (wanted.subject, wanted.slot)
@@ -130,16 +128,9 @@ fn parse_rect(text: Str) -> Rect? {
 
 fn describe(choice: Pick, country: Country) -> PictureResponse {
   Pick { id, artwork, crop } = choice
-  subject = artwork.subject
   PictureResponse {
     id,
-    source: if subject.episode is not none {
-      :episode
-    } else if subject.season is not none {
-      :season
-    } else {
-      :show
-    },
+    source: artwork.subject.source(),
     file: "/artwork/{id}/file?country={country}",
     media_type: artwork.format.media_type,
     width: artwork.composition.size.width,

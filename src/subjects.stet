@@ -31,6 +31,19 @@ pub fn Subject.parent(self) -> Subject? {
   none
 }
 
+// The subjects that a pick for this one searches, in order.
+pub fn Subject.lineage(self) -> List<Subject> {
+  parent = @parent() else return [self]
+  show = parent.parent() else return [self, parent]
+  [self, parent, show]
+}
+
+pub type Source = episode | season | show
+
+pub fn Subject.source(self) -> Source {
+  if @episode is not none { :episode } else if @season is not none { :season } else { :show }
+}
+
 // Whether `other` is this subject, or one of its seasons or episodes.
 pub spec fn Subject.includes(self, other: Subject) -> Bool {
   @show == other.show

@@ -8,6 +8,7 @@ import server/http
 import server/saved_state
 import ./access { Callers }
 import ./artwork_routes
+import ./forecast_routes
 import ./picture_routes
 import ./query_names { KnownNamesOnly }
 import ./state { database, designer_role }
@@ -17,6 +18,7 @@ const bytes_per_designer = 100 << 30
 fn add_routes(edit router: http.Router<Text>) {
   artwork_routes.add_routes(edit router)
   picture_routes.add_routes(edit router)
+  forecast_routes.add_routes(edit router)
   router.health("/healthz", () => true)
 }
 

@@ -8,6 +8,7 @@ import server/request_search
 import server/rules
 import server/scenarios { Reply, TestClient, anonymous, as_user, move_clock, power_loss, start }
 import server/store
+import ./countries { is_listed }
 import ./geometry { Composition, Dimensions }
 import ./licensing { License }
 import ./state { Artwork, ArtworkIndexes }
@@ -1114,6 +1115,229 @@ test "the server agrees with a plain list of artwork" (steps: Steps) with scenar
   })
 }
 
+const square_slot = `{"name":"a","width":50,"height":50}`
+const episode_page = `{"season":2,"episode":5}`
+
+// What a designer sends for a forecast, with each part as JSON.
+data Inquiry {
+  subject: Str = show,
+  pages: Str = `{}`,
+  slots: Str = square_slot,
+  countries: Str = `"US"`,
+  from: Str = "2027-03-01",
+  through: Str = "2027-03-31",
+  more: Str = "",
+}
+
+fn Inquiry.json(self) -> Text {
+  lists = "\"pages\":[{@pages}],\"slots\":[{@slots}],\"countries\":[{@countries}]"
+  "\{{@subject},{lists},\"from\":\"{@from}\",\"through\":\"{@through}\"{@more}}"
+}
+
+fn forecast(inquiry: Inquiry) -> Reply { designer().post("/forecast", inquiry.json()) }
+
+// Returns a line for each row, such as "1-4 S, E not_licensed; 5-31 E". Each id is given the letter
+// at its position.
+fn outline(reply: Reply, ids: [Text], letters: Str) -> List<Text> {
+  List.filled_by(reply.int_at("rows.size"), row => {
+    periods = "rows.{row}.periods"
+    var line = List
+      .filled_by(reply.int_at("{periods}.size"), at => outline_period(reply, "{periods}.{at}"))
+      .join("; ")
+    for at, id in ids { line = line.replace(id, letters[at..at + 1]) }
+    line
+  })
+}
+
+fn outline_period(reply: Reply, path: Str) -> Text {
+  days = ["from", "through"].map(
+    end => reply.text_at("{path}.{end}").replace("2027-03-0", "").replace("2027-03-", "")
+  )
+  picture = if reply.json_at("{path}.picture") == "null" {
+    "gap"
+  } else {
+    reply.text_at("{path}.picture.id")
+  }
+
+  var line = "{days.join("-")} {picture}"
+  for at in 0..reply.int_at("{path}.passed_over.size") {
+    entry = "{path}.passed_over.{at}"
+    line += ", {reply.text_at("{entry}.id")} {reply.text_at("{entry}.reason")}"
+  }
+
+  line
+}
+
+const still = Draft { subject: show, width: 100, height: 100, protected: "" }
+
+fn us_between(from: Int, through: Int) -> Text {
+  "\{\"countries\":[\"US\"],\"from\":\"2027-03-{from.zero_pad(2)}\",\"through\":\"2027-03-{through.zero_pad(2)}\"}"
+}
+
+// Adds the show's S, the season's N and the episode's E, each licensed for less of March.
+fn add_nested_artwork() -> List<Text> {
+  [
+    add(Draft { ..still, license: us_between(1, 20) }),
+    add(Draft { ..still, subject: show + `,"season":2`, license: us_between(5, 15) }),
+    add(Draft { ..still, subject: episode, width: 200, license: us_between(10, 12) }),
+  ]
+}
+
+test "a forecast follows an episode's page as licenses begin and end" with scenarios {
+  with_server(() => {
+    ids = add_nested_artwork()
+    reply = forecast(Inquiry { pages: episode_page })
+    expect outline(reply, ids, "SNE") == [
+      [
+        "1-4 S, E not_licensed, N not_licensed",
+        "5-9 N, E not_licensed",
+        "10-12 E",
+        "13-15 N, E not_licensed",
+        "16-20 S, E not_licensed, N not_licensed",
+        "21-31 gap, E not_licensed, N not_licensed, S not_licensed",
+      ].join("; "),
+    ]
+
+    expect [0, 1, 2].map(at => reply.text_at("rows.0.periods.{at}.picture.source"))
+      == ["show", "season", "episode"]
+    crop = `{"x":50,"y":0,"width":100,"height":100}`
+    expect reply.json_at("rows.0.periods.2.picture")
+      == "\{\"id\":\"{ids[2]}\",\"source\":\"episode\",\"crop\":{crop}}"
+  })
+}
+
+test "a forecast's rows are by page, then slot, then country, each as given" with scenarios {
+  with_server(() => {
+    ids = add_nested_artwork()
+    pages = [`{"season":2}`, `{}`, `{"season":3,"episode":1}`]
+    (all_pages, slots) = (pages.join(","), "{square_slot.replace(`"a"`, `"b"`)},{square_slot}")
+    inquiry = Inquiry { pages: all_pages, slots, countries: `"US","GB"` }
+    reply = forecast(inquiry)
+    for at in 0..12 {
+      expect reply.json_at("rows.{at}.page") == pages[at / 4]
+      expect reply.text_at("rows.{at}.slot") == ["b", "a"][at / 2 % 2]
+      expect reply.text_at("rows.{at}.country") == ["US", "GB"][at % 2]
+    }
+
+    rows = outline(reply, ids, "SNE").map(row => row.replace(" not_licensed", ""))
+    expect rows.size == 12 and not reply.contains(ids[2])
+    expect rows[0] == "1-4 S, N; 5-15 N; 16-20 S, N; 21-31 gap, N, S" and rows[11] == "1-31 gap, S"
+    expect outline(forecast(Inquiry { ..inquiry, subject: `"show":"bare"` }), [], "")
+      == List.filled(12, "1-31 gap")
+  })
+}
+
+test "a forecast gives each image's first reason, newest first" with scenarios {
+  with_server(() => {
+    ids = [
+      add(Draft { ..still, width: 49, license: "" }),
+      add(Draft { ..still, width: 200, protected: `{"x":0,"y":0,"width":150,"height":10}` }),
+      add(Draft { ..still, protected: `{"x":0,"y":0,"width":10,"height":10}` }),
+      add(Draft { ..still, license: license_for("GB") }),
+    ]
+
+    slots = `{"name":"a","width":50,"height":50,"text":{"x":0,"y":0,"width":25,"height":50}}`
+    expect outline(forecast(Inquiry { slots, countries: `"US","GB"` }), ids, "ABCD")
+      == ["1-31 gap, D not_licensed, C under_text, B cuts_protected, A too_small", "1-31 D"]
+  })
+}
+
+test "a forecast's picture changes when the best share does, as a pick's does" with scenarios {
+  with_server(() => {
+    ids = [
+      add(Draft { ..still, license: us_between(1, 10) }),
+      add(Draft { ..still, height: 99 }),
+      add(Draft { ..still, width: 200, height: 197, license: us_between(1, 20) }),
+    ]
+
+    reply = forecast(Inquiry {})
+    expect outline(reply, ids, "ABC") == ["1-10 B; 11-20 C; 21-31 B"]
+    for day in 0..31 {
+      picked = ask("width=50&height=50")
+      for name in ["id", "source", "crop"] {
+        expect picked.json_at(name)
+          == reply.json_at("rows.0.periods.{min(day / 10, 2)}.picture.{name}")
+      }
+
+      move_clock(24h)
+    }
+
+    // The month is now in the past.
+    expect forecast(Inquiry {}).body == reply.body
+  })
+}
+
+test "only a designer may have a forecast, and a pick still can't name a day" with scenarios {
+  with_server(() => {
+    expect page_server().post("/forecast", Inquiry {}.json()).status() == 403
+    expect anonymous().post("/forecast", Inquiry {}.json()).status() == 401
+    expect is_refused_for(ask("width=50&height=50&day=2027-03-02"), "day")
+  })
+}
+
+test "a forecast with a mistake is refused, and the reply says where it is" with scenarios {
+  with_server(() => {
+    slots =
+      square_slot + `,{"name":"b","width":9,"height":9,"text":{"x":0,"y":0,"width":9,"height":9}}`
+    valid = Inquiry { pages: `{},{"season":2}`, slots, countries: `"US","GB"` }.json()
+    expect designer().post("/forecast", valid).status() == 200
+    for (right, wrong, field) in [
+      (`"harbor"`, `"Harbor"`, "show"),
+      (`"show"`, `"day":1,"show"`, "day"),
+      (`"season":2`, `"episode":2`, "pages[1]"),
+      (`"season":2`, "", "pages[1]"),
+      (`"season":2`, `"season":-1`, "pages[1].season"),
+      (`"season":2`, `"season":null`, "pages[1].season"),
+      (`"season":2`, `"seasn":2`, "pages[1].seasn"),
+      (`"b"`, `"a"`, "slots[1].name"),
+      (`"b"`, `"B"`, "slots[1].name"),
+      (`"width":50`, `"width":0`, "slots[0].width"),
+      (`"width":50`, `"width":50,"text":null`, "slots[0].text"),
+      (`"text"`, `"txt"`, "slots[1].txt"),
+      (`"x":0`, `"x":1`, "slots[1].text"),
+      (`"x":0`, `"x":0,"z":0`, "slots[1].text.z"),
+      (`"GB"`, `"UK"`, "countries[1]"),
+      (`"GB"`, `"US"`, "countries[1]"),
+      ("03-01", "02-29", "from"),
+      ("03-31", "02-28", "through"),
+    ] {
+      expect is_refused_for(designer().post("/forecast", valid.replace(right, wrong)), field)
+    }
+  })
+}
+
+fn seasons(count: Size) -> Text { List.filled_by(count, at => "\{\"season\":{at}}").join(",") }
+
+fn square_slots(count: Size) -> Text {
+  List.filled_by(count, at => square_slot.replace(`"a"`, "\"{at}\"")).join(",")
+}
+
+fn first_countries(count: Size) -> Text {
+  pairs = List.filled_by(26 * 26, at => "{Char(u8(65 + at / 26))}{Char(u8(65 + at % 26))}")
+  pairs.filter(code => is_listed(code))[..count].map(code => "\"{code}\"").join(",")
+}
+
+test "a forecast may reach each limit, but not pass it" with scenarios {
+  with_server(() => {
+    for (past, status) in [(0, 200), (1, 400)] {
+      expect forecast(Inquiry { pages: seasons(1 - past) }).status() == status
+      expect forecast(Inquiry { pages: seasons(100 + past) }).status() == status
+      expect forecast(Inquiry { slots: square_slots(1 - past) }).status() == status
+      expect forecast(Inquiry { slots: square_slots(20 + past) }).status() == status
+      expect forecast(Inquiry { countries: first_countries(1 - past) }).status() == status
+      expect forecast(Inquiry { pages: seasons(100), countries: first_countries(100 + past) })
+          .status()
+        == status
+      expect forecast(Inquiry { from: ["2027-03-31", "2027-04-01"][past] }).status() == status
+      expect forecast(Inquiry { from: "2028-01-01", through: ["2028-12-31", "2029-01-01"][past] })
+          .status()
+        == status
+    }
+
+    expect forecast(Inquiry { countries: first_countries(250) }).int_at("rows.size") == 250
+  })
+}
+
 // Each route, with a request that it accepts.
 table Route | method: Str | target: Str                                        | status: Int {
   pick      | "GET"       | "/picture?show=harbor&country=US&width=9&height=9" | 200
@@ -1124,6 +1348,7 @@ table Route | method: Str | target: Str                                        |
   original  | "GET"       | "/artwork/ID/original?"                            | 200
   amend     | "PATCH"     | "/artwork/ID?"                                     | 200
   delete    | "DELETE"    | "/artwork/ID?"                                     | 204
+  forecast  | "POST"      | "/forecast?"                                       | 200
 }
 
 // The query parameters that README.md gives each route.
@@ -1139,6 +1364,7 @@ fn Route.send(self, id: Str, more_query: Str) -> Reply {
   match self {
     :upload => send_form(designer(), form_of(Draft {}.details(), Draft {}.image()), target)
     :amend => designer().patch(target, `{"licenses":[]}`)
+    :forecast => designer().post(target, Inquiry {}.json())
     else => designer().call(@method, target, "")
   }
 }
@@ -1211,6 +1437,12 @@ fn set_up_network(name: Str) -> Customer {
   picture = page_server().get("/picture?show={name}&country=US&width=30&height=30&text=0,25,30,5")
   _ = page_server().get(picture.text_at("file"))
   _ = designer().patch("/artwork/{id}", `{"protected":[]}`)
+  _ = forecast(Inquiry {
+    subject: "\"show\":\"{name}\"",
+    pages: episode_page,
+    countries: `"US","GB"`,
+  })
+
   Customer {
     people: [designer(), page_server()],
     refused: [(page_server(), "/* except /picture /artwork/:id/file /healthz")],

@@ -1,0 +1,97 @@
+// The route by which designers see what pages will show.
+import error
+import json { Json }
+import time { Date }
+import server/http { Request, Response, Staff }
+import server/verbs { Verbs }
+import ./calendars { Days }
+import ./forecasting { NamedSlot, Page, Question, Row }
+import ./geometry { Dimensions, Length, Rect, Slot }
+import ./licensing { Country, ListedCountry }
+import ./state { database }
+import ./subjects { ShowName }
+
+const max_pages = 100
+const max_slots = 20
+const max_combinations = 10_000
+const max_days = 366
+
+pub fn add_routes(edit router: http.Router<Text>) { router.read("POST /forecast", forecast) }
+
+data SlotRequest { name: ShowName, width: Length, height: Length, text: Rect? }
+
+// A null is refused, as a pick's blank `text=` is.
+SlotRequest is Json { null_is_none = false }
+
+data ForecastRequest is Json {
+  show: ShowName,
+  pages: List<Page> where 1 <= it.size <= max_pages,
+  slots: List<SlotRequest> where 1 <= it.size <= max_slots,
+  countries: List<ListedCountry> where it.size >= 1,
+  from: Date,
+  through: Date,
+}
+
+data ForecastResponse is Json { rows: List<Row> }
+
+fn forecast(_: Staff<Text>, request: Request, sent: ForecastRequest) -> Response {
+  question = read_question(sent)
+
+  // The reply is written in here too, since a large one would hold up the picks on this core.
+  database.read(request, state => {
+    http.json_of(200, ForecastResponse { rows: forecasting.forecast(state, question) })
+  })
+}
+
+fn read_question(sent: ForecastRequest) -> Question {
+  if first_repeat(sent.pages) is some(at) { fail bad_field("pages[{at}]", "is repeated") }
+  if first_repeat(sent.slots.map(slot => slot.name)) is some(at) {
+    fail bad_field("slots[{at}].name", "is repeated")
+  }
+
+  if first_repeat(sent.countries) is some(at) { fail bad_field("countries[{at}]", "is repeated") }
+  if sent.pages.size * sent.slots.size * sent.countries.size > max_combinations {
+    fail error.bad_request(
+      "pages, slots and countries may make {max_combinations} combinations at most"
+    )
+  }
+
+  Question {
+    show: sent.show,
+    pages: sent.pages,
+    slots: List.filled_by(sent.slots.size, at => read_slot(sent.slots[at], at)),
+    countries: sent.countries.map(code => Country(code)),
+    days: read_days(sent.from, sent.through),
+  }
+}
+
+fn read_slot(sent: SlotRequest, at: Int) -> NamedSlot {
+  size = Dimensions { width: sent.width, height: sent.height }
+  if sent.text is some(area) and not size.holds(area) {
+    fail bad_field("slots[{at}].text", "must lie within the slot")
+  }
+
+  NamedSlot { name: sent.name, slot: Slot { size, text: sent.text } }
+}
+
+fn read_days(from: Date, through: Date) -> Days {
+  if through < from { fail bad_field("through", "can't be before the first day") }
+  days = Days { from, through }
+  if days.count() > max_days {
+    fail bad_field("through", "makes a range of over {max_days} days")
+  }
+
+  days
+}
+
+fn first_repeat<T: Equal>(items: [T]) -> Int? {
+  for at, item in items {
+    if items[..at].has(item) { return at }
+  }
+
+  none
+}
+
+fn bad_field(name: Str, problem: error.Sentence) -> error.Error {
+  error.with_field(error.bad_request(problem), name)
+}

@@ -8,7 +8,7 @@ import ./calendars { Days }
 import ./forecasting { NamedSlot, Page, Question, Row }
 import ./geometry { Dimensions, Length, Rect, Slot }
 import ./licensing { Country, ListedCountry }
-import ./state { database }
+import ./state { State, database }
 import ./subjects { ShowName }
 
 const max_pages = 100
@@ -30,6 +30,8 @@ data ForecastRequest is Json {
   countries: List<ListedCountry> where it.size >= 1,
   from: Date,
   through: Date,
+  without: List<Text> = [],
+  only_gaps: Bool = false,
 }
 
 data ForecastResponse is Json { rows: List<Row> }
@@ -39,8 +41,23 @@ fn forecast(_: Staff<Text>, request: Request, sent: ForecastRequest) -> Response
 
   // The reply is written in here too, since a large one would hold up the picks on this core.
   database.read(request, state => {
-    http.json_of(200, ForecastResponse { rows: forecasting.forecast(state, question) })
+    trial = as_if_deleted(state, sent.show, sent.without)
+    http.json_of(200, ForecastResponse { rows: forecasting.forecast(trial, question) })
   })
+}
+
+// Returns a copy of the state, which shares its rows and is never saved.
+fn as_if_deleted(state: State, show: ShowName, ids: [Text]) -> State {
+  var trial = copy state
+  for at, id in ids {
+    if state.artwork.get(id)?.subject.show != show {
+      fail bad_field("without[{at}]", "isn't artwork of this show")
+    }
+
+    trial.artwork.remove(id)
+  }
+
+  trial
 }
 
 fn read_question(sent: ForecastRequest) -> Question {
@@ -62,6 +79,7 @@ fn read_question(sent: ForecastRequest) -> Question {
     slots: List.filled_by(sent.slots.size, at => read_slot(sent.slots[at], at)),
     countries: sent.countries.map(code => Country(code)),
     days: read_days(sent.from, sent.through),
+    only_gaps: sent.only_gaps,
   }
 }
 

@@ -22,6 +22,7 @@ pub data Question {
   slots: List<NamedSlot>,
   countries: List<Country>,
   days: Days,
+  only_gaps: Bool = false,
 }
 
 fn Question.subject_of(self, page: Page) -> Subject {
@@ -51,8 +52,9 @@ pub fn forecast(state: State, question: Question) -> List<Row> {
 
     for slot, named in question.slots {
       for country, code in question.countries {
-        periods = spells(searched, slot, country, question.days)
-          .map(spell => explain(spell, searched, slot))
+        found = spells(searched, slot, country, question.days)
+        if question.only_gaps and found.all(spell => spell.choice is not none) { continue }
+        periods = found.map(spell => explain(spell, searched, slot))
         rows.push(Row { page, slot: named.name, country: code, periods })
       }
     }

@@ -90,5 +90,8 @@ test "a forecast agrees with a pick on each day, and its reasons hold on each" (
   sketches: Sketches,
 ) {
   state = small_world.state_of(sketches)
-  expect forecast(state, everything) == model_rows(state, everything)
+  rows = model_rows(state, everything)
+  expect forecast(state, everything) == rows
+  expect forecast(state, Question { ..everything, only_gaps: true })
+    == rows.filter(row => row.periods.any(period => period.picture is none))
 }

@@ -1,5 +1,6 @@
 // These tests run the real server on a simulated network, disk and clock.
 import codec
+import json
 import multipart
 import tasks
 import time { Date }
@@ -1267,6 +1268,79 @@ test "a forecast's picture changes when the best share does, as a pick's does" w
   })
 }
 
+fn without(ids: List<Text>) -> Text { ",\"without\":{json.encode(ids)}" }
+
+test "a forecast can treat artwork as deleted, and leaves it as it was" with scenarios {
+  with_server(() => {
+    ids = add_nested_artwork()
+    inquiry = Inquiry { pages: episode_page }
+    (before, tag) = (forecast(inquiry), designer().get("/artwork/{ids[1]}").header("etag"))
+    trial = forecast(Inquiry { ..inquiry, more: without([ids[1]]) })
+    expect outline(trial, ids, "SNE").map(row => row.replace(" not_licensed", ""))
+      == ["1-9 S, E; 10-12 E; 13-20 S, E; 21-31 gap, E, S"]
+    expect forecast(Inquiry { ..inquiry, more: without([ids[1], ids[1]]) }).body == trial.body
+
+    expect forecast(inquiry).body == before.body
+    restart()
+    expect designer().get("/artwork/{ids[1]}").header("etag") == tag
+
+    expect designer().delete("/artwork/{ids[1]}").status() == 204
+    expect forecast(inquiry).body == trial.body
+  })
+}
+
+test "a forecast can only do without its own show's artwork" with scenarios {
+  with_server(() => {
+    unsearched = add(Draft {})
+    expect forecast(Inquiry { more: without([unsearched]) }).status() == 200
+    for other in [
+      add(Draft { subject: `"show":"harbor-nights"` }),
+      "unknown",
+      "",
+      "x".repeat(9000),
+    ] {
+      expect is_refused_for(forecast(Inquiry { more: without([unsearched, other]) }), "without[1]")
+    }
+  })
+}
+
+const only_gaps = `,"only_gaps":true`
+
+test "licenses that meet make one period, and only_gaps keeps whole rows" with scenarios {
+  with_server(() => {
+    license = [
+      us_between(1, 10).replace("03-01", "02-01"),
+      us_between(11, 20).replace(`"US"`, `"US","GB"`),
+      us_between(15, 30).replace("03-30", "04-30"),
+    ].join(",")
+
+    ids = [add(Draft { ..still, license })]
+    inquiry = Inquiry { countries: `"US","GB"` }
+    british = "1-10 gap, A not_licensed; 11-20 A; 21-31 gap, A not_licensed"
+    expect outline(forecast(inquiry), ids, "A") == ["1-31 A", british]
+    expect outline(forecast(Inquiry { ..inquiry, more: only_gaps }), ids, "A") == [british]
+  })
+}
+
+test "a forecast that races with deletions is of the artwork at one moment" with scenarios {
+  set_time_limit(5m)
+  with_server(() => {
+    ids = add_nested_artwork()
+    pages = "{seasons(3)},{episode_page}"
+    moments =
+      List.filled_by(4, gone => forecast(Inquiry { pages, more: without(ids[..gone]) }).body)
+    _ = simulate(only: [], () => tasks.map(["ann", "bo"], name => {
+      for id in ids {
+        if name == "ann" {
+          expect moments.has(forecast(Inquiry { pages }).body)
+        } else {
+          expect caller(name).delete("/artwork/{id}").status() == 204
+        }
+      }
+    }))
+  })
+}
+
 test "only a designer may have a forecast, and a pick still can't name a day" with scenarios {
   with_server(() => {
     expect page_server().post("/forecast", Inquiry {}.json()).status() == 403
@@ -1441,6 +1515,7 @@ fn set_up_network(name: Str) -> Customer {
     subject: "\"show\":\"{name}\"",
     pages: episode_page,
     countries: `"US","GB"`,
+    more: without([id, id]) + only_gaps,
   })
 
   Customer {

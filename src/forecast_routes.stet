@@ -5,7 +5,7 @@ import time { Date }
 import server/http { Request, Response, Staff }
 import server/verbs { Verbs }
 import ./calendars { Days }
-import ./forecasting { NamedSlot, Page, Question, Row }
+import ./forecasting { NamedSlot, Page, Question, Row, TooLarge }
 import ./geometry { Dimensions, Length, Rect, Slot }
 import ./licensing { Country, ListedCountry }
 import ./state { State, database }
@@ -15,6 +15,7 @@ const max_pages = 100
 const max_slots = 20
 const max_combinations = 10_000
 const max_days = 366
+const max_entries = 200_000
 
 pub fn add_routes(edit router: http.Router<Text>) { router.read("POST /forecast", forecast) }
 
@@ -42,7 +43,14 @@ fn forecast(_: Staff<Text>, request: Request, sent: ForecastRequest) -> Response
   // The reply is written in here too, since a large one would hold up the picks on this core.
   database.read(request, state => {
     trial = as_if_deleted(state, sent.show, sent.without)
-    http.json_of(200, ForecastResponse { rows: forecasting.forecast(trial, question) })
+    rows = forecasting.forecast(trial, question, max_entries) catch TooLarge(_) {
+      fail error.bad_request(
+        "the forecast would have over {max_entries} entries, so ask for less",
+        code: "forecast_too_large",
+      )
+    }
+
+    http.json_of(200, ForecastResponse { rows })
   })
 }
 

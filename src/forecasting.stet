@@ -37,11 +37,14 @@ pub Period is Json { writes_null = true }
 pub data Picture { id: Text, source: Source, crop: Rect }
 pub data PassedOver { id: Text, reason: Reason }
 
-pub fn forecast(state: State, question: Question) -> List<Row> {
+pub data TooLarge {}
+
+// Fails as soon as the rows hold more than `max_entries` periods and passed-over images.
+pub fn forecast(state: State, question: Question, max_entries: Size) -> List<Row> {
   slots = question.slots.map(named => named.slot)
 
   // Pages share their season's and their show's surveys.
-  var surveyed = Map<Subject, Frozen<Survey>>(), rows = List<Row>()
+  var surveyed = Map<Subject, Frozen<Survey>>(), rows = List<Row>(), entries = 0
   for page in question.pages {
     var searched = List<Frozen<Survey>>()
     for subject in question.subject_of(page).lineage() {
@@ -55,6 +58,8 @@ pub fn forecast(state: State, question: Question) -> List<Row> {
         found = spells(searched, slot, country, question.days)
         if question.only_gaps and found.all(spell => spell.choice is not none) { continue }
         periods = found.map(spell => explain(spell, searched, slot))
+        entries += periods.sum(period => 1 + period.passed_over.size)
+        if entries > max_entries { fail TooLarge {} }
         rows.push(Row { page, slot: named.name, country: code, periods })
       }
     }

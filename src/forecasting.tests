@@ -86,12 +86,20 @@ const everything = Question {
   days: small_world.days,
 }
 
+// The rows are given if there's just room for them, and are otherwise refused.
+fn expect_forecast(state: State, question: Question, rows: List<Row>) {
+  periods = rows.flat_map(row => row.periods)
+  room = periods.size + periods.flat_map(period => period.passed_over).size
+  expect forecast(state, question, room) == rows
+  if room > 0 { expect forecast(state, question, room - 1) fails TooLarge {} }
+}
+
 test "a forecast agrees with a pick on each day, and its reasons hold on each" (
   sketches: Sketches,
 ) {
   state = small_world.state_of(sketches)
   rows = model_rows(state, everything)
-  expect forecast(state, everything) == rows
-  expect forecast(state, Question { ..everything, only_gaps: true })
-    == rows.filter(row => row.periods.any(period => period.picture is none))
+  with_gaps = rows.filter(row => row.periods.any(period => period.picture is none))
+  expect_forecast(state, everything, rows)
+  expect_forecast(state, Question { ..everything, only_gaps: true }, with_gaps)
 }

@@ -1412,6 +1412,20 @@ test "a forecast may reach each limit, but not pass it" with scenarios {
   })
 }
 
+test "a forecast may hold 200,000 periods and entries, but no more" with scenarios {
+  set_time_limit(5m)
+  with_server(() => {
+    ids = List.filled_by(200, at => add(Draft { ..still, width: 100 + at, license: "" }))
+    (pages, countries) = (seasons(100), first_countries(10))
+    refusal = forecast(Inquiry { pages, countries })
+    expect refusal.status() == 400 and refusal.text_at("error") == "forecast_too_large"
+
+    reply = forecast(Inquiry { pages, countries, more: without([ids[0]]) })
+    expect reply.status() == 200
+    expect reply.body.count(`"picture"`) == 1000 and reply.body.count(`"reason"`) == 199_000
+  })
+}
+
 // Each route, with a request that it accepts.
 table Route | method: Str | target: Str                                        | status: Int {
   pick      | "GET"       | "/picture?show=harbor&country=US&width=9&height=9" | 200

@@ -17,7 +17,12 @@ const max_combinations = 10_000
 const max_days = 366
 const max_entries = 200_000
 
-pub fn add_routes(edit router: http.Router<Text>) { router.read("POST /forecast", forecast) }
+// This leaves room for `without` to name all 40,200 images that a forecast may search.
+const forecast_limits = http.Options { max_body: 4 << 20 }
+
+pub fn add_routes(edit router: http.Router<Text>) {
+  router.with(forecast_limits, group => group.read("POST /forecast", forecast))
+}
 
 data SlotRequest { name: ShowName, width: Length, height: Length, text: Rect? }
 

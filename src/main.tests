@@ -1426,6 +1426,14 @@ test "a forecast may hold 200,000 periods and entries, but no more" with scenari
   })
 }
 
+test "a request has room to do without all the artwork that a forecast may search" with scenarios {
+  set_time_limit(2m)
+  with_server(() => {
+    ids = List.filled(201 * 200, add(still))
+    expect outline(forecast(Inquiry { more: without(ids) }), [], "") == ["1-31 gap"]
+  })
+}
+
 // Each route, with a request that it accepts.
 table Route | method: Str | target: Str                                        | status: Int {
   pick      | "GET"       | "/picture?show=harbor&country=US&width=9&height=9" | 200

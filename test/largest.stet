@@ -1,13 +1,20 @@
-// Runs the built server at its limits: the largest upload, and a pick that has to reject the most
-// artwork with the most protected rectangles. Tests of behavior are in src/main.tests.
+// Runs the built server at its limits: the largest upload, a pick that has to reject the most
+// artwork with the most protected rectangles, a season's forecast and the largest forecast reply.
+// Tests of behavior are in src/main.tests.
 import exec
 import json { Json }
 import multipart
 import settings
+import time { Date }
 import web
 
 data Rect is Json { x: Int, y: Int, width: Int, height: Int }
 data Picture is Json { file: Text, crop: Rect }
+data License is Json { countries: List<Text>, from: Date, through: Date }
+data Period { from: Date, through: Date, picture: Winner? }
+data Winner { source: Text }
+data Row { periods: List<Period> }
+data Forecast is Json { rows: List<Row> }
 
 const token: Literal = "token-of-the-designer"
 const side = 30_000
@@ -33,9 +40,9 @@ fn png_chunk(name: Str, data: [u8]) -> List<u8> {
   concat([u32(data.size).be_bytes(), name, data, "crc "])
 }
 
-fn png(pixels: [u8]) -> List<u8> {
+fn png(pixels: [u8], width: Int = side, height: Int = side) -> List<u8> {
   signature: [u8] = [0x89, 'P', 'N', 'G', '\r', '\n', 0x1a, '\n']
-  size = concat([u32(side).be_bytes(), u32(side).be_bytes()])
+  size = concat([u32(width).be_bytes(), u32(height).be_bytes()])
   concat([signature, png_chunk("IHDR", size), png_chunk("IDAT", pixels), png_chunk("IEND", "")])
 }
 
@@ -45,11 +52,96 @@ fn upload(api: web.Client, subject: Str, image: [u8]) {
     json.encode(List.filled_by(64, i => Rect { x: 15_000 + i, y: side - 1, width: 1, height: 1 }))
   license = `{"countries":["US"],"from":"2000-01-01","through":"9999-12-31"}`
   details = "\{{subject},\"width\":{side},\"height\":{side},\"protected\":{protected},\"licenses\":[{license}]}"
+  send_upload(api, details, image)
+}
+
+fn send_upload(api: web.Client, details: Str, image: [u8]) {
   form = multipart.encode([:field("details", details), :file("image", "still", "", image)])
   _ = api.request("/artwork", web.Request {
     method: "POST",
     body: :bytes(form.content_type, form.body),
   })
+}
+
+const fifty_codes = """
+  AD AE AF AG AI AL AM AO AQ AR AS AT AU AW AX AZ BA BB BD BE BF BG BH BI BJ
+  BL BM BN BO BQ BR BS BT BV BW BY BZ CA CC CD CF CG CH CI CK CL CM CN CO CR
+  """
+
+const countries: List<Text> = fifty_codes.words().map(code => copy code)
+
+const year: List<Date> =
+  Date { year: 2028, month: 1, day: 1 }.through(Date { year: 2028, month: 12, day: 31 })
+
+const slots: List<Text> = [
+  `{"name":"full","width":1920,"height":1080}`,
+  `{"name":"tile","width":400,"height":400}`,
+  `{"name":"poster","width":600,"height":900}`,
+  `{"name":"strip","width":1024,"height":300}`,
+  `{"name":"hero","width":1920,"height":600,"text":{"x":0,"y":0,"width":700,"height":600}}`,
+  `{"name":"card","width":640,"height":360,"text":{"x":0,"y":280,"width":640,"height":80}}`,
+  `{"name":"phone","width":540,"height":960,"text":{"x":20,"y":700,"width":500,"height":200}}`,
+  `{"name":"promo","width":1280,"height":720,"text":{"x":40,"y":40,"width":700,"height":640}}`,
+]
+
+// Uploads a 4K image that has three faces.
+fn upload_still(api: web.Client, subject: Str, frame: Int, licenses: List<License>) {
+  faces =
+    List.filled_by(3, i => Rect { x: 2000 + 350 * i + frame, y: 500, width: 300, height: 400 })
+
+  lists = "\"protected\":{json.encode(faces)},\"licenses\":{json.encode(licenses)}"
+  send_upload(
+    api,
+    "\{{subject},\"width\":3840,\"height\":2160,{lists}}",
+    png("{frame}", 3840, 2160),
+  )
+}
+
+// Asks about season 1's episodes from the start of 2028, and fails unless it's answered in 5 s.
+fn forecast(api: web.Client, show: Str, episodes: Size, days: Size) -> List<Row> {
+  pages = List.filled_by(episodes, i => "\{\"season\":1,\"episode\":{i}}").join(",")
+  lists = "\"pages\":[{pages}],\"slots\":[{slots.join(",")}],\"countries\":{json.encode(countries)}"
+  body = "\{\"show\":\"{show}\",{lists},\"from\":\"{year[0]}\",\"through\":\"{year[days - 1]}\"}"
+  reply = api.request("/forecast", web.Request {
+    method: "POST",
+    body: :bytes("application/json", body),
+    timeout: 5s,
+    max_body: 64 << 20,
+  })
+
+  json.decode<Forecast>(reply.full_body()).rows
+}
+
+fn check_season_forecast(api: web.Client) {
+  licenses: List<License> = [License { countries, from: year[0], through: year[365] }]
+  for episode in 0..24 {
+    for i in 0..10 {
+      upload_still(api, "\"show\":\"launch\",\"season\":1,\"episode\":{episode}", i, licenses)
+    }
+  }
+
+  rows = forecast(api, "launch", 24, 366)
+  all_year = Period { from: year[0], through: year[365], picture: Winner { source: "episode" } }
+  if rows != List.filled(9600, Row { periods: [all_year] }) {
+    panic("the season's forecast is wrong")
+  }
+}
+
+// Five images take turns, a day each, so that each of 800 rows has 250 periods.
+fn check_largest_forecast(api: web.Client) {
+  for i in 0..5 {
+    licenses = List.filled_by(50, turn => License {
+      countries,
+      from: year[5 * turn + i],
+      through: year[5 * turn + i],
+    })
+
+    upload_still(api, `"show":"daily"`, i, licenses)
+  }
+
+  if forecast(api, "daily", 2, 250).sum(row => row.periods.size) != 200_000 {
+    panic("the largest forecast isn't whole")
+  }
 }
 
 fn main() {
@@ -87,6 +179,9 @@ fn main() {
   }
 
   if not is_refused { panic("the pick didn't get 404 in time") }
+
+  check_season_forecast(api)
+  check_largest_forecast(api)
 
   if exec.stop(server, :term, 10s) is not :exited(0) { panic("the server didn't stop cleanly") }
 }

@@ -9,6 +9,7 @@ import ./licensing { Country, is_licensed }
 import ./ranking { Share, is_best_among, is_near_best_among, reaches }
 import ./state { Artwork, State }
 import ./subjects { Subject }
+import ./winning { has_nothing_usable, wins, usable_share }
 
 pub data Wanted { subject: Subject, slot: Slot, country: Country, day: Date }
 
@@ -32,6 +33,7 @@ spec fn has_largest_crop(choice: Pick, slot: Slot) -> Bool {
 spec fn is_sound(choice: Pick, state: State, wanted: Wanted) -> Bool {
   state.artwork.row(choice.id) == choice.artwork
     and is_usable(choice.artwork, choice.crop, wanted)
+    and cropping.find_crop(choice.artwork.composition, wanted.slot) == choice.crop
     and has_largest_crop(choice, wanted.slot)
     and is_best_centered(choice.crop, choice.artwork.composition, wanted.slot)
 }
@@ -76,6 +78,7 @@ pub fn pick(state: State, wanted: Wanted) -> Pick? {
   }
 
   claim if result is some(choice) { is_best_of_its_subject(choice, state, wanted) }
+  claim if result is some(choice) { wins(choice.id, choice.artwork.subject, state, wanted) }
 
   // If any stored artwork is usable, there's a pick, and it's at least as specific.
   claim every id: Text, crop: Rect {
@@ -109,6 +112,7 @@ fn best_of(state: State, subject: Subject, wanted: Wanted) -> Pick? {
   }
 
   claim if result is some(choice) { is_best_of_its_subject(choice, state, wanted) }
+  claim if result is some(choice) { wins(choice.id, subject, state, wanted) }
 
   claim every id: Text, crop: Rect {
     if state.artwork.row(id) is some(other)
@@ -122,6 +126,7 @@ fn best_of(state: State, subject: Subject, wanted: Wanted) -> Pick? {
   shares = picks.map(choice => choice.share())
   at = try ranking.newest_near_best(shares)
   proof largest_crops_decide(at, picks, shares, subject, state, wanted)
+  proof winning.best_listed_wins(at, picks.map(choice => choice.id), shares, subject, state, wanted)
   picks[at]
 }
 

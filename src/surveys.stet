@@ -2,13 +2,17 @@
 //
 // A crop depends only on the slot, and a license only on the country and the day. So each is worked
 // out once, and only the ranking is done for every combination.
-import ./calendars { Calendar, Days }
-import ./fitting { Fit }
+part survey_lemmas
+
+import ./calendars { Calendar, Days, is_calendar }
+import ./fitting { Fit, is_fit }
 import ./geometry { Dimensions, Slot }
 import ./licensing { Country }
+import ./picking { Wanted }
 import ./ranking { Share }
 import ./state { State }
 import ./subjects { Subject }
+import ./winning { has_nothing_usable, wins, usable_share }
 
 // `fits` has an item for each slot.
 pub data Image { id: Text, size: Dimensions, fits: List<Fit> }
@@ -23,6 +27,82 @@ pub data Survey {
   winners: List<List<Winners>>,  // By country, and then by slot.
 }
 
+// These are all of the subject's own images, oldest first, each fitted to every slot.
+pub spec fn are_images_of(images: [Image], subject: Subject, state: State, slots: [Slot]) -> Bool {
+  are_all_in_order(images, subject, state) and every image in images {
+    state.artwork.row(image.id) is some(artwork)
+      and artwork.subject == subject
+      and image.size == artwork.composition.size
+      and image.fits.size == slots.size
+      and every slot in 0..slots.size { is_fit(image.fits[slot], artwork.composition, slots[slot]) }
+  }
+}
+
+spec fn are_all_in_order(images: [Image], subject: Subject, state: State) -> Bool {
+  are_all = every id: Text {
+    if state.artwork.row(id) is some(artwork) and artwork.subject == subject {
+      any image in images { image.id == id }
+    }
+  }
+
+  are_all and every j in 0..images.size {
+    every i in 0..j { images[i].id < images[j].id }
+  }
+}
+
+pub spec fn is_winner(
+  winner: u16?,
+  images: [Image],
+  subject: Subject,
+  state: State,
+  wanted: Wanted,
+) -> Bool {
+  at = winner else return has_nothing_usable(subject, state, wanted)
+  at < images.size and wins(images[at].id, subject, state, wanted)
+}
+
+pub spec fn is_accurate(
+  found: Survey,
+  state: State,
+  slots: [Slot],
+  countries: [Country],
+  days: Days,
+) -> Bool {
+  are_images_of(found.images, found.subject, state, slots)
+    and found.winners.size == countries.size
+    and every country in 0..countries.size {
+      found.winners[country].size == slots.size and every slot in 0..slots.size {
+        are_winners(
+          found.winners[country][slot],
+          found.images,
+          found.subject,
+          state,
+          slots[slot],
+          countries[country],
+          days,
+        )
+      }
+    }
+}
+
+pub spec fn are_winners(
+  winners: [u16?],
+  images: [Image],
+  subject: Subject,
+  state: State,
+  slot: Slot,
+  country: Country,
+  days: Days,
+) -> Bool {
+  winners.size == days.count() and every wanted: Wanted {
+    if wanted.slot == slot
+        and wanted.country == country
+        and 0 <= days.position(wanted.day) < winners.size {
+      is_winner(winners[days.position(wanted.day)], images, subject, state, wanted)
+    }
+  }
+}
+
 pub fn survey(
   state: State,
   subject: Subject,
@@ -30,6 +110,8 @@ pub fn survey(
   countries: [Country],
   days: Days,
 ) -> Survey {
+  claim result.subject == subject and is_accurate(result, state, slots, countries, days)
+
   stored = state.artwork_of(subject)
   images = stored.map(((id, artwork)) => Image {
     id,
@@ -37,23 +119,33 @@ pub fn survey(
     fits: slots.map(slot => fitting.fit(artwork.composition, slot)),
   })
 
+  prove are_images_of(images, subject, state, slots)
   by_slot = List.filled_by(slots.size, slot => contenders(images, slot))
   by_image = stored.map(((_, artwork)) => calendars.by_country(artwork.licenses, countries, days))
-  winners = countries.map(country => {
+  var found = Survey { subject, images, winners: [] }
+  for done, country in countries {
+    invariant is_accurate(found, state, slots, countries[..done], days)
+
     licensed: List<Calendar> = by_image.map(by_country => by_country[country])
     changes = days_of_change(licensed, days)
-    by_slot.map(field => daily_winners(field, licensed, changes))
-  })
+    winners = by_slot.map(field => daily_winners(field, licensed, changes))
+    proof ranked_days_are_winners(winners, by_slot, licensed, found, state, slots, country, days)
+    found.winners.push(winners)
+  }
 
-  Survey { subject, images, winners }
+  found
 }
 
 // An image that has a crop for some slot.
 data Contender { image: u16, share: Share }
 
 fn contenders(images: [Image], slot: Size) -> List<Contender> {
+  claim are_contenders(result, images, slot)
+
   var found = List<Contender>()
   for at, image in images {
+    invariant are_contenders(found, images[..at], slot)
+
     crop = image.fits[slot].crop else continue
     found.push(Contender { image: u16(at), share: Share(crop, image.size) })
   }
@@ -63,14 +155,26 @@ fn contenders(images: [Image], slot: Size) -> List<Contender> {
 
 // Marks the first day, and each on which some image gains or loses its license.
 fn days_of_change(licensed: [Calendar], days: Days) -> List<Bool> {
+  claim result.size == days.count() and are_changes(result, licensed)
+
   List.filled_by(days.count(), day => {
     day == 0 or licensed.any(calendar => calendar[day] != calendar[day - 1])
   })
 }
 
 fn daily_winners(field: [Contender], licensed: [Calendar], changes: [Bool]) -> Winners {
+  proved require is_oldest_first(field) and are_changes(changes, licensed)
+
+  claim result.size == changes.size
+  claim every day in 0..result.size { is_ranked_first(result[day], day, field, licensed) }
+
   var winners = Winners()
   for day, has_changed in changes {
+    invariant winners.size == day
+    invariant every earlier in 0..day {
+      is_ranked_first(winners[earlier], earlier, field, licensed)
+    }
+
     winners.push(if has_changed { winner_on(day, field, licensed) } else { winners[day - 1] })
   }
 
@@ -78,6 +182,10 @@ fn daily_winners(field: [Contender], licensed: [Calendar], changes: [Bool]) -> W
 }
 
 fn winner_on(day: Size, field: [Contender], licensed: [Calendar]) -> u16? {
+  proved require is_oldest_first(field)
+
+  claim is_ranked_first(result, day, field, licensed)
+
   usable = field.filter(contender => licensed[contender.image][day])
   at = try ranking.newest_near_best(usable.map(contender => contender.share))
   usable[at].image

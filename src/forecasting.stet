@@ -1,13 +1,17 @@
 // Works out what pages will show over a range of days, and why other artwork won't be shown.
+part forecast_rules, forecast_lemmas
+
 import json { Json }
 import time { Date }
 import ./calendars { Days }
-import ./fitting { Reason }
+import ./fitting { Reason, is_first_reason }
 import ./geometry { Rect, Slot }
-import ./licensing { Country }
+import ./licensing { Country, is_licensed }
+import ./picking { Pick, Wanted }
 import ./state { State }
 import ./subjects { Number, ShowName, Source, Subject }
-import ./surveys { Survey }
+import ./surveys { Survey, is_accurate }
+import ./winning
 
 pub data Page { season: Number? = none, episode: Number? = none }
   where episode is none or season is not none, "can't have an episode without a season"
@@ -29,6 +33,8 @@ fn Question.subject_of(self, page: Page) -> Subject {
   Subject { show: @show, season: page.season, episode: page.episode }
 }
 
+fn Question.unnamed_slots(self) -> List<Slot> { @slots.map(named => named.slot) }
+
 pub data Row { page: Page, slot: Text, country: Country, periods: List<Period> }
 
 pub data Period { from: Date, through: Date, picture: Picture?, passed_over: List<PassedOver> }
@@ -41,26 +47,32 @@ pub data TooLarge {}
 
 // Fails as soon as the rows hold more than `max_entries` periods and passed-over images.
 pub fn forecast(state: State, question: Question, max_entries: Size) -> List<Row> {
-  slots = question.slots.map(named => named.slot)
+  claim if succeeds {
+    every row in result { is_right(row, state, question) }
+  }
 
-  // Pages share their season's and their show's surveys.
-  var surveyed = Map<Subject, Frozen<Survey>>(), rows = List<Row>(), entries = 0
+  var surveyed = Surveyed(), rows = List<Row>(), entries = 0
   for page in question.pages {
-    var searched = List<Frozen<Survey>>()
-    for subject in question.subject_of(page).lineage() {
-      searched.push(surveyed.get_or_insert_by(subject, () => {
-        Frozen.of(surveys.survey(state, subject, slots, question.countries, question.days))
-      }))
-    }
+    invariant are_accurate(surveyed, state, question)
+    invariant every row in rows { is_right(row, state, question) }
 
+    searched = surveys_for(question.subject_of(page), edit surveyed, state, question)
     for slot, named in question.slots {
+      invariant every row in rows { is_right(row, state, question) }
+
       for country, code in question.countries {
-        found = spells(searched, slot, country, question.days)
-        if question.only_gaps and found.all(spell => spell.choice is not none) { continue }
-        periods = found.map(spell => explain(spell, searched, slot))
+        invariant every row in rows { is_right(row, state, question) }
+
+        choices = daily_choices(searched, slot, country, question.days)
+        if question.only_gaps and not choices.has(none) { continue }
+        runs = spells(choices, question.days)
+        periods = runs.map(spell => explain(spell, searched, slot))
         entries += periods.sum(period => 1 + period.passed_over.size)
         if entries > max_entries { fail TooLarge {} }
-        rows.push(Row { page, slot: named.name, country: code, periods })
+
+        row = Row { page, slot: named.name, country: code, periods }
+        proof row_is_right(row, runs, choices, searched, slot, country, state, question)
+        rows.push(row)
       }
     }
   }
@@ -68,10 +80,56 @@ pub fn forecast(state: State, question: Question, max_entries: Size) -> List<Row
   rows
 }
 
+// Pages share their season's and their show's surveys, so each is kept once it's made.
+type Surveyed = Map<Subject, Frozen<Survey>>
+
+// Returns a survey of each subject that a pick for the page searches, in order.
+fn surveys_for(
+  page: Subject,
+  edit surveyed: Surveyed,
+  state: State,
+  question: Question,
+) -> List<Frozen<Survey>> {
+  proved require are_accurate(surveyed, state, question)
+
+  claim are_accurate(surveyed, state, question) and are_surveys_for(page, result, state, question)
+
+  lineage = page.lineage()
+  var searched = List<Frozen<Survey>>()
+  for done, subject in lineage {
+    invariant are_accurate(surveyed, state, question) and searched.size == done
+    invariant every at, survey in searched { is_survey_of(lineage[at], survey, state, question) }
+
+    if not surveyed.has(subject) {
+      surveyed[subject] = Frozen.of(
+        surveys.survey(state, subject, question.unnamed_slots(), question.countries, question.days)
+      )
+    }
+
+    searched.push(surveyed[subject])
+  }
+
+  searched
+}
+
 // Positions among the surveys that a page searches, and among that survey's images.
 data Choice { survey: Size, image: Size }
 
+fn daily_choices(
+  searched: [Frozen<Survey>],
+  slot: Size,
+  country: Size,
+  days: Days,
+) -> List<Choice?> {
+  claim result.size == days.count()
+  claim every day, choice in result { is_first_winner(choice, day, searched, slot, country) }
+
+  List.filled_by(days.count(), day => choice_on(day, searched, slot, country))
+}
+
 fn choice_on(day: Size, searched: [Frozen<Survey>], slot: Size, country: Size) -> Choice? {
+  claim is_first_winner(result, day, searched, slot, country)
+
   for at, survey in searched {
     if survey.winners[country][slot][day] is some(image) { return Choice { survey: at, image } }
   }
@@ -82,10 +140,16 @@ fn choice_on(day: Size, searched: [Frozen<Survey>], slot: Size, country: Size) -
 // A run of days that have the same picture, or none.
 data Spell { from: Date, through: Date, choice: Choice? }
 
-fn spells(searched: [Frozen<Survey>], slot: Size, country: Size, days: Days) -> List<Spell> {
+fn spells(choices: [Choice?], days: Days) -> List<Spell> {
+  require choices.size == days.count()
+
+  claim are_spells_of(result, choices, days)
+
   var found = List<Spell>()
   for at, day in days.from.through(days.through) {
-    choice = choice_on(at, searched, slot, country)
+    invariant are_spells_of(found, choices[..at], days)
+
+    choice = choices[at]
     if edit found.last() is some(last) and last.choice == choice {
       last.through = day
     } else {
@@ -97,6 +161,8 @@ fn spells(searched: [Frozen<Survey>], slot: Size, country: Size, days: Days) -> 
 }
 
 fn explain(spell: Spell, searched: [Frozen<Survey>], slot: Size) -> Period {
+  claim describes(result, spell, searched, slot)
+
   picture = spell.choice.map(choice => {
     survey = searched[choice.survey]
     image = survey.images[choice.image]
@@ -105,12 +171,20 @@ fn explain(spell: Spell, searched: [Frozen<Survey>], slot: Size) -> Period {
   })
 
   fruitless = searched[..(spell.choice?.survey else searched.size)]
-  var passed_over = List<PassedOver>()
-  for survey in fruitless {
-    for image in reverse survey.images {
-      passed_over.push(PassedOver { id: image.id, reason: image.fits[slot].reason })
-    }
+  Period {
+    from: spell.from,
+    through: spell.through,
+    picture,
+    passed_over: pass_over(fruitless, slot),
   }
+}
 
-  Period { from: spell.from, through: spell.through, picture, passed_over }
+fn pass_over(fruitless: [Frozen<Survey>], slot: Size) -> List<PassedOver> {
+  claim lists_all(result, fruitless, slot)
+
+  fruitless.flat_map(survey => {
+    survey.images
+      .map(image => PassedOver { id: image.id, reason: image.fits[slot].reason })
+      .reversed()
+  })
 }

@@ -65,12 +65,6 @@ spec fn spells(text: Str, area: Rect) -> Bool {
 
 spec fn describes(reply: PictureResponse, choice: Pick, country: Country) -> Bool {
   artwork = choice.artwork
-  depth = match reply.source {
-    :show => 0
-    :season => 1
-    :episode => 2
-  }
-
   reply.id == choice.id
     and reply.crop == choice.crop
     and reply.file.bytes
@@ -78,7 +72,7 @@ spec fn describes(reply: PictureResponse, choice: Pick, country: Country) -> Boo
     and reply.media_type == artwork.format.media_type
     and reply.width == artwork.composition.size.width
     and reply.height == artwork.composition.size.height
-    and depth == artwork.subject.depth()
+    and reply.source.depth() == artwork.subject.depth()
 }
 
 fn picture(_: SignedIn<Text>, request: Request, query: PictureQuery) -> PictureResponse {

@@ -33,6 +33,9 @@ pub fn Subject.parent(self) -> Subject? {
 
 // The subjects that a pick for this one searches, in order.
 pub fn Subject.lineage(self) -> List<Subject> {
+  claim result.size == @depth() + 1
+  claim every at, subject in result { subject.includes(self) and subject.depth() == @depth() - at }
+
   parent = @parent() else return [self]
   show = parent.parent() else return [self, parent]
   [self, parent, show]
@@ -54,4 +57,12 @@ pub spec fn Subject.includes(self, other: Subject) -> Bool {
 // 0 for a show, 1 for a season and 2 for an episode.
 pub spec fn Subject.depth(self) -> Int {
   if @episode is not none { 2 } else if @season is not none { 1 } else { 0 }
+}
+
+pub spec fn Source.depth(self) -> Int {
+  match self {
+    :show => 0
+    :season => 1
+    :episode => 2
+  }
 }

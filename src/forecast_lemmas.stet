@@ -1,0 +1,274 @@
+// The steps that lead from a page's surveys to what a pick would give.
+part of forecasting
+
+spec fn is_survey_of(subject: Subject, survey: Survey, state: State, question: Question) -> Bool {
+  opaque
+  survey.subject == subject
+    and is_accurate(survey, state, question.unnamed_slots(), question.countries, question.days)
+}
+
+spec fn are_accurate(surveyed: Surveyed, state: State, question: Question) -> Bool {
+  every subject, survey in surveyed { is_survey_of(subject, survey, state, question) }
+}
+
+spec fn is_lineage_of(page: Subject, searched: [Frozen<Survey>]) -> Bool {
+  searched.size == page.depth() + 1 and every at, survey in searched {
+    survey.subject.includes(page) and survey.subject.depth() == page.depth() - at
+  }
+}
+
+spec fn are_surveys_for(
+  page: Subject,
+  searched: [Frozen<Survey>],
+  state: State,
+  question: Question,
+) -> Bool {
+  is_lineage_of(page, searched)
+    and every survey in searched { is_survey_of(survey.subject, survey, state, question) }
+}
+
+spec fn winner_in(survey: Survey, day: Int, slot: Int, country: Int) -> u16? {
+  try survey.winners.get(country)?.get(slot)?.get(day)
+}
+
+// How many of the surveys come before the choice.
+spec fn count_before(choice: Choice?, searched: [Frozen<Survey>]) -> Int {
+  choice?.survey else searched.size
+}
+
+spec fn is_first_winner(
+  choice: Choice?,
+  day: Int,
+  searched: [Frozen<Survey>],
+  slot: Int,
+  country: Int,
+) -> Bool {
+  is_a_winner = if choice is some(it) {
+    it.survey < searched.size
+      and winner_in(searched[it.survey], day, slot, country) is some(image)
+      and image == it.image
+  } else {
+    true
+  }
+
+  is_a_winner and every at in 0..count_before(choice, searched) {
+    winner_in(searched[at], day, slot, country) is none
+  }
+}
+
+spec fn are_spells_of(runs: [Spell], choices: [Choice?], days: Days) -> Bool {
+  end = if runs.is_empty() { 0 } else { days.position(runs[runs.size - 1].through) + 1 }
+  end == choices.size and every at, spell in runs {
+    (first, last) = (days.position(spell.from), days.position(spell.through))
+    start = if at == 0 { 0 } else { days.position(runs[at - 1].through) + 1 }
+    first == start
+      and 0 <= first <= last < choices.size
+      and every day in first..=last { choices[day] == spell.choice }
+  }
+}
+
+spec fn lists_all(entries: [PassedOver], fruitless: [Frozen<Survey>], slot: Int) -> Bool {
+  are_theirs = every entry in entries {
+    any survey in fruitless {
+      any image in survey.images {
+        image.id == entry.id and image.fits.get(slot)?.reason == entry.reason
+      }
+    }
+  }
+
+  are_theirs and every survey in fruitless {
+    every image in survey.images {
+      any entry in entries { entry.id == image.id }
+    }
+  }
+}
+
+spec fn is_picture_of(
+  choice: Choice?,
+  picture: Picture?,
+  searched: [Frozen<Survey>],
+  slot: Int,
+) -> Bool {
+  it = choice else return picture is none
+  picture is some(shown)
+    and searched.get(it.survey) is some(survey)
+    and survey.images.get(it.image) is some(image)
+    and shown.id == image.id
+    and shown.source.depth() == survey.subject.depth()
+    and image.fits.get(slot)?.crop == shown.crop
+}
+
+spec fn describes(period: Period, spell: Spell, searched: [Frozen<Survey>], slot: Int) -> Bool {
+  period.from == spell.from
+    and period.through == spell.through
+    and is_picture_of(spell.choice, period.picture, searched, slot)
+    and lists_all(period.passed_over, searched[..count_before(spell.choice, searched)], slot)
+}
+
+// The choice wins among its subject's images, and no subject before it has one that's usable.
+spec fn is_first_usable(
+  choice: Choice?,
+  searched: [Frozen<Survey>],
+  state: State,
+  wanted: Wanted,
+) -> Bool {
+  wins = if choice is some(it) {
+    searched.get(it.survey) is some(survey)
+      and survey.images.get(it.image) is some(image)
+      and winning.wins(image.id, survey.subject, state, wanted)
+  } else {
+    true
+  }
+
+  wins and every at in 0..count_before(choice, searched) {
+    winning.has_nothing_usable(searched[at].subject, state, wanted)
+  }
+}
+
+proof fn row_is_right(
+  row: Row,
+  runs: [Spell],
+  choices: [Choice?],
+  searched: [Frozen<Survey>],
+  slot: Size,
+  country: Size,
+  state: State,
+  question: Question,
+) {
+  require are_surveys_for(question.subject_of(row.page), searched, state, question)
+  require question.slots.get(slot)?.name == row.slot
+    and question.countries.get(country) == row.country
+  require choices.size == question.days.count() and are_spells_of(runs, choices, question.days)
+  require every day, choice in choices { is_first_winner(choice, day, searched, slot, country) }
+  require row.periods.size == runs.size
+  require every at, period in row.periods { describes(period, runs[at], searched, slot) }
+
+  claim is_right(row, state, question)
+
+  subject = question.subject_of(row.page)
+  prove cover_in_order(row.periods, question.days)
+  prove every at, period in row.periods {
+    is_true_throughout(period, state, subject, question.slots[slot].slot, row.country)
+  } by {
+    prove every day: Date {
+      if period.from.day_number() <= day.day_number() <= period.through.day_number() {
+        is_true_on(period, state, Wanted {
+          subject,
+          slot: question.slots[slot].slot,
+          country: row.country,
+          day,
+        })
+      }
+    } by {
+      wanted = Wanted { subject, slot: question.slots[slot].slot, country: row.country, day }
+      prove choices[question.days.position(day)] == runs[at].choice
+      first_winner_is_first_usable(
+        runs[at].choice,
+        searched,
+        slot,
+        country,
+        state,
+        question,
+        wanted,
+      )
+      first_usable_is_picked(
+        runs[at].choice,
+        period.picture,
+        searched,
+        question.unnamed_slots(),
+        slot,
+        state,
+        wanted,
+      )
+      reasons_are_true(period, runs[at], searched, question.unnamed_slots(), slot, state, wanted)
+    }
+  }
+}
+
+spec fn have_images_for(
+  wanted: Wanted,
+  searched: [Frozen<Survey>],
+  slots: [Slot],
+  slot: Int,
+  state: State,
+) -> Bool {
+  is_lineage_of(wanted.subject, searched)
+    and slots.get(slot) == wanted.slot
+    and every survey in searched {
+      surveys.are_images_of(survey.images, survey.subject, state, slots)
+    }
+}
+
+proof fn first_winner_is_first_usable(
+  choice: Choice?,
+  searched: [Frozen<Survey>],
+  slot: Size,
+  country: Size,
+  state: State,
+  question: Question,
+  wanted: Wanted,
+) {
+  require are_surveys_for(wanted.subject, searched, state, question)
+  require question.slots.get(slot)?.slot == wanted.slot
+    and question.countries.get(country) == wanted.country
+  require 0 <= question.days.position(wanted.day) < question.days.count()
+  require is_first_winner(choice, question.days.position(wanted.day), searched, slot, country)
+
+  claim have_images_for(wanted, searched, question.unnamed_slots(), slot, state)
+  claim is_first_usable(choice, searched, state, wanted)
+
+  prove every survey in searched {
+    winner = winner_in(survey, question.days.position(wanted.day), slot, country)
+    surveys.is_winner(winner, survey.images, survey.subject, state, wanted)
+  }
+}
+
+proof fn first_usable_is_picked(
+  choice: Choice?,
+  picture: Picture?,
+  searched: [Frozen<Survey>],
+  slots: [Slot],
+  slot: Size,
+  state: State,
+  wanted: Wanted,
+) {
+  require have_images_for(wanted, searched, slots, slot, state)
+  require is_first_usable(choice, searched, state, wanted)
+    and is_picture_of(choice, picture, searched, slot)
+
+  claim is_picked(picture, state, wanted)
+
+  if picking.pick(state, wanted) returns some(picked) {
+    at = wanted.subject.depth() - picked.artwork.subject.depth()
+    prove searched[at].subject == picked.artwork.subject
+    prove count_before(choice, searched) == at
+  }
+}
+
+proof fn reasons_are_true(
+  period: Period,
+  spell: Spell,
+  searched: [Frozen<Survey>],
+  slots: [Slot],
+  slot: Size,
+  state: State,
+  wanted: Wanted,
+) {
+  require have_images_for(wanted, searched, slots, slot, state)
+  require is_first_usable(spell.choice, searched, state, wanted)
+    and describes(period, spell, searched, slot)
+
+  claim is_explained(period, state, wanted)
+
+  prove every id: Text {
+    if state.artwork.row(id) is some(artwork)
+        and comes_before(artwork.subject, period.picture, wanted.subject) {
+      any entry in period.passed_over { entry.id == id }
+    }
+  } by {
+    if state.artwork.row(id) is some(artwork) {
+      at = wanted.subject.depth() - artwork.subject.depth()
+      prove searched[..count_before(spell.choice, searched)][at].subject == artwork.subject
+    }
+  }
+}

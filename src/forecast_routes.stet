@@ -21,6 +21,8 @@ const max_entries = 200_000
 const forecast_limits = http.Options { max_body: 4 << 20 }
 
 pub fn add_routes(edit router: http.Router<Text>) {
+  claim before http.Router.adds(_, route, _) { route.entry is :staff and not route.writes }
+
   router.with(forecast_limits, group => group.read("POST /forecast", forecast))
 }
 
@@ -59,10 +61,20 @@ fn forecast(_: Staff<Text>, request: Request, sent: ForecastRequest) -> Response
   })
 }
 
+spec fn lacks_just(trial: State, ids: [Text], state: State) -> Bool {
+  every id: Text {
+    trial.artwork.row(id) == if ids.has(id) { none } else { state.artwork.row(id) }
+  }
+}
+
 // Returns a copy of the state, which shares its rows and is never saved.
 fn as_if_deleted(state: State, show: ShowName, ids: [Text]) -> State {
+  claim if succeeds { lacks_just(result, ids, state) }
+
   var trial = copy state
   for at, id in ids {
+    invariant lacks_just(trial, ids[..at], state)
+
     if state.artwork.get(id)?.subject.show != show {
       fail bad_field("without[{at}]", "isn't artwork of this show")
     }

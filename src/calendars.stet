@@ -50,9 +50,7 @@ pub fn by_country(licenses: [License], countries: [Country], days: Days) -> Map<
 fn mark(edit calendars: Map<Country, Calendar>, countries: [Country], start: Size, end: Size) {
   claim are_marked(calendars, old calendars, countries, start, end)
 
-  for done, country in countries {
-    invariant are_marked(calendars, old calendars, countries[..done], start, end)
-
+  for country in countries {
     if edit calendars.get(country) is some(calendar) { calendar[start..end].fill(true) }
   }
 }

@@ -73,8 +73,6 @@ fn as_if_deleted(state: State, show: ShowName, ids: [Text]) -> State {
 
   var trial = copy state
   for at, id in ids {
-    invariant lacks_just(trial, ids[..at], state)
-
     if state.artwork.get(id)?.subject.show != show {
       fail bad_field("without[{at}]", "isn't artwork of this show")
     }

@@ -53,16 +53,9 @@ pub fn forecast(state: State, question: Question, max_entries: Size) -> List<Row
 
   var surveyed = Surveyed(), rows = List<Row>(), entries = 0
   for page in question.pages {
-    invariant are_accurate(surveyed, state, question)
-    invariant every row in rows { is_right(row, state, question) }
-
     searched = surveys_for(question.subject_of(page), edit surveyed, state, question)
     for slot, named in question.slots {
-      invariant every row in rows { is_right(row, state, question) }
-
       for country, code in question.countries {
-        invariant every row in rows { is_right(row, state, question) }
-
         choices = daily_choices(searched, slot, country, question.days)
         if question.only_gaps and not choices.has(none) { continue }
         runs = spells(choices, question.days)

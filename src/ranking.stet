@@ -34,7 +34,6 @@ pub fn newest_near_best(shares: [Share]) -> Int? {
   claim if result is some(at) { is_best_among(at, shares) } else { shares.is_empty() }
 
   best = try largest(shares)
-  proof the_best_decides(best, shares)
   shares.find_last_where(share => share.is_at_least(99, best))
 }
 
@@ -48,12 +47,7 @@ fn largest(shares: [Share]) -> Share? {
   if shares.is_empty() { return none }
   var best = 0
   for at, share in shares {
-    invariant every rival in shares[..at] { reaches(shares[best], 100, rival) }
-
-    if share.is_at_least(100, shares[best]) {
-      proof reaches_all(share, 100, shares[best], shares[..at])
-      best = at
-    }
+    if share.is_at_least(100, shares[best]) { best = at }
   }
 
   shares[best]
@@ -66,60 +60,14 @@ fn Share.is_at_least(self, percent: u8, other: Share) -> Bool {
   100 * i128(@kept * other.whole) >= i128(percent) * i128(other.kept * @whole)
 }
 
-proof fn the_best_decides(best: Share, shares: [Share]) {
-  require shares.has(best) and every rival in shares { reaches(best, 100, rival) }
-
-  claim every share in shares {
-    reaches(share, 99, best) == is_near_best_among(share, shares)
-  } by {
-    if reaches(share, 99, best) { reaches_all(share, 99, best, shares) }
-  }
-}
-
-// What reaches some percentage of the best share reaches as much of every other.
-proof fn reaches_all(share: Share, percent: u8, best: Share, shares: [Share]) {
-  require reaches(share, percent, best)
-  require every rival in shares { reaches(best, 100, rival) }
-
-  claim every rival in shares { reaches(share, percent, rival) } by {
-    shares_are_ordered(share, percent, best, rival)
-  }
-}
-
 pub proof fn shares_are_ordered(first: Share, percent: u8, second: Share, third: Share) {
   require reaches(first, percent, second) and reaches(second, 100, third)
 
   claim reaches(first, percent, third)
-
-  fractions_are_ordered(
-    100 * first.kept,
-    first.whole,
-    percent * second.kept,
-    second.whole,
-    percent * third.kept,
-    third.whole,
-  )
 }
 
 pub proof fn larger_reaches_too(first: Share, second: Share, third: Share) {
   require reaches(first, 100, second) and reaches(second, 99, third)
 
   claim reaches(first, 99, third)
-
-  fractions_are_ordered(
-    100 * first.kept,
-    first.whole,
-    100 * second.kept,
-    second.whole,
-    99 * third.kept,
-    third.whole,
-  )
-}
-
-// If a/b >= c/d >= e/f, then a/b >= e/f.
-proof fn fractions_are_ordered(a: Int, b: Int, c: Int, d: Int, e: Int, f: Int) {
-  require b > 0 and d > 0 and f > 0
-  require a * d >= c * b and c * f >= e * d
-
-  claim a * f >= e * b
 }

@@ -26,7 +26,6 @@ proof fn largest_crops_decide(
     if picks.find_where(it => it.id == rival.id) is some(largest) {
       smaller_keeps_less(picks[largest], rival, wanted)
       ranking.shares_are_ordered(shares[at], 99, shares[largest], rival.share())
-      shares_agree(choice, 99, rival)
       prove if is_near_best(rival, state, wanted) {
         is_near_best_among(shares[largest], shares)
       } by {

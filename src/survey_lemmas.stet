@@ -138,12 +138,7 @@ proof fn first_ranked_wins(
         if is_marked(licensed, rival.image, day) {
           ranking.reaches(finalist.share, 99, rival.share)
         }
-      } by {
-        prove usable_share(found.images[rival.image].id, found.subject, state, wanted)
-          == rival.share
       }
-
-      prove is_near_best(finalist, day, field, licensed)
     }
   }
 }

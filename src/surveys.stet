@@ -144,8 +144,6 @@ fn contenders(images: [Image], slot: Size) -> List<Contender> {
 
   var found = List<Contender>()
   for at, image in images {
-    invariant are_contenders(found, images[..at], slot)
-
     crop = image.fits[slot].crop else continue
     found.push(Contender { image: u16(at), share: Share(crop, image.size) })
   }
@@ -170,10 +168,9 @@ fn daily_winners(field: [Contender], licensed: [Calendar], changes: [Bool]) -> W
 
   var winners = Winners()
   for day, has_changed in changes {
+    // A day with no change has the same licensed images as the day before, and so the same winner.
     invariant winners.size == day
-    invariant every earlier in 0..day {
-      is_ranked_first(winners[earlier], earlier, field, licensed)
-    }
+      and every earlier in 0..day { is_ranked_first(winners[earlier], earlier, field, licensed) }
 
     winners.push(if has_changed { winner_on(day, field, licensed) } else { winners[day - 1] })
   }

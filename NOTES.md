@@ -43,7 +43,8 @@ None.
 - `If-Match` is checked after 401, 403 and 404, and before an edit's body. A weak tag or an empty value never matches, and `*` only counts by itself. An edit or a deletion ignores other `If-` headers.
 - A JSON field, a query parameter or a part of an upload's form that the route doesn't read is refused with 400. That includes a parameter that's only there to get past a cache. `/healthz` ignores its query.
 - The limits are 30,000 pixels a side, 64 MiB an upload, 64 protected rectangles and 50 licenses an image, 300 countries a license, and 200 images a subject. A designer may store 100 GiB (then 403) in 100,000 files (then 507).
-- A forecast takes 1 to 100 pages, 1 to 20 slots and 1 to 366 days, in at most 10,000 combinations of page, slot and country. Its reply holds at most 200,000 periods and `passed_over` entries, and rows that `only_gaps` leaves out don't count.
+- A forecast takes 1 to 100 pages, 1 to 20 slots and 1 to 366 days, in at most 10,000 combinations of page, slot and country, and a body of 4 MiB. Its reply holds at most 200,000 periods and `passed_over` entries, and rows that `only_gaps` leaves out don't count.
 - A forecast refuses `null` for an optional field, as a pick refuses a blank parameter.
 - A forecast's `without` may repeat an id, and may name artwork of the show that none of its pages searches.
 - A forecast that's refused for a repeat names the later entry, as in `pages[1]`, `slots[1].name` or `countries[1]`. A range that's backward or too long names `through`.
+- A forecast finds a crop for every slot of every image that its pages could search, licensed or not. One over 40,200 images takes about 9 s, and artwork that makes a pick slow costs that time for each slot. After 30 s it gets 504.

@@ -43,11 +43,48 @@ An episode's usable artwork beats its season's, which beats its show's. Among on
 | `GET /artwork/:id/original` | Designers | Sends the original, whatever its licenses say |
 | `PATCH /artwork/:id` | Designers | Replaces `protected`, `licenses` or both |
 | `DELETE /artwork/:id` | Designers | Deletes it and its file |
+| `POST /forecast` | Designers | Says what pages will show over a range of days, and why |
 | `GET /healthz` | Anyone | Says that the server is up |
 
 The reply to an upload, an edit or `GET /artwork/:id` has an `ETag` for that artwork's details. Send it back as `If-Match` with a `PATCH` or a `DELETE`. If the details have changed in the meantime, the request gets 412 with the error `stale`, and changes nothing. With `If-Match: *`, or without the header, it goes ahead whatever they are.
 
 NOTES.md has the limits and the finer rules.
+
+## Forecasts
+
+Before a launch, a designer can see what each page will show in each slot and country. This asks about the image above, around the end of its license:
+
+    curl 127.0.0.1:8080/forecast -H 'Authorization: Bearer [REDACTED]' \
+      -H 'Content-Type: application/json' \
+      -d '{"show": "harbor", "pages": [{"season": 2, "episode": 5}],
+        "slots": [{"name": "tile", "width": 20, "height": 20,
+                   "text": {"x": 0, "y": 0, "width": 10, "height": 20}}],
+        "countries": ["US"], "from": "2035-12-01", "through": "2036-01-31"}'
+
+    {"rows":[{"page":{"season":2,"episode":5},"slot":"tile","country":"US","periods":[
+      {"from":"2035-12-01","through":"2035-12-31",
+       "picture":{"id":"…","source":"episode","crop":{"x":16,"y":0,"width":27,"height":27}},
+       "passed_over":[]},
+      {"from":"2036-01-01","through":"2036-01-31","picture":null,
+       "passed_over":[{"id":"…","reason":"not_licensed"}]}]}]}
+
+A season's page is `{"season": 2}`, and the show's is `{}`. `text` is optional, and a slot's name has the form of a show's. The countries are those that a new license may name. No page, slot name or country may repeat. The range is in UTC days, includes both ends, and may lie in the past.
+
+There's a row for each combination, ordered by page, then slot, then country, each as given. A new period starts whenever the picture changes, and in a gap `picture` is null. `passed_over` lists every image that was searched in a gap, and otherwise those of a more specific subject than the picture's. The episode's come first, then the season's, then the show's, each newest first. An image gets the first reason that applies:
+
+| Reason | What it means | What a designer can do |
+|-|-|-|
+| `too_small` | It would need enlarging, even with nothing protected | Upload a larger image, or use a smaller slot |
+| `cuts_protected` | No crop of the slot's shape holds all its protected rectangles, even with no text | Upload artwork that's composed for that shape, or amend `protected` if it's drawn too large |
+| `under_text` | Every crop that holds them puts one under the text | Move or shrink the text, or upload artwork that leaves room for it |
+| `not_licensed` | It has a crop, but no license for that country on those days | Get a license, and add it to the artwork's `licenses` with a `PATCH` |
+
+Mending one reason may reveal a later one, so ask again afterward.
+
+- `"without": ["…"]` treats that artwork of the show as deleted, to see whether deleting it is safe. Nothing is changed.
+- `"only_gaps": true` leaves out each row that has a picture every day.
+
+A reply is never cut short. If it would hold over 200,000 periods and `passed_over` entries, the request gets 400 with the error `forecast_too_large`, so ask for less at once.
 
 ## What's proved
 
@@ -60,10 +97,18 @@ For any stored artwork, and any slot, country and day, the picker's answer obeys
 - If any of that artwork is licensed and has such a crop, a picture is picked. An episode's beats its season's, and a season's beats its show's.
 - Among one subject's usable images, the winner's crop keeps at least 99% of the largest share that any crop keeps, and no image with a greater id has a crop that does. That a later upload gets a greater id is only tested.
 
+Of each row that a forecast gives, for any stored artwork (src/forecast_rules.stet):
+
+- Its periods are in order, and cover each day of the range once.
+- On each day, it has just the image, source and crop that the picker gives for the row's page, slot and country, and a gap just where the picker gives none.
+- A period passes over all the searched images in a gap, otherwise all those of a more specific subject than the picture's, and no others.
+- Each reason is the first that applies, and is true of its image on every day of its period.
+
 Of the routes:
 
 - `GET /picture` asks the picker about the query's own subject, size, text area and country, on the clock's date in UTC. A successful reply has the picker's id and crop, that image's size, media type and source, and a link to it for the same country.
 - `GET /artwork/:id/file` only hands over that artwork's file, and only if it's licensed for the query's country on the clock's date.
+- `POST /forecast` is added as a route for staff, which means designers, and as one that can't save anything. The copy of the artwork that it makes for `without` lacks just the ids listed.
 - No route lets a page server, or a caller who isn't signed in, add, change or delete artwork.
 - No route changes stored artwork's file, format, size or subject.
 - Whenever a route adds artwork or changes its licenses, every country in them is on the list in src/countries.stet. Older artwork keeps any other codes until then.
@@ -74,12 +119,13 @@ The proofs start from a query that's already parsed and a caller whose role is k
 
 - Parsing requests, refusing names that a route doesn't read, writing replies and their cache headers, and which token has which role.
 - That a valid request is accepted, that an upload or an edit stores what was sent, and that the next pick is made from what's then stored. Generated runs of uploads, edits, deletions, restarts and days are compared with a plain list.
+- That a forecast is made for what the request asked, from the artwork at one moment. Which rows it has and their order, `only_gaps`, that a period ends only when the picture changes, and that `passed_over` is in order with no repeats. Forecasts of generated artwork are compared with a pick on each day.
 - Looking a code up in the list of countries, that an unlisted one gets 400, and that older artwork with one still works.
 - That a page server can't use a designer's routes to read, and a stranger can only use `/healthz`.
 - That an acknowledged upload, withdrawn license, amended rectangle or deletion survives crashes, power losses and disk faults, that simultaneous edits of different details are both kept, and that an edit doesn't undo a deletion. Of two edits of the same list without `If-Match`, the later wins.
 - That an edit or a deletion that names a tag takes effect only on the details that the tag stood for, even when two arrive at once.
 - Reading an image's format, size and rotation, and noticing that it's cut short. PNG and baseline JPEG are tested on a real encoder's files, and progressive JPEG, WebP and Exif on hand-made ones.
-- The limits in NOTES.md, except that no test fills a designer's 100 GiB or 100,000 files, or sends over 64 MiB. test/largest.stet runs the built server on the largest upload and a pick among 600 images.
+- The limits in NOTES.md, except that no test fills a designer's 100 GiB or 100,000 files, or sends a body that's over its limit. test/largest.stet runs the built server on the largest upload, a pick among 600 images, and forecasts of 9,600 rows and of 200,000 periods, which get five seconds each.
 
 The crop search is also compared with trying every rectangle in small images, which checks the definitions that it's proved against.
 

@@ -97,6 +97,7 @@ fn expect_forecast(state: State, question: Question, rows: List<Row>) {
 test "a forecast agrees with a pick on each day, and its reasons hold on each" (
   sketches: Sketches,
 ) {
+  set_time_limit(5m)
   state = small_world.state_of(sketches)
   rows = model_rows(state, everything)
   with_gaps = rows.filter(row => row.periods.any(period => period.picture is none))

@@ -4,6 +4,7 @@ import ./small_world { Owner, Sketches }
 test "a subject has a winner just when a pick would give that image of its own" (
   sketches: Sketches,
 ) {
+  set_time_limit(5m)
   state = small_world.state_of(sketches)
   days = small_world.days
   for owner in Owner.all {

@@ -1,7 +1,7 @@
 # Notes
 
 ## Open questions
-None.
+- What should `zoom` give when a crop of the length that it asks for would cut a protected rectangle, put one under the text or need enlarging? The ticket gives that length with no exceptions, but rules 2, 3 and 5 forbid such a crop, and rule 16 forbids refusing. For now the crop is the shortest longer one that keeps the rules, so the page gets less zoom than it asked for, and the reply doesn't say so.
 
 ## Rules that must always hold
 1. A crop lies within the image, and has the slot's shape.
@@ -15,10 +15,12 @@ None.
 9. An edit or a deletion that names a tag takes effect only on the details that the tag stood for, even when two arrive at once.
 10. No license that's entered names a country outside the list in src/countries.stet.
 11. Within a subject, the newest usable image that keeps at least 99% of the best share wins.
-12. For each day, a forecast gives just the image, source and crop that a pick on that day would give from the same artwork, and a gap just where it would give none.
+12. For each day, a forecast gives just the image, source and crop that a pick on that day would give from the same artwork with the same zoom, and a gap just where it would give none.
 13. Every reason in a forecast is true of its image on every day of its period.
 14. A forecast changes nothing, and only designers can get one.
 15. A forecast is worked out from the artwork as stored at one moment, and is never cut short.
+16. Zooming never changes which image a page gets, or whether it gets one.
+17. A zoom of 100 gives the same answer as no zoom.
 
 ## Other rules
 - Shows, seasons and episodes aren't registered. An episode that has no artwork gets its season's, whether or not it exists.
@@ -31,7 +33,8 @@ None.
 - A pick is always for today, by the server's clock, and mustn't be cached. The page server is trusted to name the viewer's country.
 - Artwork with no licenses is kept but never offered.
 - Amending artwork or repeating its upload doesn't make it newer.
-- A crop is the largest that's valid. It's centered as nearly as it can be on the smallest box around the protected rectangles, or on the image if there are none.
+- Without `zoom`, a crop is the largest that's valid. Any crop is centered as nearly as it can be on the smallest box around the protected rectangles, or on the image if there are none.
+- A crop is never closer than `zoom` asks, even where the text rules out that length and would allow a slightly shorter one.
 - A protected rectangle may touch the edge of the crop or of the text. For a margin, draw it larger.
 - A protected rectangle has no least size. Beware that hundreds of huge images with many rectangles of a few pixels, under text that comes within a few pixels of the slot's edge, can make a pick take 18 s. After 30 s it gets 504.
 - An upload has to list `protected`, even if that's empty.

@@ -7,7 +7,7 @@ import ./crop_rules {
   contains, has_shape, is_best_centered, is_clear_of, is_clear_of_text, is_valid_crop, lies_within,
   off_center,
 }
-import ./geometry { Composition, Dimensions, Length, Offset, Rect, Slot }
+import ./geometry { Composition, Dimensions, Length, Offset, Rect, Slot, Zoom }
 import ./zones { Point, Span, Target, Zone }
 
 // Returns the largest valid crop, centered on the protected rectangles as nearly as it can be.
@@ -29,12 +29,29 @@ pub fn find_crop(image: Composition, slot: Slot) -> Rect? {
   }
 
   if shortest > longest { return none }
-  search(image, slot, shortest, longest)
+  search(image, slot, shortest, longest, :longer)
 }
+
+// Returns a closer view than `largest`, which is the image's crop without zoom. If no valid crop
+// has the length that the zoom asks for, it's the next longer one, which may be `largest` itself.
+pub fn zoom_in(largest: Rect, zoom: Zoom, image: Composition, slot: Slot) -> Rect {
+  longest = crop_length(largest, slot.size)
+  shortest = max((longest * 100).ceil_div(zoom), max(slot.size.width, slot.size.height))
+  if shortest >= longest { return largest }
+  search(image, slot, shortest, longest - 1, :shorter) else largest
+}
+
+type Preference = longer | shorter
 
 // Text can rule out a length and allow both a longer and a shorter one, so this can't be a plain
 // binary search. It tries both halves of a range, but drops any range that has no possible corner.
-fn search(image: Composition, slot: Slot, shortest: Length, longest: Length) -> Rect? {
+fn search(
+  image: Composition,
+  slot: Slot,
+  shortest: Length,
+  longest: Length,
+  prefer: Preference,
+) -> Rect? {
   require max(slot.size.width, slot.size.height) <= shortest <= longest
   decreases longest - shortest
 
@@ -46,7 +63,10 @@ fn search(image: Composition, slot: Slot, shortest: Length, longest: Length) -> 
 
   claim every other: Rect {
     if is_valid_crop(other, image, slot) and shortest <= crop_length(other, slot.size) <= longest {
-      result is some(crop) and crop_length(crop, slot.size) >= crop_length(other, slot.size)
+      result is some(crop) and match prefer {
+        :longer => crop_length(crop, slot.size) >= crop_length(other, slot.size)
+        :shorter => crop_length(crop, slot.size) <= crop_length(other, slot.size)
+      }
     }
   }
 
@@ -61,10 +81,15 @@ fn search(image: Composition, slot: Slot, shortest: Length, longest: Length) -> 
   }
 
   middle = (shortest + longest) / 2
-  search(image, slot, middle + 1, longest) else search(image, slot, shortest, middle)
+  match prefer {
+    :longer => search(image, slot, middle + 1, longest, prefer)
+      else search(image, slot, shortest, middle, prefer)
+    :shorter => search(image, slot, shortest, middle, prefer)
+      else search(image, slot, middle + 1, longest, prefer)
+  }
 }
 
-spec fn crop_length(crop: Rect, shape: Dimensions) -> Int {
+fn crop_length(crop: Rect, shape: Dimensions) -> Length {
   if is_wide(shape) { crop.width } else { crop.height }
 }
 

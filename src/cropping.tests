@@ -83,6 +83,52 @@ test "the largest and thinnest sizes" {
   expect find_crop(huge, slot_of(1, 30_000, rect(0, 29_999, 1, 1))) is none
 }
 
+fn zoomed(image: Composition, slot: Slot, zoom: Zoom) -> Rect? {
+  zoom_in(try find_crop(image, slot), zoom, image, slot)
+}
+
+test "a zoomed crop is centered on a face, as far as the image's edge allows" {
+  thumbnail = slot_of(160, 90)
+  expect zoomed(full_hd([rect(1100, 200, 200, 300)]), thumbnail, 200) == rect(720, 80, 960, 540)
+  expect zoomed(full_hd([rect(1700, 0, 200, 300)]), thumbnail, 200) == rect(960, 0, 960, 540)
+}
+
+test "zooming stops before it would enlarge the image" {
+  expect zoomed(full_hd([]), slot_of(960, 540), 200) == rect(480, 270, 960, 540)
+  expect zoomed(full_hd([]), slot_of(960, 540), 201) == rect(480, 270, 960, 540)
+  expect zoomed(full_hd([]), slot_of(400, 600), 400) == rect(760, 240, 400, 600)
+  expect zoomed(full_hd([]), slot_of(1920, 1080), 400) == rect(0, 0, 1920, 1080)
+}
+
+test "zooming stops before it would cut a face" {
+  faces = [rect(500, 400, 200, 200), rect(1100, 400, 200, 200)]
+  expect zoomed(full_hd(faces), slot_of(160, 90), 400) == rect(500, 275, 800, 450)
+  expect zoomed(full_hd([rect(0, 0, 1920, 10)]), slot_of(160, 90), 400) == rect(0, 0, 1920, 1080)
+}
+
+test "a zoomed crop slides, or else stops short, to keep a face out from under the text" {
+  image = full_hd([rect(860, 200, 200, 300)])
+  slot = slot_of(100, 100, rect(0, 0, 50, 100))
+  expect zoomed(image, slot, 200) == rect(590, 80, 540, 540)
+  expect zoomed(image, slot, 400) == rect(660, 150, 400, 400)
+}
+
+test "a zoom is of the crop without it, even if text has already made that smaller" {
+  image = full_hd([rect(860, 200, 200, 300)])
+  expect zoomed(image, slot_of(640, 360, rect(0, 0, 320, 360)), 200) == rect(430, 108, 860, 484)
+}
+
+test "where text rules out the length, the crop is longer, even if a shorter one is nearer" {
+  // The text fits between these in a crop of up to 200. From 400, both fit to its left.
+  image = Composition {
+    size: Dimensions { width: 804, height: 804 },
+    protected: [rect(100, 400, 10, 10), rect(190, 400, 10, 10)],
+  }
+
+  slot = slot_of(100, 100, rect(25, 0, 40, 100))
+  expect zoomed(image, slot, 400) == rect(100, 205, 400, 400)
+}
+
 // The model paints the slot on a grid that's fine enough to have a line at every edge of both the
 // crop's pixels and the slot's, and looks for a cell that has both text and something protected.
 fn model_overlaps(
@@ -157,7 +203,7 @@ fn random_rect(edit rng: random.Rng, within: Dimensions, largest: Int) -> Rect {
   rect(rng.below(within.width - width + 1), rng.below(within.height - height + 1), width, height)
 }
 
-test "the search agrees with trying every rectangle" (seed: Int) {
+fn random_image_and_slot(seed: Int) -> (Composition, Slot) {
   var rng = random.new(seed)
   size = Dimensions { width: 4 + rng.below(11), height: 4 + rng.below(11) }
   protected = List.filled_by(rng.below(4), _ => random_rect(edit rng, size, 3))
@@ -168,6 +214,11 @@ test "the search agrees with trying every rectangle" (seed: Int) {
     text: if rng.below(5) > 0 { random_rect(edit rng, shape, 4) } else { none },
   }
 
+  (image, slot)
+}
+
+test "the search agrees with trying every rectangle" (seed: Int) {
+  (image, slot) = random_image_and_slot(seed)
   valid = model_crops(image, slot)
   match find_crop(image, slot) {
     some(crop) => {
@@ -180,4 +231,21 @@ test "the search agrees with trying every rectangle" (seed: Int) {
     }
     none => expect valid.is_empty()
   }
+}
+
+test "zooming agrees with trying every rectangle" (seed: Int, zoom: Zoom) {
+  (image, slot) = random_image_and_slot(seed)
+  largest = find_crop(image, slot) else return
+  expect zoom_in(largest, 100, image, slot) == largest
+
+  wide_enough = model_crops(image, slot).filter(other => if slot.size.width >= slot.size.height {
+    F64(other.width) >= (F64(largest.width * 100) / F64(zoom)).ceil()
+  } else {
+    F64(other.height) >= (F64(largest.height * 100) / F64(zoom)).ceil()
+  })
+
+  crop = zoom_in(largest, zoom, image, slot)
+  expect wide_enough.has(crop)
+  expect wide_enough.map(other => (other.area(), model_off_center(other, image))).min_by(it => it)
+    == (crop.area(), model_off_center(crop, image))
 }

@@ -7,6 +7,10 @@ pub const max_protected = 64
 pub type Length = Int where 1 <= it <= max_side
 pub type Offset = Int where 0 <= it < max_side
 
+// How much closer a crop is than the largest one, as a percentage.
+pub type Zoom = Int where 100 <= it <= 400
+pub const no_zoom: Zoom = 100
+
 pub data Dimensions { width: Length, height: Length }
 
 pub data Rect { x: Offset, y: Offset, width: Length, height: Length }

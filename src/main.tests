@@ -433,6 +433,117 @@ test "a misspelled text area is refused, and isn't taken for no text" with scena
   })
 }
 
+const thumbnail = "width=160&height=90"
+const us_this_century = `{"countries":["US"],"from":"2020-01-01","through":"2099-12-31"}`
+
+// A 4K image of the show, with a face in the middle.
+const portrait = Draft {
+  subject: show,
+  width: 3840,
+  height: 2160,
+  protected: `{"x":1770,"y":880,"width":300,"height":400}`,
+  license: us_this_century,
+}
+
+fn ask_for_show(slot: Str, name: Str = "harbor") -> Reply {
+  page_server().get("/picture?show={name}&country=US&{slot}")
+}
+
+fn rect_at(reply: Reply, path: Str = "crop") -> List<Int> {
+  ["x", "y", "width", "height"].map(name => reply.int_at("{path}.{name}"))
+}
+
+test "zooming changes the crop, and nothing else in the reply" with scenarios {
+  with_server(() => {
+    _ = add(portrait)
+    plain = ask_for_show(thumbnail)
+    expect rect_at(plain) == [0, 0, 3840, 2160]
+    for (zoom, crop) in [
+      (100, [0, 0, 3840, 2160]),
+      (200, [960, 540, 1920, 1080]),
+      (400, [1440, 810, 960, 540]),
+    ] {
+      reply = ask_for_show("{thumbnail}&zoom={zoom}")
+      expect rect_at(reply) == crop
+      expect reply.body == plain.body.replace(plain.json_at("crop"), reply.json_at("crop"))
+    }
+  })
+}
+
+test "a zoomed crop is centered on the face" with scenarios {
+  with_server(() => {
+    _ = add(Draft { ..portrait, protected: `{"x":2250,"y":700,"width":300,"height":400}` })
+    expect rect_at(ask_for_show("{thumbnail}&zoom=200")) == [1440, 360, 1920, 1080]
+    expect rect_at(ask_for_show("width=96&height=96&zoom=300")) == [2040, 540, 720, 720]
+  })
+}
+
+test "a zoomed crop's length is rounded up, along the slot's longer side" with scenarios {
+  with_server(() => {
+    _ = add(Draft { ..portrait, width: 1000, height: 1001, protected: "" })
+    expect rect_at(ask_for_show("width=60&height=40&zoom=300")) == [333, 389, 334, 223]
+
+    _ = add(Draft {
+      ..portrait,
+      subject: `"show":"pier"`,
+      width: 1001,
+      height: 1000,
+      protected: "",
+    })
+
+    expect rect_at(ask_for_show("width=40&height=60&zoom=300", "pier")) == [389, 333, 223, 334]
+  })
+}
+
+test "zooming doesn't change which image wins, or lift a license" with scenarios {
+  with_server(() => {
+    of_season = Draft { ..portrait, subject: show + `,"season":2`, protected: "" }
+    older = add(of_season)
+    _ = add(Draft { ..of_season, width: 2160 })
+    reply = ask("{thumbnail}&zoom=200")
+    expect reply.text_at("id") == older and reply.text_at("source") == "season"
+    expect rect_at(reply) == [960, 540, 1920, 1080]
+
+    abroad = ask("{thumbnail}&zoom=200", "GB")
+    expect abroad.status() == 404 and abroad.text_at("error") == "no_picture"
+  })
+}
+
+test "an image that can't be zoomed that far is still picked, and zoomed less" with scenarios {
+  with_server(() => {
+    _ = add(Draft { ..portrait, protected: "" })
+    id = add(Draft {})
+    for (slot, crop) in [
+      ("width=300&height=300", [1150, 200, 400, 400]),                  // The face is 400 high.
+      ("width=300&height=300&text=0,0,150,300", [900, 100, 600, 600]),  // It has half the width.
+      ("width=800&height=800", [950, 0, 800, 800]),                     // It can't be enlarged.
+    ] {
+      reply = ask("{slot}&zoom=400")
+      expect reply.text_at("id") == id and rect_at(reply) == crop
+    }
+  })
+}
+
+test "a zoom has to be a whole percentage from 100 to 400" with scenarios {
+  with_server(() => {
+    _ = add(portrait)
+    for zoom in [
+      "99",
+      "401",
+      "150.5",
+      "big",
+      "",
+      "0",
+      "-200",
+      "200%25",
+      "200&zoom=300",
+      "9".repeat(30),
+    ] {
+      expect is_refused_for(ask_for_show("{thumbnail}&zoom={zoom}"), "zoom")
+    }
+  })
+}
+
 test "a designer's edit changes the next pick, and keeps what it doesn't mention" with scenarios {
   with_server(() => {
     path = "/artwork/{add(Draft {})}"
@@ -1449,10 +1560,11 @@ table Route | method: Str | target: Str                                        |
 
 // The query parameters that README.md gives each route.
 table Route.reads(self, name: Str) -> Bool {
-  :pick | "show" or "season" or "episode" or "country" or "width" or "height" or "text" => true
-  :file | "country"                   => true
-  :list | "show" or "from" or "limit" => true
-  _     | _                           => false
+  :pick | "show" or "season" or "episode" or "country" => true
+  :pick | "width" or "height" or "text" or "zoom" => true
+  :file | "country"                               => true
+  :list | "show" or "from" or "limit"             => true
+  _     | _                                       => false
 }
 
 fn Route.send(self, id: Str, more_query: Str) -> Reply {
@@ -1466,7 +1578,18 @@ fn Route.send(self, id: Str, more_query: Str) -> Reply {
 }
 
 // A name that a caller might send: one that means something on some route, a slip in one, or any.
-type Word = show | season | episode | country | width | height | text | from | limit | protected
+type Word =
+  | show
+  | season
+  | episode
+  | country
+  | width
+  | height
+  | text
+  | zoom
+  | from
+  | limit
+  | protected
 
 type Name =
   | exact(Word)
@@ -1530,7 +1653,8 @@ test "an upload ignores no part of its form" (word: Word, is_file: Bool, is_firs
 // They find each route by themselves, and copy the set-up's requests.
 fn set_up_network(name: Str) -> Customer {
   id = add(Draft { subject: "\"show\":\"{name}\"" })
-  picture = page_server().get("/picture?show={name}&country=US&width=30&height=30&text=0,25,30,5")
+  picture =
+    page_server().get("/picture?show={name}&country=US&width=30&height=30&text=0,25,30,5&zoom=150")
   _ = page_server().get(picture.text_at("file"))
   _ = designer().patch("/artwork/{id}", `{"protected":[]}`)
   _ = forecast(Inquiry {

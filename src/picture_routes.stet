@@ -6,7 +6,8 @@ import server/attachments
 import server/http { Request, SignedIn }
 import server/saved_state
 import server/verbs { Verbs }
-import ./geometry { Dimensions, Length, Offset, Rect, Slot }
+import ./cropping
+import ./geometry { Dimensions, Length, Offset, Rect, Slot, Zoom, no_zoom }
 import ./licensing { Country, is_licensed }
 import ./picking { Pick, Wanted }
 import ./state { State, database }
@@ -25,6 +26,7 @@ data PictureQuery {
   width: Length,
   height: Length,
   text: Text?,
+  zoom: Zoom = no_zoom,
 }
 
 // A blank `text=` is refused, since taking it for no text could put the text over a face.
@@ -63,12 +65,12 @@ spec fn spells(text: Str, area: Rect) -> Bool {
     and parsed_int(parts[3]) == area.height
 }
 
-spec fn describes(reply: PictureResponse, choice: Pick, country: Country) -> Bool {
+spec fn describes(reply: PictureResponse, choice: Pick, slot: Slot, query: PictureQuery) -> Bool {
   artwork = choice.artwork
   reply.id == choice.id
-    and reply.crop == choice.crop
+    and reply.crop == cropping.zoom_in(choice.crop, query.zoom, artwork.composition, slot)
     and reply.file.bytes
-      == "/artwork/".bytes + choice.id.bytes + "/file?country=".bytes + country.bytes
+      == "/artwork/".bytes + choice.id.bytes + "/file?country=".bytes + query.country.bytes
     and reply.media_type == artwork.format.media_type
     and reply.width == artwork.composition.size.width
     and reply.height == artwork.composition.size.height
@@ -81,10 +83,10 @@ fn picture(_: SignedIn<Text>, request: Request, query: PictureQuery) -> PictureR
     is_asked_by(wanted, query) and any Clock.now returned now { wanted.day == time.date(now) }
   }
 
-  // The reply is the picker's answer.
+  // The reply is the picker's answer, zoomed as the caller asked.
   claim if succeeds {
-    any picking.pick(_, _) returned picked {
-      picked is some(choice) and describes(result, choice, query.country)
+    any picking.pick(_, wanted) returned picked {
+      picked is some(choice) and describes(result, choice, wanted.slot, query)
     }
   }
 
@@ -95,9 +97,13 @@ fn picture(_: SignedIn<Text>, request: Request, query: PictureQuery) -> PictureR
     day: today(),
   }
 
-  choice = database.read(request, state => picking.pick(state, wanted))
-    else fail error.new(404, "no licensed artwork fits this slot", code: "no_picture")
-  describe(choice, query.country)
+  // Zooming is done in here too, since a slow search would hold up the other picks on this core.
+  database.read(request, state => {
+    choice = picking.pick(state, wanted)
+      else fail error.new(404, "no licensed artwork fits this slot", code: "no_picture")
+    crop = cropping.zoom_in(choice.crop, query.zoom, choice.artwork.composition, wanted.slot)
+    describe(Pick { ..choice, crop }, query.country)
+  })
 }
 
 // Callers can't name a day, so they can't get a picture ahead of its license or after it.

@@ -8,7 +8,7 @@ import server/http
 fn is_known(route: Str, name: Str) -> Bool {
   match route {
     "GET /picture" =>
-      name is "show" | "season" | "episode" | "country" | "width" | "height" | "text"
+      name is "show" | "season" | "episode" | "country" | "width" | "height" | "text" | "zoom"
     "GET /artwork/:id/file" => name == "country"
     "GET /artwork" => name is "show" | "from" | "limit"
     else => false

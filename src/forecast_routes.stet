@@ -6,7 +6,7 @@ import server/http { Request, Response, Staff }
 import server/verbs { Verbs }
 import ./calendars { Days }
 import ./forecasting { NamedSlot, Page, Question, Row, TooLarge }
-import ./geometry { Dimensions, Length, Rect, Slot }
+import ./geometry { Dimensions, Length, Rect, Slot, Zoom, no_zoom }
 import ./licensing { Country, ListedCountry }
 import ./state { State, database }
 import ./subjects { ShowName }
@@ -26,7 +26,13 @@ pub fn add_routes(edit router: http.Router<Text>) {
   router.with(forecast_limits, group => group.read("POST /forecast", forecast))
 }
 
-data SlotRequest { name: ShowName, width: Length, height: Length, text: Rect? }
+data SlotRequest {
+  name: ShowName,
+  width: Length,
+  height: Length,
+  text: Rect?,
+  zoom: Zoom = no_zoom,
+}
 
 // A null is refused, as a pick's blank `text=` is.
 SlotRequest is Json { null_is_none = false }
@@ -112,7 +118,7 @@ fn read_slot(sent: SlotRequest, at: Int) -> NamedSlot {
     fail bad_field("slots[{at}].text", "must lie within the slot")
   }
 
-  NamedSlot { name: sent.name, slot: Slot { size, text: sent.text } }
+  NamedSlot { name: sent.name, slot: Slot { size, text: sent.text }, zoom: sent.zoom }
 }
 
 fn read_days(from: Date, through: Date) -> Days {

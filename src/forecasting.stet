@@ -4,8 +4,9 @@ part forecast_rules, forecast_lemmas
 import json { Json }
 import time { Date }
 import ./calendars { Days }
+import ./cropping
 import ./fitting { Reason, is_first_reason }
-import ./geometry { Rect, Slot }
+import ./geometry { Rect, Slot, Zoom, no_zoom }
 import ./licensing { Country, is_licensed }
 import ./picking { Pick, Wanted }
 import ./state { State }
@@ -18,7 +19,7 @@ pub data Page { season: Number? = none, episode: Number? = none }
 
 pub Page is Json { null_is_none = false }
 
-pub data NamedSlot { name: Text, slot: Slot }
+pub data NamedSlot { name: Text, slot: Slot, zoom: Zoom = no_zoom }
 
 pub data Question {
   show: ShowName,
@@ -51,7 +52,7 @@ pub fn forecast(state: State, question: Question, max_entries: Size) -> List<Row
     every row in result { is_right(row, state, question) }
   }
 
-  var surveyed = Surveyed(), rows = List<Row>(), entries = 0
+  var surveyed = Surveyed(), zoomed = Zoomed(), rows = List<Row>(), entries = 0
   for page in question.pages {
     searched = surveys_for(question.subject_of(page), edit surveyed, state, question)
     for slot, named in question.slots {
@@ -59,9 +60,13 @@ pub fn forecast(state: State, question: Question, max_entries: Size) -> List<Row
         choices = daily_choices(searched, slot, country, question.days)
         if question.only_gaps and not choices.has(none) { continue }
         runs = spells(choices, question.days)
-        periods = runs.map(spell => explain(spell, searched, slot))
+        var periods = runs.map(spell => explain(spell, searched, slot))
         entries += periods.sum(period => 1 + period.passed_over.size)
         if entries > max_entries { fail TooLarge {} }
+
+        if named.zoom != no_zoom {
+          zoom_pictures(edit periods, slot, edit zoomed, state, question)
+        }
 
         row = Row { page, slot: named.name, country: code, periods }
         proof row_is_right(row, runs, choices, searched, slot, country, state, question)
@@ -180,4 +185,24 @@ fn pass_over(fruitless: [Frozen<Survey>], slot: Size) -> List<PassedOver> {
       .map(image => PassedOver { id: image.id, reason: image.fits[slot].reason })
       .reversed()
   })
+}
+
+// Many periods show the same picture in the same slot, so its zoomed crop is kept once it's found.
+type Zoomed = Map<(Picture, Size), Rect>
+
+fn zoom_pictures(
+  edit periods: [Period],
+  slot: Size,
+  edit zoomed: Zoomed,
+  state: State,
+  question: Question,
+) {
+  named = question.slots[slot]
+  for edit period in periods {
+    edit picture = period.picture else continue
+    picture.crop = zoomed.get_or_insert_by((picture, slot), () => {
+      artwork = state.artwork.get(picture.id) else panic("a winner is stored")
+      cropping.zoom_in(picture.crop, named.zoom, artwork.composition, named.slot)
+    })
+  }
 }

@@ -1,5 +1,5 @@
 // Compares a forecast with a plain model, which makes a pick for every day.
-import ./cropping { find_crop }
+import ./cropping { find_crop, zoom_in }
 import ./geometry { Composition }
 import ./picking { Wanted }
 import ./small_world { Sketches }
@@ -13,7 +13,7 @@ fn model_reason(image: Composition, slot: Slot) -> Reason {
   if find_crop(image, slot) is none { :under_text } else { :not_licensed }
 }
 
-fn model_day(state: State, wanted: Wanted) -> Period {
+fn model_day(state: State, wanted: Wanted, zoom: Zoom) -> Period {
   Subject { show, season, episode } = wanted.subject
   var searched = List<(Source, Subject)>()
   if episode is not none { searched.push((:episode, wanted.subject)) }
@@ -24,7 +24,8 @@ fn model_day(state: State, wanted: Wanted) -> Period {
   var period = Period { from: wanted.day, through: wanted.day, picture: none, passed_over: [] }
   for (source, subject) in searched {
     if picked is some(choice) and choice.artwork.subject == subject {
-      period.picture = Picture { id: choice.id, source, crop: choice.crop }
+      crop = zoom_in(choice.crop, zoom, choice.artwork.composition, wanted.slot)
+      period.picture = Picture { id: choice.id, source, crop }
       break
     }
 
@@ -42,12 +43,12 @@ fn model_day(state: State, wanted: Wanted) -> Period {
 fn model_periods(
   state: State,
   subject: Subject,
-  slot: Slot,
+  named: NamedSlot,
   country: Country,
   days: Days,
 ) -> List<Period> {
   daily = days.from.through(days.through)
-    .map(day => model_day(state, Wanted { subject, slot, country, day }))
+    .map(day => model_day(state, Wanted { subject, slot: named.slot, country, day }, named.zoom))
   daily.chunks_by(day => day.picture).map(run => {
     expect run.all(day => day.passed_over == run[0].passed_over)
     Period { ..run[0], through: run[run.size - 1].through }
@@ -60,7 +61,7 @@ fn model_rows(state: State, question: Question) -> List<Row> {
     subject = Subject { show: question.show, season: page.season, episode: page.episode }
     for named in question.slots {
       for country in question.countries {
-        periods = model_periods(state, subject, named.slot, country, question.days)
+        periods = model_periods(state, subject, named, country, question.days)
         rows.push(Row { page, slot: named.name, country, periods })
       }
     }
@@ -96,11 +97,14 @@ fn expect_forecast(state: State, question: Question, rows: List<Row>) {
 
 test "a forecast agrees with a pick on each day, and its reasons hold on each" (
   sketches: Sketches,
+  zooms: [Zoom?; 3],
 ) {
   set_time_limit(5m)
   state = small_world.state_of(sketches)
-  rows = model_rows(state, everything)
+  var question = everything
+  for at, zoom in zooms { question.slots[at].zoom = zoom else no_zoom }
+  rows = model_rows(state, question)
   with_gaps = rows.filter(row => row.periods.any(period => period.picture is none))
-  expect_forecast(state, everything, rows)
-  expect_forecast(state, Question { ..everything, only_gaps: true }, with_gaps)
+  expect_forecast(state, question, rows)
+  expect_forecast(state, Question { ..question, only_gaps: true }, with_gaps)
 }

@@ -1379,6 +1379,43 @@ test "a forecast's picture changes when the best share does, as a pick's does" w
   })
 }
 
+test "a forecast's slot may zoom, which changes only its crops" with scenarios {
+  with_server(() => {
+    ids = [add(portrait)]
+    slots =
+      `{"name":"wide","width":160,"height":90},{"name":"close","width":160,"height":90,"zoom":200}`
+    inquiry = Inquiry { slots, from: "2099-12-30", through: "2100-01-02" }
+    reply = forecast(inquiry)
+    expect outline(reply, ids, "A")
+      == List.filled(2, "2099-12-30-2099-12-31 A; 2100-01-01-2100-01-02 gap, A not_licensed")
+    expect rect_at(reply, "rows.0.periods.0.picture.crop") == [0, 0, 3840, 2160]
+    expect rect_at(reply, "rows.1.periods.0.picture.crop") == [960, 540, 1920, 1080]
+
+    expect forecast(Inquiry { ..inquiry, slots: slots.replace("200", "100") }).body
+      == forecast(Inquiry { ..inquiry, slots: slots.replace(`,"zoom":200`, "") }).body
+  })
+}
+
+test "a forecast's zoom stops short where a pick's does" with scenarios {
+  with_server(() => {
+    _ = add(Draft { subject: show })
+    slots = `{"name":"a","width":300,"height":300,"zoom":400}`
+    expect rect_at(forecast(Inquiry { slots }), "rows.0.periods.0.picture.crop")
+      == [1150, 200, 400, 400]
+  })
+}
+
+test "a forecast's zoom has to be a JSON number that's whole, from 100 to 400" with scenarios {
+  with_server(() => {
+    for zoom in ["99", "401", `"200"`, "null", "150.5", "true"] {
+      slot = "\{\"name\":\"b\",\"width\":160,\"height\":90,\"zoom\":{zoom}}"
+      both = "{square_slot},{slot}"
+      expect is_refused_for(forecast(Inquiry { slots: slot }), "slots[0].zoom")
+      expect is_refused_for(forecast(Inquiry { slots: both }), "slots[1].zoom")
+    }
+  })
+}
+
 fn without(ids: List<Text>) -> Text { ",\"without\":{json.encode(ids)}" }
 
 test "a forecast can treat artwork as deleted, and leaves it as it was" with scenarios {
@@ -1660,6 +1697,7 @@ fn set_up_network(name: Str) -> Customer {
   _ = forecast(Inquiry {
     subject: "\"show\":\"{name}\"",
     pages: episode_page,
+    slots: `{"name":"a","width":50,"height":50,"zoom":150}`,
     countries: `"US","GB"`,
     more: without([id, id]) + only_gaps,
   })

@@ -1,6 +1,6 @@
 // What makes a crop acceptable. The search in cropping.stet is proved against these definitions, so
 // they deliberately share none of its arithmetic.
-import ./geometry { Composition, Dimensions, Rect, Slot }
+import ./geometry { Composition, Dimensions, Rect, Slot, Zoom }
 
 pub spec fn is_valid_crop(crop: Rect, image: Composition, slot: Slot) -> Bool {
   lies_within(crop, image.size)
@@ -54,6 +54,31 @@ pub spec fn is_clear_of(rect: Rect, crop: Rect, text: Rect, slot: Dimensions) ->
   is_above = (rect.y + rect.height - crop.y) * slot.height <= text.y * crop.height
   is_below = (rect.y - crop.y) * slot.height >= (text.y + text.height) * crop.height
   is_left or is_right or is_above or is_below
+}
+
+// Whether the crop is the smallest valid one that's no closer than the zoom asks. `largest` is the
+// crop without zoom.
+pub spec fn is_zoomed(
+  crop: Rect,
+  largest: Rect,
+  zoom: Zoom,
+  image: Composition,
+  slot: Slot,
+) -> Bool {
+  is_within_zoom(crop, largest, zoom, slot.size) and every other: Rect {
+    if is_valid_crop(other, image, slot) and is_within_zoom(other, largest, zoom, slot.size) {
+      crop.width <= other.width and crop.height <= other.height
+    }
+  }
+}
+
+// The division is multiplied out, so the shortest length that passes is the quotient rounded up.
+pub spec fn is_within_zoom(crop: Rect, largest: Rect, zoom: Zoom, slot: Dimensions) -> Bool {
+  if slot.width >= slot.height {
+    crop.width * zoom >= largest.width * 100
+  } else {
+    crop.height * zoom >= largest.height * 100
+  }
 }
 
 // Whether no valid crop of the same size has its center nearer to that of what's protected.

@@ -5,7 +5,7 @@
 // zone, and each rectangle rules out the part of that zone where it would be under the text.
 import ./crop_rules {
   contains, has_shape, is_best_centered, is_clear_of, is_clear_of_text, is_valid_crop, lies_within,
-  off_center,
+  is_zoomed, off_center,
 }
 import ./geometry { Composition, Dimensions, Length, Offset, Rect, Slot, Zoom }
 import ./zones { Point, Span, Target, Zone }
@@ -35,6 +35,12 @@ pub fn find_crop(image: Composition, slot: Slot) -> Rect? {
 // Returns a closer view than `largest`, which is the image's crop without zoom. If no valid crop
 // has the length that the zoom asks for, it's the next longer one, which may be `largest` itself.
 pub fn zoom_in(largest: Rect, zoom: Zoom, image: Composition, slot: Slot) -> Rect {
+  // No zoom cuts a face, puts one under the text or needs enlarging.
+  claim if is_valid_crop(largest, image, slot) { is_valid_crop(result, image, slot) }
+  claim if is_best_centered(largest, image, slot) { is_best_centered(result, image, slot) }
+  claim if is_valid_crop(largest, image, slot) { is_zoomed(result, largest, zoom, image, slot) }
+  claim if zoom == 100 { result == largest }
+
   longest = crop_length(largest, slot.size)
   shortest = max((longest * 100).ceil_div(zoom), max(slot.size.width, slot.size.height))
   if shortest >= longest { return largest }

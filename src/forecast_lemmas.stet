@@ -105,6 +105,38 @@ spec fn describes(period: Period, spell: Spell, searched: [Frozen<Survey>], slot
     and lists_all(period.passed_over, searched[..count_before(spell.choice, searched)], slot)
 }
 
+spec fn is_zoomed_crop(crop: Rect, plain: Picture, named: NamedSlot, state: State) -> Bool {
+  if state.artwork.row(plain.id) is some(artwork) {
+    crop == cropping.zoom_in(plain.crop, named.zoom, artwork.composition, named.slot)
+  } else {
+    true
+  }
+}
+
+spec fn are_zoomed_crops(zoomed: Zoomed, state: State, question: Question) -> Bool {
+  every (plain, slot), crop in zoomed {
+    question.slots.get(slot) is some(named) and is_zoomed_crop(crop, plain, named, state)
+  }
+}
+
+// The periods differ in just their crops.
+spec fn is_zoomed_from(plain: Period, period: Period, named: NamedSlot, state: State) -> Bool {
+  picture = plain.picture else return period == plain
+  period.picture?.crop is some(crop)
+    and period == (Period { ..plain, picture: Picture { ..picture, crop } })
+    and is_zoomed_crop(crop, picture, named, state)
+}
+
+spec fn are_zoomed_from(
+  plain: [Period],
+  periods: [Period],
+  named: NamedSlot,
+  state: State,
+) -> Bool {
+  periods.size == plain.size
+    and every at, period in periods { is_zoomed_from(plain[at], period, named, state) }
+}
+
 // The choice wins among its subject's images, and no subject before it has one that's usable.
 spec fn is_first_usable(
   choice: Choice?,
@@ -127,6 +159,7 @@ spec fn is_first_usable(
 
 proof fn row_is_right(
   row: Row,
+  plain: [Period],
   runs: [Spell],
   choices: [Choice?],
   searched: [Frozen<Survey>],
@@ -140,24 +173,25 @@ proof fn row_is_right(
     and question.countries.get(country) == row.country
   require choices.size == question.days.count() and are_spells_of(runs, choices, question.days)
   require every day, choice in choices { is_first_winner(choice, day, searched, slot, country) }
-  require row.periods.size == runs.size
-  require every at, period in row.periods { describes(period, runs[at], searched, slot) }
+  require plain.size == runs.size
+  require every at, period in plain { describes(period, runs[at], searched, slot) }
+  require are_zoomed_from(plain, row.periods, question.slots[slot], state)
 
   claim is_right(row, state, question)
 
   subject = question.subject_of(row.page)
   prove cover_in_order(row.periods, question.days)
   prove every at, period in row.periods {
-    is_true_throughout(period, state, subject, question.slots[slot].slot, row.country)
+    is_true_throughout(period, state, subject, question.slots[slot], row.country)
   } by {
     prove every day: Date {
       if period.from.day_number() <= day.day_number() <= period.through.day_number() {
-        is_true_on(period, state, Wanted {
-          subject,
-          slot: question.slots[slot].slot,
-          country: row.country,
-          day,
-        })
+        is_true_on(
+          period,
+          state,
+          Wanted { subject, slot: question.slots[slot].slot, country: row.country, day },
+          question.slots[slot].zoom,
+        )
       }
     } by {
       wanted = Wanted { subject, slot: question.slots[slot].slot, country: row.country, day }
@@ -173,14 +207,15 @@ proof fn row_is_right(
       )
       first_usable_is_picked(
         runs[at].choice,
-        period.picture,
+        plain[at].picture,
         searched,
         question.unnamed_slots(),
         slot,
         state,
         wanted,
       )
-      reasons_are_true(period, runs[at], searched, question.unnamed_slots(), slot, state, wanted)
+      reasons_are_true(plain[at], runs[at], searched, question.unnamed_slots(), slot, state, wanted)
+      zoomed_is_true(plain[at], period, question.slots[slot], state, wanted)
     }
   }
 }
@@ -236,7 +271,7 @@ proof fn first_usable_is_picked(
   require is_first_usable(choice, searched, state, wanted)
     and is_picture_of(choice, picture, searched, slot)
 
-  claim is_picked(picture, state, wanted)
+  claim is_picked(picture, state, wanted, no_zoom)
 
   if picking.pick(state, wanted) returns some(picked) {
     at = wanted.subject.depth() - picked.artwork.subject.depth()
@@ -271,4 +306,17 @@ proof fn reasons_are_true(
       prove searched[..count_before(spell.choice, searched)][at].subject == artwork.subject
     }
   }
+}
+
+proof fn zoomed_is_true(
+  plain: Period,
+  period: Period,
+  named: NamedSlot,
+  state: State,
+  wanted: Wanted,
+) {
+  require is_true_on(plain, state, wanted, no_zoom)
+  require named.slot == wanted.slot and is_zoomed_from(plain, period, named, state)
+
+  claim is_true_on(period, state, wanted, named.zoom)
 }

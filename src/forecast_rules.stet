@@ -1,18 +1,20 @@
 // What makes a forecast's row right. These definitions know nothing of how it's worked out.
 part of forecasting
 
-spec fn is_same_picture(picture: Picture?, picked: Pick?) -> Bool {
+spec fn is_same_picture(picture: Picture?, picked: Pick?, slot: Slot, zoom: Zoom) -> Bool {
   match (picture, picked) {
     (none, none) => true
     (some(ours), some(theirs)) => ours.id == theirs.id
-      and ours.crop == theirs.crop
+      and ours.crop == cropping.zoom_in(theirs.crop, zoom, theirs.artwork.composition, slot)
       and ours.source.depth() == theirs.artwork.subject.depth()
     else => false
   }
 }
 
-spec fn is_picked(picture: Picture?, state: State, wanted: Wanted) -> Bool {
-  if picking.pick(state, wanted) returns picked { is_same_picture(picture, picked) }
+spec fn is_picked(picture: Picture?, state: State, wanted: Wanted, zoom: Zoom) -> Bool {
+  if picking.pick(state, wanted) returns picked {
+    is_same_picture(picture, picked, wanted.slot, zoom)
+  }
 }
 
 // Whether a pick for the page would prefer this subject's artwork to the picture.
@@ -38,20 +40,21 @@ spec fn is_explained(period: Period, state: State, wanted: Wanted) -> Bool {
   }
 }
 
-spec fn is_true_on(period: Period, state: State, wanted: Wanted) -> Bool {
-  is_picked(period.picture, state, wanted) and is_explained(period, state, wanted)
+spec fn is_true_on(period: Period, state: State, wanted: Wanted, zoom: Zoom) -> Bool {
+  is_picked(period.picture, state, wanted, zoom) and is_explained(period, state, wanted)
 }
 
 spec fn is_true_throughout(
   period: Period,
   state: State,
   subject: Subject,
-  slot: Slot,
+  named: NamedSlot,
   country: Country,
 ) -> Bool {
+  opaque
   every day: Date {
     if period.from.day_number() <= day.day_number() <= period.through.day_number() {
-      is_true_on(period, state, Wanted { subject, slot, country, day })
+      is_true_on(period, state, Wanted { subject, slot: named.slot, country, day }, named.zoom)
     }
   }
 }
@@ -70,7 +73,7 @@ spec fn is_right(row: Row, state: State, question: Question) -> Bool {
   opaque
   cover_in_order(row.periods, question.days) and any named in question.slots {
     named.name == row.slot and every period in row.periods {
-      is_true_throughout(period, state, question.subject_of(row.page), named.slot, row.country)
+      is_true_throughout(period, state, question.subject_of(row.page), named, row.country)
     }
   }
 }

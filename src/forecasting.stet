@@ -64,12 +64,13 @@ pub fn forecast(state: State, question: Question, max_entries: Size) -> List<Row
         entries += periods.sum(period => 1 + period.passed_over.size)
         if entries > max_entries { fail TooLarge {} }
 
+        spec plain = periods
         if named.zoom != no_zoom {
           zoom_pictures(edit periods, slot, edit zoomed, state, question)
         }
 
         row = Row { page, slot: named.name, country: code, periods }
-        proof row_is_right(row, runs, choices, searched, slot, country, state, question)
+        proof row_is_right(row, plain, runs, choices, searched, slot, country, state, question)
         rows.push(row)
       }
     }
@@ -197,6 +198,11 @@ fn zoom_pictures(
   state: State,
   question: Question,
 ) {
+  proved require are_zoomed_crops(zoomed, state, question)
+
+  claim are_zoomed_crops(zoomed, state, question)
+  claim are_zoomed_from(old periods, periods, question.slots[slot], state)
+
   named = question.slots[slot]
   for edit period in periods {
     edit picture = period.picture else continue

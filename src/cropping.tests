@@ -129,6 +129,17 @@ test "where text rules out the length, the crop is longer, even if a shorter one
   expect zoomed(image, slot, 400) == rect(100, 205, 400, 400)
 }
 
+test "the largest and thinnest sizes can be zoomed" {
+  huge = Composition {
+    size: Dimensions { width: 30_000, height: 30_000 },
+    protected: [rect(29_999, 29_999, 1, 1)],
+  }
+
+  expect zoomed(huge, slot_of(1, 1), 400) == rect(22_500, 22_500, 7500, 7500)
+  expect zoomed(huge, slot_of(1, 7000), 400) == rect(29_999, 22_500, 1, 7500)
+  expect zoomed(huge, slot_of(30_000, 1), 400) == rect(0, 29_999, 30_000, 1)
+}
+
 // The model paints the slot on a grid that's fine enough to have a line at every edge of both the
 // crop's pixels and the slot's, and looks for a cell that has both text and something protected.
 fn model_overlaps(

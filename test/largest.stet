@@ -1,5 +1,6 @@
 // Runs the built server at its limits: the largest upload, a pick that has to reject the most
-// artwork with the most protected rectangles, a season's forecast and the largest forecast reply.
+// artwork with the most protected rectangles, a season's forecast, the largest forecast reply and
+// a forecast whose zoom is slow to find.
 // Tests of behavior are in src/main.tests.
 import exec
 import json { Json }
@@ -98,9 +99,15 @@ fn upload_still(api: web.Client, subject: Str, frame: Int, licenses: List<Licens
 }
 
 // Asks about season 1's episodes from the start of 2028, and fails unless it's answered in 5 s.
-fn forecast(api: web.Client, show: Str, episodes: Size, days: Size) -> List<Row> {
+fn forecast(
+  api: web.Client,
+  show: Str,
+  episodes: Size,
+  days: Size,
+  asked: [Text] = slots,
+) -> List<Row> {
   pages = List.filled_by(episodes, i => "\{\"season\":1,\"episode\":{i}}").join(",")
-  lists = "\"pages\":[{pages}],\"slots\":[{slots.join(",")}],\"countries\":{json.encode(countries)}"
+  lists = "\"pages\":[{pages}],\"slots\":[{asked.join(",")}],\"countries\":{json.encode(countries)}"
   body = "\{\"show\":\"{show}\",{lists},\"from\":\"{year[0]}\",\"through\":\"{year[days - 1]}\"}"
   reply = api.request("/forecast", web.Request {
     method: "POST",
@@ -142,6 +149,26 @@ fn check_largest_forecast(api: web.Client) {
   if forecast(api, "daily", 2, 250).sum(row => row.periods.size) != 200_000 {
     panic("the largest forecast isn't whole")
   }
+
+  zoomed = slots.map(slot => slot.replace(`"name"`, `"zoom":400,"name"`))
+  if forecast(api, "daily", 2, 250, zoomed).sum(row => row.periods.size) != 200_000 {
+    panic("the largest zoomed forecast isn't whole")
+  }
+}
+
+// The text leaves a column that's too narrow for the rectangles until the crop is 21,000 wide, so
+// the zoom tries thousands of lengths. Doing that for each of the 5,000 rows would take minutes.
+fn check_slow_zoom(api: web.Client) {
+  protected = List.filled_by(64, i => Rect { x: side - 3, y: 100 * i, width: 3, height: 3 })
+  licenses: List<License> = [License { countries, from: year[0], through: year[365] }]
+  lists = "\"protected\":{json.encode(protected)},\"licenses\":{json.encode(licenses)}"
+  send_upload(api, "\{\"show\":\"slow\",\"width\":{side},\"height\":{side},{lists}}", png(""))
+
+  text = `"text":{"x":0,"y":0,"width":6999,"height":7000}`
+  slot = "\{\"name\":\"a\",\"width\":7000,\"height\":7000,\"zoom\":400,{text}}"
+  if forecast(api, "slow", 100, 366, [slot]).size != 5000 {
+    panic("the slow zoom's forecast isn't whole")
+  }
 }
 
 fn main() {
@@ -182,6 +209,7 @@ fn main() {
 
   check_season_forecast(api)
   check_largest_forecast(api)
+  check_slow_zoom(api)
 
   if exec.stop(server, :term, 10s) is not :exited(0) { panic("the server didn't stop cleanly") }
 }

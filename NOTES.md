@@ -34,9 +34,11 @@
 - Artwork with no licenses is kept but never offered.
 - Amending artwork or repeating its upload doesn't make it newer.
 - Without `zoom`, a crop is the largest that's valid. Any crop is centered as nearly as it can be on the smallest box around the protected rectangles, or on the image if there are none.
+- `zoom` is read as a width is, so `200.0` gets 400 in a pick, and counts as 200 in a forecast.
 - A crop is never closer than `zoom` asks, even where the text rules out that length and would allow a slightly shorter one.
 - A protected rectangle may touch the edge of the crop or of the text. For a margin, draw it larger.
 - A protected rectangle has no least size. Beware that hundreds of huge images with many rectangles of a few pixels, under text that comes within a few pixels of the slot's edge, can make a pick take 18 s. After 30 s it gets 504.
+- Zooming such an image can take about 35 ms more, even where its crop without zoom is quick to find. A pick pays that once, and a forecast once for each slot of each image that it shows, so a forecast that shows hundreds of them may get 504 only when it zooms.
 - An upload has to list `protected`, even if that's empty.
 - An upload is refused if its file's size isn't the one given, if the file is cut short, or if its Exif data rotates or mirrors it. Artwork that's already stored isn't checked again.
 - Pixels aren't decoded. A file whose headers and end are in order is accepted and offered, even if its pixels are damaged or absent.

@@ -31,7 +31,7 @@ A page server asks for a 20 by 20 picture whose left half will be under text:
 
 `file` is the path of the untouched original, and `crop` is the part of it to scale down into the slot. `text` is optional, and is `x,y,width,height` in the slot's pixels. Coordinates start at the top left. If nothing fits, the reply is 404 with the error `no_picture`. A parameter that's misspelled gets 400.
 
-An episode's usable artwork beats its season's, which beats its show's. Among one subject's usable images, the service finds the largest share of an image that a crop keeps. Every image that keeps at least 99% of that share counts as equal, and the newest of those wins. Crops are whole pixels, so rounding can still decide between very small crops, with a side of about 100 pixels or less.
+An episode's usable artwork beats its season's, which beats its show's. Among one subject's usable images, the service finds the largest share of an image that a crop keeps without `zoom`. Every image that keeps at least 99% of that share counts as equal, and the newest of those wins. Crops are whole pixels, so rounding can still decide between very small crops, with a side of about 100 pixels or less.
 
 | Route | Who | What it does |
 |-|-|-|
@@ -49,6 +49,20 @@ An episode's usable artwork beats its season's, which beats its show's. Among on
 The reply to an upload, an edit or `GET /artwork/:id` has an `ETag` for that artwork's details. Send it back as `If-Match` with a `PATCH` or a `DELETE`. If the details have changed in the meantime, the request gets 412 with the error `stale`, and changes nothing. With `If-Match: *`, or without the header, it goes ahead whatever they are.
 
 NOTES.md has the limits and the finer rules.
+
+## Zooming
+
+A crop shows as much of its image as it can, which can leave the people in a thumbnail too small to recognize. For a closer view, add `zoom`, a whole percentage from 100 to 400. Any other value, or a blank one, gets 400. Without it, this crop of the image above would be 27 by 27:
+
+    curl -H 'Authorization: Bearer [REDACTED]' \
+      '127.0.0.1:8080/picture?show=harbor&season=2&episode=5&country=US&width=8&height=8&zoom=200'
+
+    {"id":"…","source":"episode","file":"/artwork/…/file?country=US","media_type":"image/png",
+     "width":48,"height":27,"crop":{"x":27,"y":3,"width":14,"height":14}}
+
+The image is picked just as it would be without `zoom`, and only `crop` changes. Along the slot's longer side, or its width if it's square, the crop's length is multiplied by 100, divided by `zoom` and rounded up. The other side follows from the slot's shape, and the crop is centered as any other is.
+
+**A page may get less zoom than it asks for.** If a crop of that length would cut a protected rectangle, put one under the text or need enlarging, it gets the shortest longer crop that doesn't, which may be the one without `zoom`. Above, `zoom=400` asks for 7 by 7, and gets 10 by 10, since the protected rectangle is 10 high.
 
 ## Forecasts
 
@@ -68,7 +82,7 @@ Before a launch, a designer can see what each page will show in each slot and co
       {"from":"2036-01-01","through":"2036-01-31","picture":null,
        "passed_over":[{"id":"…","reason":"not_licensed"}]}]}]}
 
-A season's page is `{"season": 2}`, and the show's is `{}`. `text` is optional, and a slot's name has the form of a show's. The countries are those that a new license may name. No page, slot name or country may repeat. The range is in UTC days, includes both ends, and may lie in the past.
+A season's page is `{"season": 2}`, and the show's is `{}`. A slot's `text` and `zoom` are optional, and its name has the form of a show's. `zoom` is a JSON number, as in `"zoom": 200`, and changes only the crops, just as it does for a pick. The countries are those that a new license may name. No page, slot name or country may repeat. The range is in UTC days, includes both ends, and may lie in the past.
 
 There's a row for each combination, ordered by page, then slot, then country, each as given. A new period starts whenever the picture changes, and in a gap `picture` is null. `passed_over` lists every image that was searched in a gap, and otherwise those of a more specific subject than the picture's. The episode's come first, then the season's, then the show's, each newest first. An image gets the first reason that applies:
 
@@ -92,21 +106,22 @@ For any stored artwork, and any slot, country and day, the picker's answer obeys
 
 - The crop lies within the image, has the slot's shape to the nearest pixel, and needs no enlarging.
 - It contains every protected rectangle, and the text covers no part of one.
-- It's the largest such crop of that image. No other of its size is centered more nearly on the protected rectangles, or on the image if there are none.
+- Without `zoom`, or with 100, it's the largest such crop of that image. With more, it's the smallest such crop that's at least as long as the zoom asks.
+- No other such crop of its size is centered more nearly on the protected rectangles, or on the image if there are none.
 - The image belongs to that episode, its season or its show, and one of its licenses covers both the country and the day.
 - If any of that artwork is licensed and has such a crop, a picture is picked. An episode's beats its season's, and a season's beats its show's.
-- Among one subject's usable images, the winner's crop keeps at least 99% of the largest share that any crop keeps, and no image with a greater id has a crop that does. That a later upload gets a greater id is only tested.
+- Among one subject's usable images, the winner's largest crop keeps at least 99% of the largest share that any crop keeps, and no image with a greater id has a crop that does. That a later upload gets a greater id is only tested.
 
 Of each row that a forecast gives, for any stored artwork (src/forecast_rules.stet):
 
 - Its periods are in order, and cover each day of the range once.
-- On each day, it has just the image, source and crop that the picker gives for the row's page, slot and country, and a gap just where the picker gives none.
+- On each day, it has just the image, source and crop that the picker gives for the row's page, slot, zoom and country, and a gap just where the picker gives none.
 - A period passes over all the searched images in a gap, otherwise all those of a more specific subject than the picture's, and no others.
 - Each reason is the first that applies, and is true of its image on every day of its period.
 
 Of the routes:
 
-- `GET /picture` asks the picker about the query's own subject, size, text area and country, on the clock's date in UTC. A successful reply has the picker's id and crop, that image's size, media type and source, and a link to it for the same country.
+- `GET /picture` asks the picker about the query's own subject, size, text area and country, on the clock's date in UTC. `zoom` has no part in choosing the image. A successful reply has the picker's id, its crop at the query's zoom, that image's size, media type and source, and a link to it for the same country.
 - `GET /artwork/:id/file` only hands over that artwork's file, and only if it's licensed for the query's country on the clock's date.
 - `POST /forecast` is added as a route for staff, which means designers, and as one that can't save anything. The copy of the artwork that it makes for `without` lacks just the ids listed.
 - No route lets a page server, or a caller who isn't signed in, add, change or delete artwork.
@@ -119,15 +134,16 @@ The proofs start from a query that's already parsed and a caller whose role is k
 
 - Parsing requests, refusing names that a route doesn't read, writing replies and their cache headers, and which token has which role.
 - That a valid request is accepted, that an upload or an edit stores what was sent, and that the next pick is made from what's then stored. Generated runs of uploads, edits, deletions, restarts and days are compared with a plain list.
+- That zooming always returns a crop, so that it never costs a page its picture.
 - That a forecast is made for what the request asked, from the artwork at one moment. Which rows it has and their order, `only_gaps`, that a period ends only when the picture changes, and that `passed_over` is in order with no repeats. Forecasts of generated artwork are compared with a pick on each day.
 - Looking a code up in the list of countries, that an unlisted one gets 400, and that older artwork with one still works.
 - That a page server can't use a designer's routes to read, and a stranger can only use `/healthz`.
 - That an acknowledged upload, withdrawn license, amended rectangle or deletion survives crashes, power losses and disk faults, that simultaneous edits of different details are both kept, and that an edit doesn't undo a deletion. Of two edits of the same list without `If-Match`, the later wins.
 - That an edit or a deletion that names a tag takes effect only on the details that the tag stood for, even when two arrive at once.
 - Reading an image's format, size and rotation, and noticing that it's cut short. PNG and baseline JPEG are tested on a real encoder's files, and progressive JPEG, WebP and Exif on hand-made ones.
-- The limits in NOTES.md, except that no test fills a designer's 100 GiB or 100,000 files, or sends a body that's over its limit. test/largest.stet runs the built server on the largest upload, a pick among 600 images, and forecasts of 9,600 rows and of 200,000 periods, which get five seconds each.
+- The limits in NOTES.md, except that no test fills a designer's 100 GiB or 100,000 files, or sends a body that's over its limit. test/largest.stet runs the built server on the largest upload, a pick among 600 images, and forecasts of 9,600 rows, of 200,000 periods with and without zoom, and of a zoom that's slow to find, which get five seconds each.
 
-The crop search is also compared with trying every rectangle in small images, which checks the definitions that it's proved against.
+The crop search, with and without zoom, is also compared with trying every rectangle in small images, which checks the definitions that it's proved against.
 
 ## What's checked at run time
 

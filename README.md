@@ -102,7 +102,7 @@ A reply is never cut short. If it would hold over 200,000 periods and `passed_ov
 
 ## What's proved
 
-For any stored artwork, and any slot, country and day, the picker's answer obeys these rules. src/crop_rules.stet defines those about crops.
+The picker is the code that chooses a page's image and crop. For any stored artwork, and any slot, country and day, its answer obeys these rules. src/crop_rules.stet defines those about crops.
 
 - The crop lies within the image, has the slot's shape to the nearest pixel, and needs no enlarging.
 - It contains every protected rectangle, and the text covers no part of one.
@@ -110,31 +110,31 @@ For any stored artwork, and any slot, country and day, the picker's answer obeys
 - No other such crop of its size is centered more nearly on the protected rectangles, or on the image if there are none.
 - The image belongs to that episode, its season or its show, and one of its licenses covers both the country and the day.
 - If any of that artwork is licensed and has such a crop, a picture is picked. An episode's beats its season's, and a season's beats its show's.
-- Among one subject's usable images, the winner's largest crop keeps at least 99% of the largest share that any crop keeps, and no image with a greater id has a crop that does. That a later upload gets a greater id is only tested.
+- Among one subject's usable images, the winner is the newest of those that keep at least 99% of the best share, without zoom. The proof takes the greatest id to be the newest. That a later upload gets a greater id is only tested.
 
 Of each row that a forecast gives, for any stored artwork (src/forecast_rules.stet):
 
 - Its periods are in order, and cover each day of the range once.
 - On each day, it has just the image, source and crop that the picker gives for the row's page, slot, zoom and country, and a gap just where the picker gives none.
-- A period passes over all the searched images in a gap, otherwise all those of a more specific subject than the picture's, and no others.
+- In a gap, `passed_over` lists just the images that were searched. Otherwise it lists just those of a more specific subject than the picture's.
 - Each reason is the first that applies, and is true of its image on every day of its period.
 
 Of the routes:
 
-- `GET /picture` asks the picker about the query's own subject, size, text area and country, on the clock's date in UTC. `zoom` has no part in choosing the image. A successful reply has the picker's id, its crop at the query's zoom, that image's size, media type and source, and a link to it for the same country.
+- `GET /picture` asks the picker about the query's own subject, size, text area and country, on the clock's date in UTC, and doesn't tell it the `zoom`. A successful reply describes the image that was picked, with its crop at that zoom and a link for the same country. That the page gets such a reply whenever an image is picked, at any zoom, is only tested.
 - `GET /artwork/:id/file` only hands over that artwork's file, and only if it's licensed for the query's country on the clock's date.
-- `POST /forecast` is added as a route for staff, which means designers, and as one that can't save anything. The copy of the artwork that it makes for `without` lacks just the ids listed.
+- `POST /forecast` can't save anything, and is for staff alone. That only designers count as staff is only tested.
+- For `without`, a forecast makes a copy of the artwork that lacks just the ids listed. That its rows come from that copy is only tested.
 - No route lets a page server, or a caller who isn't signed in, add, change or delete artwork.
-- No route changes stored artwork's file, format, size or subject.
+- No route gives stored artwork another file, format, size or subject.
 - Whenever a route adds artwork or changes its licenses, every country in them is on the list in src/countries.stet. Older artwork keeps any other codes until then.
 
-The proofs start from a query that's already parsed and a caller whose role is known, and end before the reply is written as JSON or the file is read from disk. They assume that the store's tables and the server library work as documented. They cover the calls that return, and say nothing about how long one takes.
+The proofs start from a query that's already parsed and a caller whose role is known, and end before the reply is written as JSON or the file is read from disk. So an image may be picked whose file is damaged or missing. The proofs assume that the store's tables and the server library work as documented. They cover the calls that return, and say nothing about how long one takes.
 
 ## What's only tested
 
 - Parsing requests, refusing names that a route doesn't read, writing replies and their cache headers, and which token has which role.
 - That a valid request is accepted, that an upload or an edit stores what was sent, and that the next pick is made from what's then stored. Generated runs of uploads, edits, deletions, restarts and days are compared with a plain list.
-- That zooming always returns a crop, so that it never costs a page its picture.
 - That a forecast is made for what the request asked, from the artwork at one moment. Which rows it has and their order, `only_gaps`, that a period ends only when the picture changes, and that `passed_over` is in order with no repeats. Forecasts of generated artwork are compared with a pick on each day.
 - Looking a code up in the list of countries, that an unlisted one gets 400, and that older artwork with one still works.
 - That a page server can't use a designer's routes to read, and a stranger can only use `/healthz`.

@@ -44,3 +44,39 @@ All of it was on the built server, and none of it went wrong.
 - One file under two shows with one of them deleted, a deletion during a download, and transfers that took a minute or more.
 - 126 PNG and JPEG files from other programs, whole and cut short. I had no real WebP.
 - Forecasts of 10,000 rows over 40,200 images, which took 3 to 4 s.
+
+## 2027-01-07, of d5de4ed
+
+A second look at the same code, where the review above didn't look. One small bug, on rare input. I found no lost data and no wrong pick. I didn't retry the two bugs above, and the code hasn't changed since.
+
+### Bugs
+
+**1. A whole, upright JPEG is refused as damaged, if its Exif data fills more than one segment.**
+
+- Input: src/samples/gradient.jpg, with two APP1 segments after its first two bytes, uploaded as 48 by 27. Each begins `Exif\0\0`. Between them they hold one TIFF block, split after 65,527 bytes, with a 70,000-byte `ImageDescription` and orientation 1. A segment holds under 64 KiB, and Photoshop and ExifTool are known to split larger Exif data in this way.
+- Right answer: 201. The file has the size given, isn't cut short, and isn't rotated or mirrored, which are the grounds for refusal in NOTES.md. libjpeg and Go's decoder both read it without a warning, to the same pixels as the sample. With a 60,000-byte description in one segment, it gets 201.
+- What it did: 400, `image: is damaged`, which doesn't tell the designer that the metadata is the trouble. So did the sample with one empty Exif segment, `ff e1 00 08 45 78 69 66 00 00`, which both decoders also read. I made the files by hand, and had none from Photoshop or ExifTool.
+
+### For the owner to decide
+
+None of these breaks a written rule, but each could hurt a user.
+
+- **A blank `show` lists every show.** `GET /artwork?show=` gets 200 with all the artwork, though a pick refuses a blank parameter. A script that lists a show's artwork and deletes it would delete every show's if its variable were empty. Also, a `from` that's junk gives the first page, and no error.
+- **A rotation that's only in XMP is accepted.** A JPEG with `tiff:Orientation="6"` and no Exif data got 201. NOTES.md only promises to check Exif data. It matters if a page server's image library obeys XMP.
+- **A JPEG that's cut short is accepted if another follows it.** The first 2,000 bytes of one, and then a whole one, got 201. NOTES.md names this gap: pixels aren't decoded.
+- **An edit within the limits of NOTES.md can get 413.** One with 50 licenses of 250 countries is 281,626 bytes when its JSON is indented by four spaces. It works when indented by two. NOTES.md doesn't give an edit's limit of 256 KiB.
+- **Picks among the largest details take much memory.** With 600 images that each have 64 rectangles and 50 licenses of 300 countries, a pick took 0.26 s. Then 32 at once all got 200, but took the server from 0.7 GB to 3.3 GB.
+
+### What else I tried
+
+All of it was on the built server, and none of it went wrong.
+
+- 24 WebP files from libwebp (lossy, lossless and with alpha, up to 16,383 pixels a side) and 96 JPEGs from libjpeg (progressive, arithmetic, CMYK and with restart markers). Each came back byte for byte, and was refused with a wrong size. So were 1,200 copies that were cut short. I also tried each Exif orientation in a WebP.
+- Up to 40 forecasts at once, of about 10,000 rows over 40,000 images, and forecasts on a server that was busy with picks. All got 200, as did 1.7 million picks, of which the slowest took 144 ms.
+- Paging through 40,840 images, and paging while deleting each page. A page may be shorter than `limit`, but none was missed or repeated.
+- Data written by the first version (868ee9a), with licenses for `UK`. Its details and files were all kept, and a new upload beat the old ones.
+- Writes that fail, under a limit on file size. Uploads got 507, picks went on, and all 2,275 acknowledged uploads stood after a restart. So did 1,189 across three stops by SIGTERM while busy.
+- A data folder that's reached through a link, which works, or replaced while in use, after which an upload gets 503. If blobs/ is a link out of the folder, the server refuses to start, and says why.
+- Uploads that are dropped midway or have a part twice, and artwork whose designer's token was removed.
+- 1,200 grants and withdrawals of a license by eight callers at once. The very next pick and file request obeyed each.
+- `Range` and `If-Range`, and odd edits, content types and request targets. An edit that's repeated with its `Idempotency-Key` gets the first reply again, and changes nothing.

@@ -1,5 +1,6 @@
 // These tests run the real server on a simulated network, disk and clock.
 import codec
+import io
 import json
 import multipart
 import tasks
@@ -7,7 +8,10 @@ import time { Date }
 import server/access_test { Customer }
 import server/request_search
 import server/rules
-import server/scenarios { Reply, TestClient, anonymous, as_user, move_clock, power_loss, start }
+import server/scenarios {
+  Reply, TestClient, anonymous, as_user, move_clock, power_loss, read_file_bytes, remove_file,
+  send_sigterm, start, write_file,
+}
 import server/store
 import ./countries { is_listed }
 import ./geometry { Composition, Dimensions }
@@ -217,7 +221,15 @@ test "a page server gets a crop, and the original file" with scenarios {
   })
 }
 
+const sample_png: [u8] = embed "samples/gradient.png"
+const sample_jpeg: [u8] = embed "samples/gradient.jpg"
 const progressive_jpeg: [u8] = embed "samples/gray_progressive.jpg"
+
+// Details that suit each of those files, and a slot that they fit.
+const sample = Draft { width: 48, height: 27, protected: "", license: us_this_century }
+const sample_slot = "width=16&height=9"
+
+fn upload_sample(image: [u8]) -> Reply { send_upload(designer(), sample.details(), image) }
 
 test "a JPEG is offered and sent as one, unless it's turned" with scenarios {
   with_server(() => {
@@ -652,6 +664,67 @@ test "whatever fails, an acknowledged upload is kept and a retry doesn't save it
     }
 
     expect designer().get("/artwork").int_at("artwork.size") == 2
+  })
+}
+
+// The names of the files that hold uploads. The library's own names begin with a hyphen.
+fn stored_files() -> List<Text> {
+  names = io.list_names("data/blobs") catch _ { panic("the folder is missing") }
+  names.filter(name => not name.starts_with("-"))
+}
+
+// What a bad disk or a partial restore might do to a stored file.
+type Damage = halve | delete | change_byte(at: u8)
+
+fn Damage.apply(self, name: Str) {
+  path = "data/blobs/{name}"
+  var contents = read_file_bytes(path) else return
+  match self {
+    :halve => contents.truncate(contents.size / 2)
+    :delete => return remove_file(path)
+    :change_byte(at) => if not contents.is_empty() { contents[Int(at) % contents.size] +%= 1 }
+  }
+
+  write_file(path, contents)
+}
+
+fn original(id: Str) -> Reply { designer().get("/artwork/{id}/original") }
+
+test "uploading a lost image again brings it back, even after a crash" with scenarios {
+  damage = each(Damage.halve, Damage.delete, Damage.change_byte(60))
+  with_server(() => {
+    first = upload_sample(sample_png)
+    id = first.text_at("id")
+    send_sigterm()
+    damage.apply(stored_files()[0])
+    start([])
+    expect original(id).status() == 503
+
+    again = upload_sample(sample_png)
+    expect again.status() == 200 and again.body == first.body
+    expect again.header("etag") == first.header("etag")
+    for _ in 0..2 {
+      expect page_server().get(ask(sample_slot).text_at("file")).bytes() == sample_png
+      expect original(id).bytes() == sample_png
+      restart()
+    }
+  })
+}
+
+test "only a repeat with the same details brings an image back, and it's no newer" with scenarios {
+  with_server(() => {
+    older = upload_sample(sample_png).text_at("id")
+    file = stored_files()[0]
+    newer = upload_sample(sample_jpeg).text_at("id")
+    Damage.delete.apply(file)
+
+    canadian = Draft { ..sample, license: us_this_century.replace("US", "CA") }
+    expect send_upload(designer(), canadian.details(), sample_png).status() == 409
+    expect original(older).status() == 503
+
+    expect upload_sample(sample_png).status() == 200 and original(older).bytes() == sample_png
+    expect designer().get("/artwork").int_at("artwork.size") == 2
+    expect ask(sample_slot).text_at("id") == newer
   })
 }
 

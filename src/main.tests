@@ -9,8 +9,8 @@ import server/access_test { Customer }
 import server/request_search
 import server/rules
 import server/scenarios {
-  Reply, TestClient, anonymous, as_user, move_clock, power_loss, read_file_bytes, remove_file,
-  send_sigterm, start, write_file,
+  Reply, TestClient, anonymous, as_user, becomes_true, move_clock, power_loss, read_file_bytes,
+  remove_file, send_sigterm, start, write_file,
 }
 import server/store
 import ./countries { is_listed }
@@ -725,6 +725,101 @@ test "only a repeat with the same details brings an image back, and it's no newe
     expect upload_sample(sample_png).status() == 200 and original(older).bytes() == sample_png
     expect designer().get("/artwork").int_at("artwork.size") == 2
     expect ask(sample_slot).text_at("id") == newer
+  })
+}
+
+// There are two images and two subjects, so that uploads are often repeats or share their bytes.
+data Sending { is_jpeg: Bool, is_for_show: Bool }
+
+fn Sending.image(self) -> [u8] {
+  if @is_jpeg { sample_jpeg } else { sample_png }
+}
+
+fn Sending.send(self, name: Str) -> Reply {
+  draft = Draft { ..sample, subject: if @is_for_show { show } else { episode } }
+  send_upload(caller(name), draft.details(), @image())
+}
+
+type Event = upload(Sending, by_other: Bool) | damage(file: u8, Damage) | delete(Sending) | restart
+type Events = List<Event> where it.size <= 12
+
+test "an acknowledged upload can be fetched, whatever had happened to the files" (events: Events)
+    with scenarios {
+  set_time_limit(5m)
+  with_server(() => {
+    // `sound` is what has been acknowledged since a file was last damaged.
+    var ids = Map<Sending, Text>(), sound = Set<Sending>()
+    first = Event.upload(Sending { is_jpeg: false, is_for_show: false }, false)
+    for event in List.filled(1, first) + events + List.filled(1, first) {
+      match event {
+        :upload(sending, by_other) => {
+          reply = sending.send(if by_other { "bo" } else { "ann" })
+          expect reply.status() == if ids.has(sending) { 200 } else { 201 }
+          expect ids.get_or_insert(sending, reply.text_at("id")) == reply.text_at("id")
+          _ = sound.add(sending)
+        }
+        :damage(at, damage) => {
+          files = stored_files()
+          if not files.is_empty() { damage.apply(files[Int(at) % files.size]) }
+          sound = Set()
+        }
+        :delete(sending) => if ids.swap_remove(sending) is some(id) {
+          expect designer().delete("/artwork/{id}").status() == 204
+        }
+        :restart => restart()
+      }
+
+      for sending, id in ids {
+        file = original(id)
+        expect file.bytes() == sending.image() or (file.status() == 503 and not sound.has(sending))
+      }
+    }
+  })
+}
+
+test "whatever fails, an image that was brought back stays" with scenarios {
+  set_time_limit(5m)
+  damage = each(Damage.halve, Damage.delete)
+  with_server(() => {
+    id = upload_sample(sample_png).text_at("id")
+    damage.apply(stored_files()[0])
+    if simulate(() => upload_sample(sample_png)).end is not :status(200) {
+      expect upload_sample(sample_png).status() == 200
+    }
+
+    restart()
+    expect original(id).bytes() == sample_png
+  })
+}
+
+test "when designers bring an image back at once, each can fetch it straight away" with scenarios {
+  set_time_limit(5m)
+  with_server(() => {
+    id = upload_sample(sample_png).text_at("id")
+    Damage.halve.apply(stored_files()[0])
+    files = simulate(only: [], () => tasks.map(["ann", "bo", "ann"], name => {
+      expect send_upload(caller(name), sample.details(), sample_png).status() == 200
+      original(id).bytes()
+    }))
+
+    expect files.all(file => file == sample_png)
+
+    // The damaged file and the spare copies don't stay on the disk.
+    expect becomes_true(1m, () => stored_files().size == 1)
+  })
+}
+
+test "repeating a sound upload leaves its file alone, so no fetch of it fails" with scenarios {
+  set_time_limit(5m)
+  with_server(() => {
+    id = upload_sample(sample_png).text_at("id")
+    files = stored_files()
+    _ = simulate(only: [], () => tasks.map_index(4, turn => {
+      if turn < 2 { expect upload_sample(sample_png).status() == 200 }
+      for _ in 0..3 { expect original(id).bytes() == sample_png }
+    }))
+
+    expect becomes_true(1m, () => stored_files() == files)
   })
 }
 

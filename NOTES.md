@@ -21,6 +21,8 @@
 15. A forecast is worked out from the artwork as stored at one moment, and is never cut short.
 16. Zooming never changes which image a page gets, or whether it gets one.
 17. A zoom of 100 gives the same answer as no zoom.
+18. Whenever an upload is acknowledged, new or repeated, its file can be fetched, and an id never comes to name other bytes.
+19. Repeating a sound upload never makes a fetch of its file fail.
 
 ## Other rules
 - Shows, seasons and episodes aren't registered. An episode that has no artwork gets its season's, whether or not it exists.
@@ -42,7 +44,8 @@
 - An upload has to list `protected`, even if that's empty.
 - An upload is refused if its file's size isn't the one given, if the file is cut short, or if its Exif data rotates or mirrors it. Artwork that's already stored isn't checked again.
 - Pixels aren't decoded. A file whose headers and end are in order is accepted and offered, even if its pixels are damaged or absent.
-- Uploading the same file for the same subject again returns the stored artwork with 200, or 409 if the details differ.
+- Uploading the same file for the same subject again returns the stored artwork with 200, or 409 if the details differ from its current ones. A 409 changes nothing.
+- A repeat that gets 200 replaces a stored file that was cut short, changed or deleted, and the artwork keeps its id, tag and age. The new copy counts against the designer who sent it. If the stored file can't be read for another reason, the repeat gets 503.
 - Any designer may amend or delete any artwork. To change its file or subject, upload it anew and delete the old one.
 - An artwork's tag changes just when its `protected` or `licenses` does, and comes back if they do. No two pieces of artwork share a tag, and a list of artwork gives none.
 - `If-Match` is checked after 401, 403 and 404, and before an edit's body. A weak tag or an empty value never matches, and `*` only counts by itself. An edit or a deletion ignores other `If-` headers.

@@ -48,6 +48,8 @@ An episode's usable artwork beats its season's, which beats its show's. Among on
 
 The reply to an upload, an edit or `GET /artwork/:id` has an `ETag` for that artwork's details. Send it back as `If-Match` with a `PATCH` or a `DELETE`. If the details have changed in the meantime, the request gets 412 with the error `stale`, and changes nothing. With `If-Match: *`, or without the header, it goes ahead whatever they are.
 
+If a stored file is damaged or deleted on disk, its links get 503. To bring it back, upload the same file again with the artwork's current details.
+
 NOTES.md has the limits and the finer rules.
 
 ## Zooming
@@ -126,7 +128,7 @@ Of the routes:
 - `POST /forecast` can't save anything, and is for staff alone. That only designers count as staff is only tested.
 - For `without`, a forecast makes a copy of the artwork that lacks just the ids listed. That its rows come from that copy is only tested.
 - No route lets a page server, or a caller who isn't signed in, add, change or delete artwork.
-- No route gives stored artwork another file, format, size or subject.
+- No route gives stored artwork another format, size or subject, or a file with another SHA-256 hash.
 - Whenever a route adds artwork or changes its licenses, every country in them is on the list in src/countries.stet. Older artwork keeps any other codes until then.
 
 The proofs start from a query that's already parsed and a caller whose role is known, and end before the reply is written as JSON or the file is read from disk. So an image may be picked whose file is damaged or missing. The proofs assume that the store's tables and the server library work as documented. They cover the calls that return, and say nothing about how long one takes.
@@ -139,6 +141,7 @@ The proofs start from a query that's already parsed and a caller whose role is k
 - Looking a code up in the list of countries, that an unlisted one gets 400, and that older artwork with one still works.
 - That a page server can't use a designer's routes to read, and a stranger can only use `/healthz`.
 - That an acknowledged upload, withdrawn license, amended rectangle or deletion survives crashes, power losses and disk faults, that simultaneous edits of different details are both kept, and that an edit doesn't undo a deletion. Of two edits of the same list without `If-Match`, the later wins.
+- That repeating an upload brings back a file that was cut short, changed or deleted, even through crashes or when several designers do it at once, and that it leaves a sound file alone.
 - That an edit or a deletion that names a tag takes effect only on the details that the tag stood for, even when two arrive at once.
 - Reading an image's format, size and rotation, and noticing that it's cut short. PNG and baseline JPEG are tested on a real encoder's files, and progressive JPEG, WebP and Exif on hand-made ones.
 - The limits in NOTES.md, except that no test fills a designer's 100 GiB or 100,000 files, or sends a body that's over its limit. test/largest.stet runs the built server on the largest upload, a pick among 600 images, and forecasts of 9,600 rows, of 200,000 periods with and without zoom, and of a zoom that's slow to find, which get five seconds each.

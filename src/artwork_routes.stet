@@ -5,6 +5,7 @@ import json { Json }
 import multipart
 import sha256
 import server/attachments
+import server/blobs
 import server/http { Request, Response, Staff }
 import server/saved_state { Tx }
 import server/verbs { Verbs }
@@ -13,7 +14,7 @@ import ./image_files { Format }
 import ./licensing { Licenses, NewLicenses }
 import ./query_names { unknown_name }
 import ./state { Artwork, State, database }
-import ./subjects { Number, ShowName }
+import ./subjects { Number, ShowName, Subject }
 
 const upload_limits = http.Options { max_body: 64 << 20, memory: 512 << 20, cpu: 5s }
 
@@ -126,35 +127,64 @@ fn upload(designer: Staff<Text>, form: multipart.Form) -> Response {
   refuse_unknown_parts(form)
   format = check_image(image.content, size)
 
-  folder = database.upload_folder()
-  attachments.create_many(
-    designer,
-    designer.id,
-    folder,
-    [image.content],
-    database,
-    (state, tx, files) => {
-      licenses = licensing.to_stored(details.licenses)
-      artwork = Artwork { subject, file: files[0], format, composition, licenses }
-      save_once(edit state, edit tx, artwork)
-    },
-  )
+  new = Upload { subject, format, composition, licenses: licensing.to_stored(details.licenses) }
+  var saved = save(designer, new, image.content)
+
+  // A sound file is never replaced, since that would free it under a fetch that had just found it.
+  if saved.is_repeat and not is_sound(saved.artwork.file, image.content) {
+    saved = save(designer, new, image.content, lost: saved.artwork.file)
+  }
+
+  respond_with(if saved.is_repeat { 200 } else { 201 }, saved.id, saved.artwork)
 }
 
-// A subject has each file once, so an upload whose reply was lost can safely be sent again.
-fn save_once(edit state: State, edit tx: Tx, artwork: Artwork) -> Response {
+// Artwork that has no stored file yet.
+data Upload { subject: Subject, format: Format, composition: Composition, licenses: Licenses }
+
+data Saved { id: Text, artwork: Artwork, is_repeat: Bool }
+
+// A subject has each file once, so an upload whose reply was lost can safely be sent again. A
+// repeat changes nothing, unless its artwork still has the `lost` file, which `image` then
+// replaces.
+fn save(designer: Staff<Text>, new: Upload, image: [u8], lost: attachments.File? = none) -> Saved {
+  Upload { subject, format, composition, licenses } = new
+  folder = database.upload_folder()
+  attachments.create_many(designer, designer.id, folder, [image], database, (state, tx, files) => {
+    artwork = Artwork { subject, file: files[0], format, composition, licenses }
+    save_once(edit state, edit tx, artwork, lost)
+  })
+}
+
+fn save_once(edit state: State, edit tx: Tx, artwork: Artwork, lost: attachments.File?) -> Saved {
   for (id, stored) in state.artwork_of(artwork.subject) {
     if stored.file.sha256 != artwork.file.sha256 { continue }
     if stored.composition != artwork.composition or stored.licenses != artwork.licenses {
       fail error.conflict("that image is already there with other details", code: "duplicate")
     }
 
-    return respond_with(200, id, stored)
+    if stored.file != lost { return Saved { id, artwork: stored, is_repeat: true } }
+
+    mended = Artwork { ..stored, file: artwork.file }
+    state.artwork.put(id, mended)
+    return Saved { id, artwork: mended, is_repeat: true }
   }
 
   id = tx.new_id()
   state.artwork.insert(id, artwork)
-  respond_with(201, id, artwork)
+  Saved { id, artwork, is_repeat: false }
+}
+
+// Returns whether the stored file reads back as `image`, or fails if the disk can't say just now.
+fn is_sound(file: attachments.File, image: [u8]) -> Bool {
+  var at = 0, is_same = true
+  blobs.read(database.upload_folder(), file.blob, 0, file.blob.size, chunk => {
+    is_same = is_same and image.slice(at, at + chunk.size) == chunk
+    at += chunk.size
+  }) catch error.Error { cause: :missing | :damaged, .. } {
+    return false
+  }
+
+  is_same and at == image.size
 }
 
 type PageSize = Int where 1 <= it <= 200

@@ -606,6 +606,19 @@ test "artwork is listed in pages, for one show or for all" with scenarios {
   })
 }
 
+test "a blank show is refused, and isn't taken for every show" with scenarios {
+  with_server(() => {
+    for subject in [show, `"show":"pier"`] { _ = add(Draft { subject }) }
+    for query in ["?show=", "?show"] {
+      expect is_refused_for(designer().get("/artwork{query}"), "show")
+    }
+
+    for query in ["", "?from=", "?from=junk"] {
+      expect designer().get("/artwork{query}").int_at("artwork.size") == 2
+    }
+  })
+}
+
 test "a repeated upload is stored once, and can't change the details" with scenarios {
   with_server(() => {
     id = add(Draft {})

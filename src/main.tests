@@ -1842,6 +1842,49 @@ test "no route ignores a query parameter" (route: Route, name: Name) with scenar
   })
 }
 
+test "no route takes a blank parameter for one that was left out, except `from`" with scenarios {
+  with_server(() => {
+    id = add(Draft { subject: show })
+    for route in Route.all {
+      (path, query) = route.target.replace("ID", id).cut('?')
+      for word in Word.all.filter(word => word is not :from and route.reads(word.name)) {
+        others = (query else "").split('&').filter(pair => not pair.starts_with("{word.name}="))
+        for blank in ["", "=", "=+", "=%20"] {
+          target = "{path}?{others.map(pair => "{pair}&").join("")}{word.name}{blank}"
+          expect is_refused_for(designer().get(target), word.name)
+        }
+      }
+    }
+  })
+}
+
+// The names begin alike, so their artwork is side by side in a list.
+const similar_shows: [Str] = ["a", "a-", "a-b", "aa", "b"]
+
+test "a list that names a show gives no other's artwork, wherever it starts" (any_text: Text)
+    with scenarios {
+  set_time_limit(5m)
+  with_server(() => {
+    for name in similar_shows { _ = add(Draft { subject: "\"show\":\"{name}\"" }) }
+
+    var starts: List<Text> = ["", any_text]
+    for limit in 1..similar_shows.size {
+      starts.push(designer().get("/artwork?limit={limit}").text_at("next"))
+    }
+
+    other_names: List<Str> = ["", any_text]
+    for name in other_names + similar_shows {
+      for from in starts {
+        reply = designer().get("/artwork?show={name.percent_encode()}&from={from.percent_encode()}")
+        if not similar_shows.has(name) and is_refused_for(reply, "show") { continue }
+        for at in 0..reply.int_at("artwork.size") {
+          expect reply.text_at("artwork.{at}.show") == name
+        }
+      }
+    }
+  })
+}
+
 test "HEAD takes the same parameters as GET, and a stranger still gets 401" with scenarios {
   with_server(() => {
     link = "/artwork/{add(Draft {})}/file?country=US"

@@ -23,6 +23,7 @@
 17. A zoom of 100 gives the same answer as no zoom.
 18. Whenever an upload is acknowledged, new or repeated, its file can be fetched, and an id never comes to name other bytes.
 19. Repeating a sound upload never makes a fetch of its file fail.
+20. A list that names `show` never gives another show's artwork.
 
 ## Other rules
 - Shows, seasons and episodes aren't registered. An episode that has no artwork gets its season's, whether or not it exists.
@@ -49,6 +50,7 @@
 - Any designer may amend or delete any artwork. To change its file or subject, upload it anew and delete the old one.
 - An artwork's tag changes just when its `protected` or `licenses` does, and comes back if they do. No two pieces of artwork share a tag, and a list of artwork gives none.
 - `If-Match` is checked after 401, 403 and 404, and before an edit's body. A weak tag or an empty value never matches, and `*` only counts by itself. An edit or a deletion ignores other `If-` headers.
+- A blank query parameter gets 400, except a list's `from`, which gives the first page. A `from` that no list gave isn't refused.
 - A JSON field, a query parameter or a part of an upload's form that the route doesn't read is refused with 400. That includes a parameter that's only there to get past a cache. `/healthz` ignores its query.
 - The limits are 30,000 pixels a side, 64 MiB an upload, 64 protected rectangles and 50 licenses an image, 300 countries a license, and 200 images a subject. A designer may store 100 GiB (then 403) in 100,000 files (then 507).
 - A forecast takes 1 to 100 pages, 1 to 20 slots and 1 to 366 days, in at most 10,000 combinations of page, slot and country, and a body of 4 MiB. Its reply holds at most 200,000 periods and `passed_over` entries, and rows that `only_gaps` leaves out don't count.

@@ -38,7 +38,7 @@ An episode's usable artwork beats its season's, which beats its show's. Among on
 | `GET /picture` | Both roles | Picks a picture. Leave out `episode`, or `season` too, for a season's or a show's page |
 | `GET /artwork/:id/file?country=` | Both roles | Sends the original, or 403 unless it's licensed there today |
 | `POST /artwork` | Designers | Stores a PNG, JPEG or WebP |
-| `GET /artwork?show=&limit=&from=` | Designers | Lists artwork. Each parameter is optional, and `from` takes the last page's `next` |
+| `GET /artwork?show=&limit=&from=` | Designers | Lists artwork. Each parameter is optional, but a blank `show` gets 400. `from` takes the last page's `next` |
 | `GET /artwork/:id` | Designers | Shows its details |
 | `GET /artwork/:id/original` | Designers | Sends the original, whatever its licenses say |
 | `PATCH /artwork/:id` | Designers | Replaces `protected`, `licenses` or both |
@@ -138,6 +138,7 @@ The proofs start from a query that's already parsed and a caller whose role is k
 - Parsing requests, refusing names that a route doesn't read, writing replies and their cache headers, and which token has which role.
 - That a valid request is accepted, that an upload or an edit stores what was sent, and that the next pick is made from what's then stored. Generated runs of uploads, edits, deletions, restarts and days are compared with a plain list.
 - That a forecast is made for what the request asked, from the artwork at one moment. Which rows it has and their order, `only_gaps`, that a period ends only when the picture changes, and that `passed_over` is in order with no repeats. Forecasts of generated artwork are compared with a pick on each day.
+- That a list that names a show gives only that show's artwork.
 - Looking a code up in the list of countries, that an unlisted one gets 400, and that older artwork with one still works.
 - That a page server can't use a designer's routes to read, and a stranger can only use `/healthz`.
 - That an acknowledged upload, withdrawn license, amended rectangle or deletion survives crashes, power losses and disk faults, that simultaneous edits of different details are both kept, and that an edit doesn't undo a deletion. Of two edits of the same list without `If-Match`, the later wins.

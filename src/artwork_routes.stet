@@ -189,7 +189,10 @@ fn is_sound(file: attachments.File, image: [u8]) -> Bool {
 
 type PageSize = Int where 1 <= it <= 200
 
-data ListQuery is http.Query { show: ShowName?, from: Text = "", limit: PageSize = 50 }
+data ListQuery { show: ShowName?, from: Text = "", limit: PageSize = 50 }
+
+// A blank `show=` is refused, since a script that clears one show would otherwise clear them all.
+ListQuery is http.Query { null_is_none = false }
 
 data ListResponse { artwork: List<ArtworkResponse>, next: Text? }
 ListResponse is Json { writes_null = true }

@@ -263,6 +263,25 @@ test "a JPEG that's cut short doesn't take the place of the season's picture" wi
   })
 }
 
+fn from_hex(hex: Str) -> List<u8> { codec.from_hex(hex) else panic("that isn't hex") }
+
+test "a file with no pixels doesn't take the place of a good picture" with scenarios {
+  with_server(() => {
+    id = upload_sample(sample_png).text_at("id")
+    scan = sample_jpeg.find_bytes(from_hex("ffda000c")) else panic("the sample has no scan")
+    for file in [
+      concat([sample_png[..33], png_chunk("IEND", "")]),
+      concat([sample_png[..33], png_chunk("IDAT", ""), png_chunk("IEND", "")]),
+      concat([sample_jpeg[..scan + 14], from_hex("ffd9")]),
+      concat(["RIFF", from_hex("16000000"), "WEBPVP8X", from_hex("0a000000000000002f00001a0000")]),
+    ] {
+      expect is_refused_for(upload_sample(file), "image")
+    }
+
+    expect ask(sample_slot).text_at("id") == id
+  })
+}
+
 test "the crop moves the face out from under the text" with scenarios {
   with_server(() => {
     _ = add(Draft {})

@@ -11,7 +11,7 @@ const exif_header: [u8] = ['E', 'x', 'i', 'f', 0, 0]
 
 fn from_hex(hex: Str) -> List<u8> { codec.from_hex(hex) else panic("that isn't hex") }
 
-// The WebP samples are just headers, written by hand.
+// The WebP samples are written by hand, with one byte of pixels.
 fn webp(chunks: [u8]) -> List<u8> {
   concat(["RIFF", u32(chunks.size + 4).le_bytes(), "WEBP", chunks])
 }
@@ -20,12 +20,11 @@ fn webp_chunk(name: Str, data: [u8]) -> List<u8> {
   concat([name, u32(data.size).le_bytes(), data, List.filled(data.size % 2, u8(0))])
 }
 
-fn lossy() -> List<u8> { webp_chunk("VP8 ", from_hex("3001009d012a30001b00")) }
-fn lossless() -> List<u8> { webp_chunk("VP8L", from_hex("2f2f800610")) }
+fn lossy() -> List<u8> { webp_chunk("VP8 ", from_hex("3001009d012a30001b0000")) }
+fn lossless() -> List<u8> { webp_chunk("VP8L", from_hex("2f2f80061000")) }
 
-fn extended() -> List<u8> {
-  webp_chunk("VP8X", from_hex("080000002f00001a0000")) + lossless()
-}
+fn canvas() -> List<u8> { webp_chunk("VP8X", from_hex("080000002f00001a0000")) }
+fn extended() -> List<u8> { canvas() + lossless() }
 
 test "each kind of file has its format and size read" {
   expect read_header(png) == Header { format: :png, width: 48, height: 27 }
@@ -81,7 +80,7 @@ fn frame(marker: u8, width: u16, height: u16) -> List<u8> {
 
 // A JPEG with these headers, and one byte of pixels.
 fn jpeg_of(segments: [u8]) -> List<u8> {
-  concat([jpeg[..2], segments, segment(0xda, from_hex("010100003f00")), from_hex("00ffd9")])
+  concat([jpeg[..2], segments, scan_header(), from_hex("00ffd9")])
 }
 
 test "each of JPEG's frame markers gives the size, and no other marker does" {
@@ -118,9 +117,73 @@ test "a large WebP's size is read whole, without the bits beside it" {
     ("VP8L", "2fffffc918", 16_384, 9000),
     ("VP8X", "000000002f7500272300", 30_000, 9000),
   ] {
-    expect read_header(webp(webp_chunk(name, from_hex(hex))))
+    expect read_header(webp(webp_chunk(name, from_hex(hex)) + lossless()))
       == Header { format: :webp, width, height }
   }
+}
+
+fn png_chunk(name: Str, data: [u8]) -> List<u8> {
+  concat([u32(data.size).be_bytes(), name, data, "crc "])
+}
+
+fn scan_header() -> List<u8> { segment(0xda, from_hex("010100003f00")) }
+
+// What may come between a file's size and its end. Each format has two forms of each.
+type Piece = pixels | pixel_header | metadata | filler
+
+fn Piece.bytes(self, format: Format, is_second_form: Bool) -> List<u8> {
+  (first, second) = match (format, self) {
+    (:png, :pixels) => (png_chunk("IDAT", "x"), copy png[33..png.size - 12])
+    (:png, :pixel_header) => (png_chunk("IDAT", ""), png_chunk("PLTE", "rgb"))
+    (:png, :metadata) => (png_chunk("tEXt", "IDAT"), png_chunk("prVw", png))
+    (:png, :filler) => (png_chunk("fiLl", ""), png_chunk("idat", "x"))
+    (:jpeg, :pixels) => (scan_header() + from_hex("00"), scan_header() + from_hex("ff00"))
+    (:jpeg, :pixel_header) => (scan_header(), segment(0xc4, "tables"))
+    (:jpeg, :metadata) => (segment(0xfe, "comment") + from_hex("00"), segment(0xe2, jpeg))
+    (:jpeg, :filler) => (from_hex("ff"), from_hex("ffd0"))
+    (:webp, :pixels) => (lossy(), lossless())
+    (:webp, :pixel_header) => (
+      webp_chunk("VP8 ", from_hex("3001009d012a30001b00")),
+      webp_chunk("VP8L", from_hex("2f2f800610")),
+    )
+    (:webp, :metadata) => (webp_chunk("XMP ", lossy()), webp_chunk("ANIM", "looped"))
+    (:webp, :filler) => (webp_chunk("VP8 ", ""), webp_chunk("ALPH", "alpha"))
+  }
+
+  if is_second_form { second } else { first }
+}
+
+test "a file is accepted just if it has pixel data, whatever else it holds" (
+  format: Format,
+  pieces: List<(Piece, Bool)>,
+  is_animated: Bool,
+) {
+  middle = pieces.flat_map(((piece, is_second_form)) => piece.bytes(format, is_second_form))
+  whole = match format {
+    :png => concat([png[..33], middle, png_chunk("IEND", "")])
+    :jpeg => concat([jpeg[..2], frame(0xc2, 48, 27), scan_header(), middle, from_hex("ffd9")])
+    :webp if is_animated => webp(canvas() + webp_chunk("ANMF", List.filled(16, u8(0)) + middle))
+    :webp => webp(canvas() + middle)
+  }
+
+  // Pixels that come after the end don't count.
+  file = whole + Piece.pixels.bytes(format, false)
+  if pieces.any(((piece, _)) => piece is :pixels) {
+    expect read_header(file) == Header { format, width: 48, height: 27 }
+  } else {
+    expect read_header(file) fails
+  }
+}
+
+test "a simple WebP that's just a header is refused" {
+  expect read_header(webp(Piece.pixel_header.bytes(:webp, each(false, true)))) fails
+}
+
+test "damage to a JPEG's pixels goes unnoticed, even if it looks like a marker" {
+  var file = copy jpeg
+  file[jpeg.size - 12] = 0xff
+  file[jpeg.size - 11] = u8(each(0..256))
+  expect read_header(file) == read_header(jpeg)
 }
 
 // Exif data whose second entry is the orientation.
@@ -137,7 +200,7 @@ fn exif(order: cursor.ByteOrder, orientation: Int) -> List<u8> {
 
 fn with_exif(format: Format, data: [u8]) -> List<u8> {
   match format {
-    :png => concat([png[..33], u32(data.size).be_bytes(), "eXIf", data, "crc ", png[33..]])
+    :png => concat([png[..33], png_chunk("eXIf", data), png[33..]])
     :jpeg => {
       marker: [u8] = [0xff, 0xe1]
       concat([jpeg[..2], marker, u16(data.size + 8).be_bytes(), exif_header, data, jpeg[2..]])

@@ -43,8 +43,8 @@
 - A protected rectangle has no least size. Beware that hundreds of huge images with many rectangles of a few pixels, under text that comes within a few pixels of the slot's edge, can make a pick take 18 s. After 30 s it gets 504.
 - Zooming such an image can take about 35 ms more, even where its crop without zoom is quick to find. A pick pays that once, and a forecast once for each slot of each image that it shows, so a forecast that shows hundreds of them may get 504 only when it zooms.
 - An upload has to list `protected`, even if that's empty.
-- An upload is refused if its file's size isn't the one given, if the file is cut short, or if its Exif data rotates or mirrors it. Artwork that's already stored isn't checked again.
-- Pixels aren't decoded. A file whose headers and end are in order is accepted and offered, even if its pixels are damaged or absent.
+- An upload is refused if its file's size isn't the one given, if the file is cut short or has no pixel data, or if its Exif data rotates or mirrors it. Artwork that's already stored isn't checked again, but a repeat of its upload is.
+- One byte counts as pixel data, in a PNG's `IDAT`, in any of a JPEG's scans, or after the header of a WebP's `VP8` or `VP8L` chunk, which may be in an animation's frame.
 - Uploading the same file for the same subject again returns the stored artwork with 200, or 409 if the details differ from its current ones. A 409 changes nothing.
 - A repeat that gets 200 replaces a stored file that was cut short, changed or deleted, and the artwork keeps its id, tag and age. The new copy counts against the designer who sent it. If the stored file can't be read for another reason, the repeat gets 503.
 - Any designer may amend or delete any artwork. To change its file or subject, upload it anew and delete the old one.

@@ -21,6 +21,8 @@ A designer uploads an image. Leave out `episode` for a season's artwork, and `se
 
 A license may name the 249 country codes of ISO 3166-1, and `XK` for Kosovo. Any other, such as `UK` for `GB`, gets 400, and `field` names the first such entry.
 
+A file gets 400 with the field `image` if it isn't the size given, is cut short, has no pixel data at all, or is rotated or mirrored by its Exif data. **Pixels aren't decoded, so damage to them goes unnoticed,** and such a file is accepted and offered.
+
 A page server asks for a 20 by 20 picture whose left half will be under text:
 
     curl -H 'Authorization: Bearer [REDACTED]' \
@@ -144,7 +146,7 @@ The proofs start from a query that's already parsed and a caller whose role is k
 - That an acknowledged upload, withdrawn license, amended rectangle or deletion survives crashes, power losses and disk faults, that simultaneous edits of different details are both kept, and that an edit doesn't undo a deletion. Of two edits of the same list without `If-Match`, the later wins.
 - That repeating an upload brings back a file that was cut short, changed or deleted, even through crashes or when several designers do it at once, and that it leaves a sound file alone.
 - That an edit or a deletion that names a tag takes effect only on the details that the tag stood for, even when two arrive at once.
-- Reading an image's format, size and rotation, and noticing that it's cut short. PNG and baseline JPEG are tested on a real encoder's files, and progressive JPEG, WebP and Exif on hand-made ones.
+- Reading an image's format, size and rotation, and noticing that it's cut short or has no pixel data. PNG and baseline JPEG are tested on a real encoder's files, and progressive JPEG, WebP and Exif on hand-made ones.
 - The limits in NOTES.md, except that no test fills a designer's 100 GiB or 100,000 files, or sends a body that's over its limit. test/largest.stet runs the built server on the largest upload, a pick among 600 images, and forecasts of 9,600 rows, of 200,000 periods with and without zoom, and of a zoom that's slow to find, which get five seconds each.
 
 The crop search, with and without zoom, is also compared with trying every rectangle in small images, which checks the definitions that it's proved against.

@@ -105,6 +105,7 @@ fn check_image(file: [u8], size: Dimensions) -> Format {
       match refusal {
         :unknown_format => error.new(415, "must be a PNG, JPEG or WebP file", code: "bad_type")
         :damaged => error.bad_request("is damaged")
+        :no_pixels => error.bad_request("has no pixel data")
         :turned => error.bad_request("is rotated or mirrored by its Exif data, so save it upright")
       },
       "image",

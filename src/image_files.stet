@@ -1,5 +1,5 @@
-// Reads an image file's format and size from its headers, and checks that it isn't cut short. The
-// pixels are never decoded.
+// Reads an image file's format and size from its headers, and checks that it has pixel data and
+// isn't cut short. The pixels are never decoded.
 import cursor
 
 pub table Format | media_type: Str {
@@ -12,7 +12,7 @@ pub data Header { format: Format, width: Int, height: Int }
 
 // An image is `turned` if its Exif data has viewers rotate or mirror it. Some obey that and some
 // don't, so no crop's coordinates would be right for them all.
-pub type Refusal = unknown_format | damaged | turned
+pub type Refusal = unknown_format | damaged | no_pixels | turned
 
 const png_signature: [u8] = [0x89, 'P', 'N', 'G', '\r', '\n', 0x1a, '\n']
 const jpeg_signature: [u8] = [0xff, 0xd8]
@@ -31,8 +31,14 @@ pub fn read_header(file: [u8]) -> Header {
   fail Refusal.unknown_format
 }
 
+fn require_image(header: Header?, has_pixels: Bool) -> Header {
+  found = header else fail Refusal.damaged
+  if not has_pixels { fail Refusal.no_pixels }
+  found
+}
+
 fn read_png(chunks: [u8]) -> Header {
-  var input = cursor.new(chunks), header: Header? = none
+  var input = cursor.new(chunks), header: Header? = none, has_pixels = false
   loop {
     size = input.be32()
     name = input.bytes(4)
@@ -43,8 +49,10 @@ fn read_png(chunks: [u8]) -> Header {
       header = Header { format: :png, width: chunk.be32(), height: chunk.be32() }
     } else if name == "eXIf".bytes {
       require_upright(chunk.rest)
+    } else if name == "IDAT".bytes and size > 0 {
+      has_pixels = true
     } else if name == "IEND".bytes {
-      return header else fail Refusal.damaged
+      return require_image(header, has_pixels)
     }
   }
 }
@@ -53,10 +61,8 @@ fn read_jpeg(segments: [u8]) -> Header {
   var input = cursor.new(segments), header: Header? = none
   loop {
     if input.u8() != 0xff { fail Refusal.damaged }
-    var marker = input.u8()
-    while marker == 0xff { marker = input.u8() }  // A marker may be padded.
-    size = Size.of(Int(input.be16()) - 2) else fail Refusal.damaged
-    var segment = cursor.new(input.bytes(size))
+    marker = read_marker(edit input)
+    var segment = cursor.new(read_segment(edit input))
 
     match marker {
       // The start of a frame, in each of JPEG's encodings.
@@ -70,9 +76,40 @@ fn read_jpeg(segments: [u8]) -> Header {
       // The start of the pixels. They can't contain the end marker, and other data may follow it.
       0xda => {
         if not input.rest.contains(jpeg_end_marker) { fail Refusal.damaged }
-        return header else fail Refusal.damaged
+        return require_image(header, has_scan_data(input.rest))
       }
       else => {}
+    }
+  }
+}
+
+// Reads the rest of a marker, after its first 0xff. It may be padded with more of those.
+fn read_marker(edit input: cursor.Cursor) -> u8 {
+  var marker = input.u8()
+  while marker == 0xff { marker = input.u8() }
+  marker
+}
+
+fn read_segment(edit input: cursor.Cursor) -> [u8] {
+  input.bytes(Size.of(Int(input.be16()) - 2) else fail Refusal.damaged)
+}
+
+// Looks through what follows a JPEG's first scan header. Damage to the pixels can look like a
+// broken segment, so one only ends the search.
+fn has_scan_data(scans: [u8]) -> Bool {
+  var input = cursor.new(scans), is_in_scan = true
+  loop {
+    data = input.bytes_until(0xff) catch _ { return false }
+    marker = read_marker(edit input) catch _ { return false }
+    if is_in_scan and (not data.is_empty() or marker == 0) { return true }
+
+    match marker {
+      0xd9 => return false
+      0 | 1 | 0xd0..=0xd8 => {}  // These have no segment. 0 stands for a byte of 0xff in a scan.
+      else => {
+        _ = read_segment(edit input) catch _ { return false }
+        is_in_scan = marker == 0xda
+      }
     }
   }
 }
@@ -80,19 +117,43 @@ fn read_jpeg(segments: [u8]) -> Header {
 fn read_webp(file: [u8]) -> Header {
   var riff = cursor.new(file)
   _ = riff.bytes(4)
-  var input = cursor.new(riff.bytes(riff.le32())), header: Header? = none
+  var input = cursor.new(riff.bytes(riff.le32())), header: Header? = none, has_pixels = false
   _ = input.bytes(4)
 
   while not input.is_at_end() {
-    name = input.bytes(4)
-    chunk = input.bytes(input.le32())
-    _padding = input.bytes(chunk.size % 2)
-
+    (name, chunk) = read_webp_chunk(edit input)
     if header is none { header = read_webp_size(name, chunk) }
     if name == "EXIF".bytes { require_upright(chunk) }
+    has_pixels = has_pixels
+      or if name == "ANMF".bytes { frame_has_pixels(chunk) } else { holds_pixels(name, chunk) }
   }
 
-  header else fail Refusal.damaged
+  require_image(header, has_pixels)
+}
+
+// Returns the chunk's name and its data.
+fn read_webp_chunk(edit input: cursor.Cursor) -> ([u8], [u8]) {
+  name = input.bytes(4)
+  chunk = input.bytes(input.le32())
+  _padding = input.bytes(chunk.size % 2)
+  (name, chunk)
+}
+
+// Lossy pixels come after a header of 10 bytes, and lossless ones after one of 5.
+fn holds_pixels(name: [u8], chunk: [u8]) -> Bool {
+  (name == "VP8 ".bytes and chunk.size > 10) or (name == "VP8L".bytes and chunk.size > 5)
+}
+
+// An animation's frame has chunks of its own.
+fn frame_has_pixels(frame: [u8]) -> Bool {
+  var input = cursor.new(frame)
+  _place_and_timing = input.bytes(16)
+  while not input.is_at_end() {
+    (name, chunk) = read_webp_chunk(edit input)
+    if holds_pixels(name, chunk) { return true }
+  }
+
+  false
 }
 
 // A WebP's first chunk has its size, in one of three layouts.

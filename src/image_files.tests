@@ -171,12 +171,13 @@ test "a file is accepted just if it has pixel data, whatever else it holds" (
   if pieces.any(((piece, _)) => piece is :pixels) {
     expect read_header(file) == Header { format, width: 48, height: 27 }
   } else {
-    expect read_header(file) fails
+    expect read_header(file) fails Refusal.no_pixels
   }
 }
 
 test "a simple WebP that's just a header is refused" {
-  expect read_header(webp(Piece.pixel_header.bytes(:webp, each(false, true)))) fails
+  file = webp(Piece.pixel_header.bytes(:webp, each(false, true)))
+  expect read_header(file) fails Refusal.no_pixels
 }
 
 test "damage to a JPEG's pixels goes unnoticed, even if it looks like a marker" {

@@ -162,7 +162,7 @@ fn check_slow_zoom(api: web.Client) {
   protected = List.filled_by(64, i => Rect { x: side - 3, y: 100 * i, width: 3, height: 3 })
   licenses: List<License> = [License { countries, from: year[0], through: year[365] }]
   lists = "\"protected\":{json.encode(protected)},\"licenses\":{json.encode(licenses)}"
-  send_upload(api, "\{\"show\":\"slow\",\"width\":{side},\"height\":{side},{lists}}", png(""))
+  send_upload(api, "\{\"show\":\"slow\",\"width\":{side},\"height\":{side},{lists}}", png("slow"))
 
   text = `"text":{"x":0,"y":0,"width":6999,"height":7000}`
   slot = "\{\"name\":\"a\",\"width\":7000,\"height\":7000,\"zoom\":400,{text}}"

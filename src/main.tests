@@ -282,6 +282,53 @@ test "a file with no pixels doesn't take the place of a good picture" with scena
   })
 }
 
+// The sample JPEG, with an Exif segment for each part.
+fn jpeg_with_exif(parts: [[u8]]) -> List<u8> {
+  segments = parts.flat_map(part => {
+    concat([from_hex("ffe1"), u16(part.size + 8).be_bytes(), from_hex("457869660000"), part])
+  })
+
+  concat([sample_jpeg[..2], segments, sample_jpeg[2..]])
+}
+
+fn is_accepted_whole(file: [u8]) -> Bool {
+  reply = upload_sample(file)
+  reply.status() == 201 and original(reply.text_at("id")).bytes() == file
+}
+
+fn is_refused_as(file: [u8], words: Str) -> Bool {
+  reply = upload_sample(file)
+  is_refused_for(reply, "image") and reply.text_at("message").contains(words)
+}
+
+test "a JPEG's Exif data may continue in a second segment" with scenarios {
+  with_server(() => {
+    for orientation in [1, 6] {
+      tiff = concat([
+        from_hex("4d4d002a000000080002"),
+        from_hex("010e00020001117000000026"),  // an ImageDescription of 70,000 bytes
+        from_hex("0112000300000001000{orientation}000000000000"),
+        "a".repeat(69_999),
+        from_hex("00"),
+      ])
+
+      file = jpeg_with_exif([tiff[..65_527], tiff[65_527..]])
+      expect if orientation == 1 {
+        is_accepted_whole(file)
+      } else {
+        is_refused_as(file, "rotated or mirrored")
+      }
+    }
+  })
+}
+
+test "a JPEG's Exif segment may be empty, but not garbled" with scenarios {
+  with_server(() => {
+    expect is_accepted_whole(jpeg_with_exif([from_hex("")]))
+    expect is_refused_as(jpeg_with_exif([from_hex("4d4d002a00001388")]), "Exif")
+  })
+}
+
 test "the crop moves the face out from under the text" with scenarios {
   with_server(() => {
     _ = add(Draft {})

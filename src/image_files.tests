@@ -278,6 +278,83 @@ test "an orientation counts however it's written" {
   }
 }
 
+type Orientation = Int where 1 <= it <= 8
+
+// Sound Exif data, whose directory comes after some other data.
+fn exif_after(other: [u8], order: cursor.ByteOrder, orientation: Orientation) -> List<u8> {
+  plain = exif(order, orientation)
+  concat([plain[..4], number(8 + other.size, 4, order), other, plain[8..]])
+}
+
+fn exif_segment(data: [u8]) -> List<u8> { segment(0xe1, concat([exif_header, data])) }
+
+fn jpeg_with(segments: [u8]) -> List<u8> { concat([jpeg[..2], segments, jpeg[2..]]) }
+
+fn expect_judged_as(file: [u8], is_upright: Bool) {
+  if is_upright {
+    expect read_header(file).width == 48
+  } else {
+    expect read_header(file) fails Refusal.turned
+  }
+}
+
+const full_segment = 65_527
+
+// Splits the data into segments of these sizes, and then full ones. Other segments lie between.
+fn split_exif(data: [u8], sizes: [u16]) -> List<u8> {
+  var segments = List<u8>(), at = 0
+  for size in sizes {
+    part = data[at..].first_items(min(size, full_segment))
+    segments += exif_segment(part) + segment(0xe1, "http://ns.adobe.com/xap/1.0/")
+    at += part.size
+  }
+
+  for part in data[at..].chunks(full_segment) { segments += exif_segment(part) }
+  segments
+}
+
+test "Exif data is judged as a whole, however a JPEG's segments divide it" (
+  order: cursor.ByteOrder,
+  other_size: u16,
+  sizes: List<u16>,
+  is_upright: Bool,
+) {
+  data =
+    exif_after(List.filled(2 * Int(other_size), u8('a')), order, if is_upright { 1 } else { 6 })
+  expect_judged_as(jpeg_with(split_exif(data, sizes)), is_upright)
+}
+
+test "a JPEG with two sets of Exif data is refused if either turns it" {
+  (first, second, order) = (each(1, 6), each(1, 6), each(cursor.ByteOrder.all))
+
+  // The second size makes the data fill a segment exactly.
+  sizes = [0, full_segment - exif(order, 1).size, 70_000]
+  segments = [(first, each(sizes)), (second, each(sizes))].flat_map(((orientation, size)) => {
+    split_exif(exif_after(List.filled(size, u8(0)), order, orientation), [])
+  })
+
+  expect_judged_as(jpeg_with(segments), first == 1 and second == 1)
+}
+
+test "sound Exif data beside garbled data doesn't excuse it" {
+  garbled = exif_segment(from_hex("4d4d002a00001388"))
+  sound = exif_segment(exif_after(List.filled(9000, u8(0)), :big, 1))
+  expect read_header(jpeg_with(each(garbled + sound, sound + garbled))) fails
+}
+
+test "Exif data may be split where it happens to look like the start of more" {
+  orientation = each(1, 6)
+  other = List.filled(full_segment - 8, u8(0)) + from_hex("4d4d002a00001388")
+  data = exif_after(other, :little, orientation)
+  expect_judged_as(jpeg_with(split_exif(data, [])), orientation == 1)
+}
+
+test "empty Exif data leaves an image upright" {
+  format = each(Format.all)
+  expect read_header(with_exif(format, "")).width == 48
+  expect read_header(with_exif(format, exif_header)).width == 48
+}
+
 test "damage never causes a panic" (format: Format, changes: List<(u16, u8)>) {
   var file = with_exif(format, exif(:big, 1))
   for (at, byte) in changes { file[Int(at) % file.size] = byte }

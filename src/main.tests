@@ -282,6 +282,9 @@ test "a file with no pixels doesn't take the place of a good picture" with scena
   })
 }
 
+// The sample PNG, with these chunks after its IHDR.
+fn png_with(chunks: [u8]) -> List<u8> { concat([sample_png[..33], chunks, sample_png[33..]]) }
+
 // The sample JPEG, with an Exif segment for each part.
 fn jpeg_with_exif(parts: [[u8]]) -> List<u8> {
   segments = parts.flat_map(part => {
@@ -326,6 +329,27 @@ test "a JPEG's Exif segment may be empty, but not garbled" with scenarios {
   with_server(() => {
     expect is_accepted_whole(jpeg_with_exif([from_hex("")]))
     expect is_refused_as(jpeg_with_exif([from_hex("4d4d002a00001388")]), "Exif")
+  })
+}
+
+test "in any format, the refusal of Exif data that's too short to tell names it" with scenarios {
+  with_server(() => {
+    whole = from_hex("4d4d002a000000080001011200030000000100010000")
+    for size in 1..whole.size {
+      tiff = whole[..size]
+      chunks = concat([
+        "WEBPVP8L",
+        from_hex("060000002f2f80061000"),
+        "EXIF",
+        u32(size).le_bytes(),
+        tiff,
+        List.filled(size % 2, u8(0)),
+      ])
+
+      expect is_refused_as(concat(["RIFF", u32(chunks.size).le_bytes(), chunks]), "Exif")
+      expect is_refused_as(png_with(png_chunk("eXIf", tiff)), "Exif")
+      expect is_refused_as(jpeg_with_exif([tiff]), "Exif")
+    }
   })
 }
 

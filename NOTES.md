@@ -24,6 +24,7 @@
 18. Whenever an upload is acknowledged, new or repeated, its file can be fetched, and an id never comes to name other bytes.
 19. Repeating a sound upload never makes a fetch of its file fail.
 20. A list that names `show` never gives another show's artwork.
+21. No image is accepted that its Exif data rotates or mirrors, and none is refused for sound Exif data, within the limits, that leaves it upright.
 
 ## Other rules
 - Shows, seasons and episodes aren't registered. An episode that has no artwork gets its season's, whether or not it exists.
@@ -44,6 +45,9 @@
 - Zooming such an image can take about 35 ms more, even where its crop without zoom is quick to find. A pick pays that once, and a forecast once for each slot of each image that it shows, so a forecast that shows hundreds of them may get 504 only when it zooms.
 - An upload has to list `protected`, even if that's empty.
 - An upload is refused if its file's size isn't the one given, if the file is cut short or has no pixel data, or if its Exif data rotates or mirrors it. Artwork that's already stored isn't checked again, but a repeat of its upload is.
+- Exif data that's too garbled to tell is refused, with a message that names Exif data. Empty Exif data is accepted, in any format.
+- A JPEG's Exif segments are joined, and one that begins with a TIFF header starts another set of Exif data. Every set has to leave the image upright.
+- A rotation that's only in XMP isn't checked.
 - One byte counts as pixel data, in a PNG's `IDAT`, in any of a JPEG's scans, or after the header of a WebP's `VP8` or `VP8L` chunk, which may be in an animation's frame.
 - Uploading the same file for the same subject again returns the stored artwork with 200, or 409 if the details differ from its current ones. A 409 changes nothing.
 - A repeat that gets 200 replaces a stored file that was cut short, changed or deleted, and the artwork keeps its id, tag and age. The new copy counts against the designer who sent it. If the stored file can't be read for another reason, the repeat gets 503.

@@ -21,7 +21,7 @@ A designer uploads an image. Leave out `episode` for a season's artwork, and `se
 
 A license may name the 249 country codes of ISO 3166-1, and `XK` for Kosovo. Any other, such as `UK` for `GB`, gets 400, and `field` names the first such entry.
 
-A file gets 400 with the field `image` if it isn't the size given, is cut short, has no pixel data at all, or is rotated or mirrored by its Exif data. **Pixels aren't decoded, so damage to them goes unnoticed,** and such a file is accepted and offered.
+A file gets 400 with the field `image` if it isn't the size given, is cut short, has no pixel data at all, or has Exif data that rotates or mirrors it, or is too garbled to tell. **Pixels aren't decoded, so damage to them goes unnoticed,** and such a file is accepted and offered.
 
 A page server asks for a 20 by 20 picture whose left half will be under text:
 

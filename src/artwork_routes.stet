@@ -107,6 +107,7 @@ fn check_image(file: [u8], size: Dimensions) -> Format {
         :damaged => error.bad_request("is damaged")
         :no_pixels => error.bad_request("has no pixel data")
         :turned => error.bad_request("is rotated or mirrored by its Exif data, so save it upright")
+        :garbled_exif => error.bad_request("has Exif data that can't be read, so strip it")
       },
       "image",
     )

@@ -1,6 +1,7 @@
 // Reads an image file's format and size from its headers, and checks that it has pixel data and
 // isn't cut short. The pixels are never decoded.
 import cursor
+import ./exif_data
 
 pub table Format | media_type: Str {
   png            | "image/png"
@@ -12,12 +13,11 @@ pub data Header { format: Format, width: Int, height: Int }
 
 // An image is `turned` if its Exif data has viewers rotate or mirror it. Some obey that and some
 // don't, so no crop's coordinates would be right for them all.
-pub type Refusal = unknown_format | damaged | no_pixels | turned
+pub type Refusal = unknown_format | damaged | no_pixels | turned | garbled_exif
 
 const png_signature: [u8] = [0x89, 'P', 'N', 'G', '\r', '\n', 0x1a, '\n']
 const jpeg_signature: [u8] = [0xff, 0xd8]
 const jpeg_end_marker: [u8] = [0xff, 0xd9]
-const exif_prefix: [u8] = ['E', 'x', 'i', 'f', 0]  // A byte of padding comes next.
 
 pub fn read_header(file: [u8]) -> Header {
   {
@@ -48,7 +48,7 @@ fn read_png(chunks: [u8]) -> Header {
     if name == "IHDR".bytes and header is none {
       header = Header { format: :png, width: chunk.be32(), height: chunk.be32() }
     } else if name == "eXIf".bytes {
-      require_upright(chunk.rest)
+      exif_data.require_upright(chunk.rest)
     } else if name == "IDAT".bytes and size > 0 {
       has_pixels = true
     } else if name == "IEND".bytes {
@@ -58,7 +58,7 @@ fn read_png(chunks: [u8]) -> Header {
 }
 
 fn read_jpeg(segments: [u8]) -> Header {
-  var input = cursor.new(segments), header: Header? = none
+  var input = cursor.new(segments), header: Header? = none, exif = exif_data.Segments()
   loop {
     if input.u8() != 0xff { fail Refusal.damaged }
     marker = read_marker(edit input)
@@ -72,10 +72,11 @@ fn read_jpeg(segments: [u8]) -> Header {
         height = segment.be16()
         header = Header { format: :jpeg, width: segment.be16(), height }
       }
-      0xe1 if segment.rest.starts_with(exif_prefix) => require_upright(segment.rest)
+      0xe1 => exif.add(segment.rest)
       // The start of the pixels. They can't contain the end marker, and other data may follow it.
       0xda => {
         if not input.rest.contains(jpeg_end_marker) { fail Refusal.damaged }
+        exif.require_upright()
         return require_image(header, has_scan_data(input.rest))
       }
       else => {}
@@ -123,7 +124,7 @@ fn read_webp(file: [u8]) -> Header {
   while not input.is_at_end() {
     (name, chunk) = read_webp_chunk(edit input)
     if header is none { header = read_webp_size(name, chunk) }
-    if name == "EXIF".bytes { require_upright(chunk) }
+    if name == "EXIF".bytes { exif_data.require_upright(chunk) }
     has_pixels = has_pixels
       or if name == "ANMF".bytes { frame_has_pixels(chunk) } else { holds_pixels(name, chunk) }
   }
@@ -171,35 +172,5 @@ fn read_webp_size(name: [u8], chunk: [u8]) -> Header {
     Header { format: :webp, width: Int(input.le24()) + 1, height: Int(input.le24()) + 1 }
   } else {
     fail Refusal.damaged
-  }
-}
-
-const orientation_tag = 0x0112
-
-// Exif data is laid out as a TIFF file, whose first directory may have an orientation.
-fn require_upright(exif: [u8]) {
-  var input = cursor.new(exif)
-  if exif.starts_with(exif_prefix) { _ = input.bytes(exif_prefix.size + 1) }
-
-  tiff = input.rest
-  order: cursor.ByteOrder = if tiff.starts_with("II") { :little } else { :big }
-  var head = cursor.new(tiff), directory = cursor.new(tiff)
-  _ = head.bytes(4)
-  _ = directory.bytes(head.u32(order))
-
-  for _ in 0..directory.u16(order) {
-    var entry = cursor.new(directory.bytes(12))
-    tag = entry.u16(order)
-    value_type = entry.u16(order)
-    _count = entry.u32(order)
-
-    // An orientation should have 16 bits, but some viewers obey any whole number.
-    value = match value_type {
-      1 | 6 => Int(entry.u8())        // BYTE and SBYTE
-      4 | 9 => Int(entry.u32(order))  // LONG and SLONG
-      else => Int(entry.u16(order))
-    }
-
-    if tag == orientation_tag and value is 2..=8 { fail Refusal.turned }
   }
 }

@@ -339,7 +339,7 @@ test "a JPEG with two sets of Exif data is refused if either turns it" {
 test "sound Exif data beside garbled data doesn't excuse it" {
   garbled = exif_segment(from_hex("4d4d002a00001388"))
   sound = exif_segment(exif_after(List.filled(9000, u8(0)), :big, 1))
-  expect read_header(jpeg_with(each(garbled + sound, sound + garbled))) fails
+  expect read_header(jpeg_with(each(garbled + sound, sound + garbled))) fails Refusal.garbled_exif
 }
 
 test "Exif data may be split where it happens to look like the start of more" {

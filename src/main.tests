@@ -1,5 +1,6 @@
 // These tests run the real server on a simulated network, disk and clock.
 import codec
+import gzip
 import io
 import json
 import multipart
@@ -302,6 +303,30 @@ fn is_accepted_whole(file: [u8]) -> Bool {
 fn is_refused_as(file: [u8], words: Str) -> Bool {
   reply = upload_sample(file)
   is_refused_for(reply, "image") and reply.text_at("message").contains(words)
+}
+
+test "a PNG's Exif data counts in a text chunk too" with scenarios {
+  with_server(() => {
+    for orientation in [6, 1] {
+      hex = "4578696600004d4d002a0000000800010112000300000001000{orientation}000000000000"
+      text = "\nexif\n      32\n{hex}\n"
+      packed = gzip.compress(text, format: :zlib)
+      for keyword in ["Raw profile type exif", "Raw profile type APP1", "Comment"] {
+        for chunk in [
+          png_chunk("tEXt", concat([keyword, from_hex("00"), text])),
+          png_chunk("zTXt", concat([keyword, from_hex("0000"), packed])),
+          png_chunk("iTXt", concat([keyword, from_hex("0000000000"), text])),
+          png_chunk("iTXt", concat([keyword, from_hex("0001000000"), packed])),
+        ] {
+          if orientation == 1 or keyword == "Comment" {
+            expect is_accepted_whole(png_with(chunk))
+          } else {
+            expect is_refused_as(png_with(chunk), "rotated or mirrored")
+          }
+        }
+      }
+    }
+  })
 }
 
 test "a JPEG's Exif data may continue in a second segment" with scenarios {

@@ -1,4 +1,5 @@
 import codec
+import gzip
 
 // Every sample is 48 by 27. These two were written by Go's encoders.
 const png: [u8] = embed "samples/gradient.png"
@@ -355,8 +356,127 @@ test "empty Exif data leaves an image upright" {
   expect read_header(with_exif(format, exif_header)).width == 48
 }
 
+type TextKind = plain | compressed | international | international_compressed
+
+fn TextKind.chunk(self, keyword: Str, text: [u8]) -> List<u8> {
+  packed = gzip.compress(text, format: :zlib)
+  language = concat(["en", from_hex("00"), "Profile", from_hex("00")])
+  match self {
+    :plain => png_chunk("tEXt", concat([keyword, from_hex("00"), text]))
+    :compressed => png_chunk("zTXt", concat([keyword, from_hex("0000"), packed]))
+    :international => png_chunk("iTXt", concat([keyword, from_hex("000000"), language, text]))
+    :international_compressed =>
+      png_chunk("iTXt", concat([keyword, from_hex("000100"), language, packed]))
+  }
+}
+
+const exif_keyword = "Raw profile type exif"
+const app1_keyword = "Raw profile type APP1"
+
+// A profile as ImageMagick writes it, with 36 bytes to a line.
+fn profile(data: [u8]) -> Text {
+  lines = data.chunks(36).map(line => "{codec.hex(line)}\n").join("")
+  "\ngeneric profile\n{"{data.size}".pad_start(8)}\n{lines}"
+}
+
+fn png_with(chunks: [u8]) -> List<u8> { concat([png[..33], chunks, png[33..]]) }
+
+// Each place where a file may keep Exif data.
+type Place =
+  | usual(Format)
+  | text(TextKind, is_app1: Bool, is_upper_case: Bool, is_after_pixels: Bool)
+  | between_scans
+
+fn Place.file_with(self, data: [u8]) -> List<u8> {
+  match self {
+    :usual(format) => with_exif(format, data)
+    :text(kind, is_app1, is_upper_case, is_after_pixels) => {
+      text = profile(if is_app1 { concat([exif_header, data]) } else { copy data })
+      chunk = kind.chunk(
+        if is_app1 { app1_keyword } else { exif_keyword },
+        if is_upper_case { text.upper_ascii() } else { text },
+      )
+
+      at = if is_after_pixels { png.size - 12 } else { 33 }
+      concat([png[..at], chunk, png[at..]])
+    }
+    :between_scans => {
+      scan = scan_header() + from_hex("12ff0034ffd056")
+      jpeg_of(concat([frame(0xc2, 48, 27), scan, exif_segment(data)]))
+    }
+  }
+}
+
+fn refusal_of(file: [u8]) -> Refusal? {
+  _ = read_header(file) catch refusal { return refusal }
+  none
+}
+
+test "Exif data is judged alike wherever it's kept" (
+  place: Place,
+  order: cursor.ByteOrder,
+  orientation: Orientation,
+  other: List<u8>,
+  cut_at: u8,
+) {
+  data = exif_after(other, order, orientation)
+  expect_judged_as(place.file_with(data), orientation == 1)
+
+  cut = data[..Int(cut_at) % data.size]
+  expect refusal_of(place.file_with(cut)) == refusal_of(with_exif(:png, cut))
+}
+
+test "an APP1 profile that isn't Exif is ignored, as is other text" {
+  (kind, turned) = (each(TextKind.all), exif(:big, 6))
+  for (keyword, text) in [
+    (app1_keyword, profile(concat(["http://ns.adobe.com/xap/1.0/", from_hex("00"), turned]))),
+    (app1_keyword, "\nAPP1\n      99\n687474703a2"),
+    (app1_keyword, "no profile"),
+    ("Raw profile type iptc", profile(turned)),
+    ("Raw profile type exif 2", profile(turned)),
+    ("Comment", profile(turned)),
+  ] {
+    expect refusal_of(png_with(kind.chunk(keyword, text))) is none
+  }
+
+  expect refusal_of(png_with(png_chunk("zTXt", concat(["Comment", from_hex("0000ff")])))) is none
+  expect refusal_of(png_with(kind.chunk(app1_keyword, profile(turned)))) == Refusal.turned
+}
+
+test "a profile of Exif data that's garbled is refused" {
+  (kind, keyword) = (each(TextKind.all), each(exif_keyword, app1_keyword))
+  sound = profile(concat([exif_header, exif(:big, 1)]))
+  expect refusal_of(png_with(kind.chunk(keyword, sound))) is none
+  for text in [
+    sound.replace("44\n", "45\n"),
+    sound.replace("44\n", "43\n"),
+    sound.replace("44\n", "{"9".repeat(30)}\n"),
+    sound.replace("44\n", "many\n"),
+    sound.replace("44\n", ""),
+    sound.replace("4d4d", "4d-4d"),
+    sound + "0",
+  ] {
+    expect refusal_of(png_with(kind.chunk(keyword, text))) == Refusal.garbled_exif
+  }
+
+  packed = gzip.compress(sound, format: :zlib)
+  for size in 0..packed.size {
+    chunk = png_chunk("zTXt", concat([keyword, from_hex("0000"), packed[..size]]))
+    expect refusal_of(png_with(chunk)) == Refusal.garbled_exif
+  }
+}
+
 test "damage never causes a panic" (format: Format, changes: List<(u16, u8)>) {
   var file = with_exif(format, exif(:big, 1))
+  for (at, byte) in changes { file[Int(at) % file.size] = byte }
+  _ = read_header(file) catch _ {}
+}
+
+test "damage to Exif data in any place never causes a panic" (
+  place: Place,
+  changes: List<(u16, u8)>,
+) {
+  var file = place.file_with(exif(:big, 1))
   for (at, byte) in changes { file[Int(at) % file.size] = byte }
   _ = read_header(file) catch _ {}
 }

@@ -46,7 +46,8 @@
 - An upload has to list `protected`, even if that's empty.
 - An upload is refused if its file's size isn't the one given, if the file is cut short or has no pixel data, or if its Exif data rotates or mirrors it. Artwork that's already stored isn't checked again, but a repeat of its upload is.
 - Exif data that's too garbled to tell is refused, with a message that names Exif data. Empty Exif data is accepted, in any format.
-- A JPEG's Exif segments are joined, and one that begins with a TIFF header starts another set of Exif data. Every set has to leave the image upright.
+- A JPEG's Exif segments are joined, and one that begins with a TIFF header starts another set of Exif data. Every set has to leave the image upright, even one that comes after the first scan.
+- A PNG's `Raw profile type APP1` is Exif data if it begins with `Exif` or a TIFF header. A profile of Exif data counts as garbled if it isn't hex of the length that it states, and so does either kind of profile if it can't be decompressed.
 - A rotation that's only in XMP isn't checked.
 - One byte counts as pixel data, in a PNG's `IDAT`, in any of a JPEG's scans, or after the header of a WebP's `VP8` or `VP8L` chunk, which may be in an animation's frame.
 - Uploading the same file for the same subject again returns the stored artwork with 200, or 409 if the details differ from its current ones. A 409 changes nothing.

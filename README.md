@@ -23,6 +23,8 @@ A license may name the 249 country codes of ISO 3166-1, and `XK` for Kosovo. Any
 
 A file gets 400 with the field `image` if it isn't the size given, is cut short, has no pixel data at all, or has Exif data that rotates or mirrors it, or is too garbled to tell. **Pixels aren't decoded, so damage to them goes unnoticed,** and such a file is accepted and offered.
 
+A PNG's Exif data may be in an `eXIf` chunk, or in a text chunk whose keyword is `Raw profile type exif` or `Raw profile type APP1`. The compressed profiles with those keywords may expand to 16 MiB (16,777,216 bytes) of text in all, and a file that exceeds that gets 400 too.
+
 A page server asks for a 20 by 20 picture whose left half will be under text:
 
     curl -H 'Authorization: Bearer [REDACTED]' \

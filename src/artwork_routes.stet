@@ -12,6 +12,7 @@ import server/verbs { Verbs }
 import ./geometry { Composition, Dimensions, Length, ProtectedRects }
 import ./image_files { Format }
 import ./licensing { Licenses, NewLicenses }
+import ./png_profiles
 import ./query_names { unknown_name }
 import ./state { Artwork, State, database }
 import ./subjects { Number, ShowName, Subject }
@@ -108,6 +109,9 @@ fn check_image(file: [u8], size: Dimensions) -> Format {
         :no_pixels => error.bad_request("has no pixel data")
         :turned => error.bad_request("is rotated or mirrored by its Exif data, so save it upright")
         :garbled_exif => error.bad_request("has Exif data that can't be read, so strip it")
+        :profiles_too_large => error.bad_request(
+          "has compressed Exif or APP1 profiles that expand to over {png_profiles.max_expanded_mib} MiB"
+        )
       },
       "image",
     )

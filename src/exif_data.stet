@@ -2,12 +2,12 @@
 import cursor
 import ./image_files { Refusal }
 
-const prefix: [u8] = ['E', 'x', 'i', 'f', 0]  // A byte of padding comes next.
+pub const prefix: [u8] = ['E', 'x', 'i', 'f', 0]  // A byte of padding comes next.
 const big_endian_tiff: [u8] = ['M', 'M', 0, 42]
 const little_endian_tiff: [u8] = ['I', 'I', 42, 0]
 const orientation_tag = 0x0112
 
-fn looks_like_exif(data: [u8]) -> Bool {
+pub fn looks_like_exif(data: [u8]) -> Bool {
   [prefix, big_endian_tiff, little_endian_tiff].any(start => data.starts_with(start))
 }
 

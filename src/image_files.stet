@@ -2,6 +2,7 @@
 // isn't cut short. The pixels are never decoded.
 import cursor
 import ./exif_data
+import ./png_profiles
 
 pub table Format | media_type: Str {
   png            | "image/png"
@@ -13,7 +14,7 @@ pub data Header { format: Format, width: Int, height: Int }
 
 // An image is `turned` if its Exif data has viewers rotate or mirror it. Some obey that and some
 // don't, so no crop's coordinates would be right for them all.
-pub type Refusal = unknown_format | damaged | no_pixels | turned | garbled_exif
+pub type Refusal = unknown_format | damaged | no_pixels | turned | garbled_exif | profiles_too_large
 
 const png_signature: [u8] = [0x89, 'P', 'N', 'G', '\r', '\n', 0x1a, '\n']
 const jpeg_signature: [u8] = [0xff, 0xd8]
@@ -39,6 +40,7 @@ fn require_image(header: Header?, has_pixels: Bool) -> Header {
 
 fn read_png(chunks: [u8]) -> Header {
   var input = cursor.new(chunks), header: Header? = none, has_pixels = false
+  var profiles = png_profiles.Checker()
   loop {
     size = input.be32()
     name = input.bytes(4)
@@ -49,6 +51,8 @@ fn read_png(chunks: [u8]) -> Header {
       header = Header { format: :png, width: chunk.be32(), height: chunk.be32() }
     } else if name == "eXIf".bytes {
       exif_data.require_upright(chunk.rest)
+    } else if name == "tEXt".bytes or name == "zTXt".bytes or name == "iTXt".bytes {
+      profiles.require_upright(name, chunk.rest)
     } else if name == "IDAT".bytes and size > 0 {
       has_pixels = true
     } else if name == "IEND".bytes {
@@ -76,8 +80,9 @@ fn read_jpeg(segments: [u8]) -> Header {
       // The start of the pixels. They can't contain the end marker, and other data may follow it.
       0xda => {
         if not input.rest.contains(jpeg_end_marker) { fail Refusal.damaged }
+        has_pixels = read_scans(input.rest, edit exif)
         exif.require_upright()
-        return require_image(header, has_scan_data(input.rest))
+        return require_image(header, has_pixels)
       }
       else => {}
     }
@@ -95,24 +100,27 @@ fn read_segment(edit input: cursor.Cursor) -> [u8] {
   input.bytes(Size.of(Int(input.be16()) - 2) else fail Refusal.damaged)
 }
 
-// Looks through what follows a JPEG's first scan header. Damage to the pixels can look like a
-// broken segment, so one only ends the search.
-fn has_scan_data(scans: [u8]) -> Bool {
-  var input = cursor.new(scans), is_in_scan = true
+// Reads what follows a JPEG's first scan header, and returns whether any scan has data. Damage to
+// the pixels can look like a broken segment, so one only ends the search.
+fn read_scans(scans: [u8], edit exif: exif_data.Segments) -> Bool {
+  var input = cursor.new(scans), is_in_scan = true, has_pixels = false
   loop {
-    data = input.bytes_until(0xff) catch _ { return false }
-    marker = read_marker(edit input) catch _ { return false }
-    if is_in_scan and (not data.is_empty() or marker == 0) { return true }
+    data = input.bytes_until(0xff) catch _ { break }
+    marker = read_marker(edit input) catch _ { break }
+    if is_in_scan and (not data.is_empty() or marker == 0) { has_pixels = true }
 
     match marker {
-      0xd9 => return false
+      0xd9 => break
       0 | 1 | 0xd0..=0xd8 => {}  // These have no segment. 0 stands for a byte of 0xff in a scan.
       else => {
-        _ = read_segment(edit input) catch _ { return false }
+        segment = read_segment(edit input) catch _ { break }
+        if marker == 0xe1 { exif.add(segment) }
         is_in_scan = marker == 0xda
       }
     }
   }
+
+  has_pixels
 }
 
 fn read_webp(file: [u8]) -> Header {

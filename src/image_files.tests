@@ -466,6 +466,22 @@ test "a profile of Exif data that's garbled is refused" {
   }
 }
 
+test "a file's compressed profiles may expand to 16 MiB in all, but no more" {
+  set_time_limit(2m)
+  sound = profile(exif(:big, 1))
+  half = sound + "\n".repeat((8 << 20) - sound.size)
+  full = TextKind.compressed.chunk(exif_keyword, half)
+    + TextKind.international_compressed.chunk(app1_keyword, half)
+  uncounted =
+    TextKind.plain.chunk(exif_keyword, sound) + TextKind.compressed.chunk("Comment", sound)
+  expect refusal_of(png_with(full + uncounted)) is none
+
+  one_more = TextKind.compressed.chunk(app1_keyword, "x")
+  for chunks in [full + one_more, one_more + full] {
+    expect refusal_of(png_with(chunks)) == Refusal.profiles_too_large
+  }
+}
+
 test "damage never causes a panic" (format: Format, changes: List<(u16, u8)>) {
   var file = with_exif(format, exif(:big, 1))
   for (at, byte) in changes { file[Int(at) % file.size] = byte }

@@ -1,8 +1,9 @@
-// Runs the built server at its limits: the largest upload, a pick that has to reject the most
-// artwork with the most protected rectangles, a season's forecast, the largest forecast reply and
-// a forecast whose zoom is slow to find.
+// Runs the built server at its limits: the largest upload and its repeat, the largest Exif profile,
+// a pick that has to reject the most artwork with the most protected rectangles, a season's
+// forecast, the largest forecast reply and a forecast whose zoom is slow to find.
 // Tests of behavior are in src/main.tests.
 import exec
+import io
 import json { Json }
 import multipart
 import settings
@@ -171,6 +172,25 @@ fn check_slow_zoom(api: web.Client) {
   }
 }
 
+// A text chunk that fills an upload, with upright Exif data in hex.
+fn check_largest_profile(api: web.Client) {
+  size = (32 << 20) - 8192
+  hex = "4d4d002a00000008000101120003000000010001".pad_end(2 * size, '0')
+  text = concat(["Raw profile type APP1", List.filled(1, u8(0)), "\nAPP1\n{size}\n{hex}\n"])
+  plain = png("pixels")
+  end = plain.size - 12
+  upload(api, `"show":"profile"`, concat([plain[..end], png_chunk("tEXt", text), plain[end..]]))
+}
+
+// Changes a byte near the end of the one stored file, which only reading all of it would show.
+fn damage_stored_file() {
+  [name] = io.list_names("data/blobs").filter(name => not name.starts_with("-"))
+    else panic("there isn't just one file")
+  var contents = io.read("data/blobs/{name}", max_bytes: 65 << 20)
+  contents[60 << 20] +%= 1
+  io.save("data/blobs/{name}", contents)
+}
+
 fn main() {
   url = settings.url("URL") else panic("URL isn't set")
   var api = web.Client { site: web.site(url) }, server = start()
@@ -178,6 +198,9 @@ fn main() {
 
   largest = png(List.filled((64 << 20) - 8192, u8(7)))
   upload(api, `"show":"large"`, largest)
+  damage_stored_file()
+  for _ in 0..2 { upload(api, `"show":"large"`, largest) }  // The first brings the file back.
+  check_largest_profile(api)
   for subject in ["", `,"season":1`, `,"season":1,"episode":1`] {
     for i in 0..200 { upload(api, `"show":"busy"` + subject, png("{i}")) }
   }

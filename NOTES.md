@@ -1,7 +1,7 @@
 # Notes
 
 ## Open questions
-- What should `zoom` give when a crop of the length that it asks for would cut a protected rectangle, put one under the text or need enlarging? The ticket gives that length with no exceptions, but rules 2, 3 and 5 forbid such a crop, and rule 16 forbids refusing. For now the crop is the shortest longer one that keeps the rules, so the page gets less zoom than it asked for, and the reply doesn't say so.
+None.
 
 ## Rules that must always hold
 1. A crop lies within the image, and has the slot's shape.
@@ -39,6 +39,7 @@
 - Amending artwork or repeating its upload doesn't make it newer.
 - Without `zoom`, a crop is the largest that's valid. Any crop is centered as nearly as it can be on the smallest box around the protected rectangles, or on the image if there are none.
 - `zoom` is read as a width is, so `200.0` gets 400 in a pick, and counts as 200 in a forecast.
+- A zoom that would break a rule gives the shortest longer crop that keeps them all, and the reply doesn't say so.
 - A crop is never closer than `zoom` asks, even where the text rules out that length and would allow a slightly shorter one.
 - A protected rectangle may touch the edge of the crop or of the text. For a margin, draw it larger.
 - A protected rectangle has no least size. Beware that hundreds of huge images with many rectangles of a few pixels, under text that comes within a few pixels of the slot's edge, can make a pick take 18 s. After 30 s it gets 504.
@@ -48,6 +49,7 @@
 - Exif data that's too garbled to tell is refused, with a message that names Exif data. Empty Exif data is accepted, in any format.
 - A JPEG's Exif segments are joined, and one that begins with a TIFF header starts another set of Exif data. Every set has to leave the image upright, even one that comes after the first scan.
 - A PNG's `Raw profile type APP1` is Exif data if it begins with `Exif` or a TIFF header. A profile of Exif data counts as garbled if it isn't hex of the length that it states, and so does either kind of profile if it can't be decompressed.
+- An upload gets 500 after 5 s of CPU time. A contrived profile can take that long without expanding at all, if it's many MiB of empty compressed blocks.
 - A rotation that's only in XMP isn't checked.
 - One byte counts as pixel data, in a PNG's `IDAT`, in any of a JPEG's scans, or after the header of a WebP's `VP8` or `VP8L` chunk, which may be in an animation's frame.
 - Uploading the same file for the same subject again returns the stored artwork with 200, or 409 if the details differ from its current ones. A 409 changes nothing.
@@ -57,7 +59,7 @@
 - `If-Match` is checked after 401, 403 and 404, and before an edit's body. A weak tag or an empty value never matches, and `*` only counts by itself. An edit or a deletion ignores other `If-` headers.
 - A blank query parameter gets 400, except a list's `from`, which gives the first page. A `from` that no list gave isn't refused.
 - A JSON field, a query parameter or a part of an upload's form that the route doesn't read is refused with 400. That includes a parameter that's only there to get past a cache. `/healthz` ignores its query.
-- The limits are 30,000 pixels a side, 64 MiB an upload, 64 protected rectangles and 50 licenses an image, 300 countries a license, and 200 images a subject. A designer may store 100 GiB (then 403) in 100,000 files (then 507).
+- The limits are 30,000 pixels a side, 64 MiB an upload, 256 KiB an edit's body, 64 protected rectangles and 50 licenses an image, 300 countries a license, and 200 images a subject. A designer may store 100 GiB (then 403) in 100,000 files (then 507).
 - A forecast takes 1 to 100 pages, 1 to 20 slots and 1 to 366 days, in at most 10,000 combinations of page, slot and country, and a body of 4 MiB. Its reply holds at most 200,000 periods and `passed_over` entries, and rows that `only_gaps` leaves out don't count.
 - A forecast refuses `null` for an optional field, as a pick refuses a blank parameter.
 - A forecast's `without` may repeat an id, and may name artwork of the show that none of its pages searches.

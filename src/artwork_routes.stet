@@ -133,7 +133,7 @@ fn upload(designer: Staff<Text>, form: multipart.Form) -> Response {
   refuse_unknown_parts(form)
   format = check_image(image.content, size)
 
-  new = Upload { subject, format, composition, licenses: licensing.to_stored(details.licenses) }
+  new = Upload { subject, format, composition, licenses: details.licenses }
   var saved = save(designer, new, image.content)
 
   // A sound file is never replaced, since that would free it under a fetch that had just found it.
@@ -145,17 +145,17 @@ fn upload(designer: Staff<Text>, form: multipart.Form) -> Response {
 }
 
 // Artwork that has no stored file yet.
-data Upload { subject: Subject, format: Format, composition: Composition, licenses: Licenses }
+data Upload { subject: Subject, format: Format, composition: Composition, licenses: NewLicenses }
 
 data Saved { id: Text, artwork: Artwork, is_repeat: Bool }
 
 // A subject has each file once, so an upload whose reply was lost can safely be sent again. A
-// repeat changes nothing, unless its artwork still has the `lost` file, which `image` then
-// replaces.
+// repeat changes nothing, unless the artwork still has the `lost` file. `image` replaces that.
 fn save(designer: Staff<Text>, new: Upload, image: [u8], lost: attachments.File? = none) -> Saved {
-  Upload { subject, format, composition, licenses } = new
+  Upload { subject, format, composition, .. } = new
   folder = database.upload_folder()
   attachments.create_many(designer, designer.id, folder, [image], database, (state, tx, files) => {
+    licenses = licensing.to_stored(new.licenses)
     artwork = Artwork { subject, file: files[0], format, composition, licenses }
     save_once(edit state, edit tx, artwork, lost)
   })

@@ -1,7 +1,7 @@
 # Notes
 
 ## Open questions
-None.
+- Does rule 19 cover a fetch whose `If-Match` names the file's `ETag` from before a repeat? The server library gives each stored copy a tag of its own, so for now that gets 412. Any other fetch gets the file, including one with `If-Range` or `If-None-Match`.
 
 ## Rules that must always hold
 1. A crop lies within the image, and has the slot's shape.
@@ -53,7 +53,8 @@ None.
 - A rotation that's only in XMP isn't checked.
 - One byte counts as pixel data, in a PNG's `IDAT`, in any of a JPEG's scans, or after the header of a WebP's `VP8` or `VP8L` chunk, which may be in an animation's frame.
 - Uploading the same file for the same subject again returns the stored artwork with 200, or 409 if the details differ from its current ones. A 409 changes nothing.
-- A repeat that gets 200 replaces a stored file that was cut short, changed or deleted, and the artwork keeps its id, tag and age. The new copy counts against the designer who sent it. If the stored file can't be read for another reason, the repeat gets 503.
+- A repeat that gets 200 replaces the stored file with its own copy, whether or not that was damaged, and the artwork keeps its id, tag and age. The copy counts against the designer who sent it.
+- A file has an `ETag` of its own, which a repeat does change. A download that's under way goes on, but a cache fetches the file once more.
 - Any designer may amend or delete any artwork. To change its file or subject, upload it anew and delete the old one.
 - An artwork's tag changes just when its `protected` or `licenses` does, and comes back if they do. No two pieces of artwork share a tag, and a list of artwork gives none.
 - `If-Match` is checked after 401, 403 and 404, and before an edit's body. A weak tag or an empty value never matches, and `*` only counts by itself. An edit or a deletion ignores other `If-` headers.

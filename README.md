@@ -146,7 +146,7 @@ The proofs start from a query that's already parsed and a caller whose role is k
 - Looking a code up in the list of countries, that an unlisted one gets 400, and that older artwork with one still works.
 - That a page server can't use a designer's routes to read, and a stranger can only use `/healthz`.
 - That an acknowledged upload, withdrawn license, amended rectangle or deletion survives crashes, power losses and disk faults, that simultaneous edits of different details are both kept, and that an edit doesn't undo a deletion. Of two edits of the same list without `If-Match`, the later wins.
-- That repeating an upload brings back a file that was cut short, changed or deleted, even through crashes or when several designers do it at once, and that it leaves a sound file alone.
+- That repeating an upload brings back a file that was cut short, changed or deleted, even through crashes or when several designers do it at once, and that a fetch that races with a repeat still gets the file.
 - That an edit or a deletion that names a tag takes effect only on the details that the tag stood for, even when two arrive at once.
 - Reading an image's format, size and rotation, and noticing that it's cut short or has no pixel data. PNG and baseline JPEG are tested on a real encoder's files, and progressive JPEG, WebP and Exif on hand-made ones. Generated Exif data is tried in each place where a file may keep it, and split among a JPEG's segments.
 - The limits in NOTES.md, except that no test fills a designer's 100 GiB or 100,000 files, or sends a body that's over its limit. test/largest.stet runs the built server on the largest upload, its repeat after damage, the largest Exif profile, a pick among 600 images, and forecasts of 9,600 rows, of 200,000 periods with and without zoom, and of a zoom that's slow to find, which get five seconds each.

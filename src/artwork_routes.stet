@@ -5,17 +5,17 @@ import json { Json }
 import multipart
 import sha256
 import server/attachments
-import server/blobs
 import server/http { Request, Response, Staff }
 import server/saved_state { Tx }
 import server/verbs { Verbs }
+import ./artwork_files
 import ./geometry { Composition, Dimensions, Length, ProtectedRects }
 import ./image_files { Format }
 import ./licensing { Licenses, NewLicenses }
 import ./png_profiles
 import ./query_names { unknown_name }
 import ./state { Artwork, State, database }
-import ./subjects { Number, ShowName, Subject }
+import ./subjects { Number, ShowName }
 
 const upload_limits = http.Options { max_body: 64 << 20, memory: 512 << 20, cpu: 5s }
 
@@ -133,64 +133,37 @@ fn upload(designer: Staff<Text>, form: multipart.Form) -> Response {
   refuse_unknown_parts(form)
   format = check_image(image.content, size)
 
-  new = Upload { subject, format, composition, licenses: details.licenses }
-  var saved = save(designer, new, image.content)
-
-  // A sound file is never replaced, since that would free it under a fetch that had just found it.
-  if saved.is_repeat and not is_sound(saved.artwork.file, image.content) {
-    saved = save(designer, new, image.content, lost: saved.artwork.file)
-  }
-
-  respond_with(if saved.is_repeat { 200 } else { 201 }, saved.id, saved.artwork)
-}
-
-// Artwork that has no stored file yet.
-data Upload { subject: Subject, format: Format, composition: Composition, licenses: NewLicenses }
-
-data Saved { id: Text, artwork: Artwork, is_repeat: Bool }
-
-// A subject has each file once, so an upload whose reply was lost can safely be sent again. A
-// repeat changes nothing, unless the artwork still has the `lost` file. `image` replaces that.
-fn save(designer: Staff<Text>, new: Upload, image: [u8], lost: attachments.File? = none) -> Saved {
-  Upload { subject, format, composition, .. } = new
   folder = database.upload_folder()
-  attachments.create_many(designer, designer.id, folder, [image], database, (state, tx, files) => {
-    licenses = licensing.to_stored(new.licenses)
-    artwork = Artwork { subject, file: files[0], format, composition, licenses }
-    save_once(edit state, edit tx, artwork, lost)
-  })
+  attachments.create_many(
+    designer,
+    designer.id,
+    folder,
+    [image.content],
+    database,
+    (state, tx, files) => {
+      licenses = licensing.to_stored(details.licenses)
+      artwork = Artwork { subject, file: files[0], format, composition, licenses }
+      save_once(edit state, edit tx, artwork)
+    },
+  )
 }
 
-fn save_once(edit state: State, edit tx: Tx, artwork: Artwork, lost: attachments.File?) -> Saved {
+// A subject has each file once, so an upload whose reply was lost can safely be sent again.
+fn save_once(edit state: State, edit tx: Tx, artwork: Artwork) -> Response {
   for (id, stored) in state.artwork_of(artwork.subject) {
     if stored.file.sha256 != artwork.file.sha256 { continue }
     if stored.composition != artwork.composition or stored.licenses != artwork.licenses {
       fail error.conflict("that image is already there with other details", code: "duplicate")
     }
 
-    if stored.file != lost { return Saved { id, artwork: stored, is_repeat: true } }
-
-    mended = Artwork { ..stored, file: artwork.file }
-    state.artwork.put(id, mended)
-    return Saved { id, artwork: mended, is_repeat: true }
+    // The stored file may have been lost, so the new copy takes its place.
+    state.artwork.put(id, Artwork { ..stored, file: artwork.file })
+    return respond_with(200, id, stored)
   }
 
   id = tx.new_id()
   state.artwork.insert(id, artwork)
-  Saved { id, artwork, is_repeat: false }
-}
-
-// Returns whether the stored file reads back as `image`, or fails if the disk can't say just now.
-fn is_sound(file: attachments.File, image: [u8]) -> Bool {
-  var at = 0, is_same = true
-  blobs.read(database.upload_folder(), file.blob, 0, file.blob.size, chunk => {
-    is_same = is_same and image.slice(at, at + chunk.size) == chunk
-    at += chunk.size
-  }) catch error.Error { cause: :missing | :damaged, .. } {
-    return false
-  }
-
-  is_same and at == image.size
+  respond_with(201, id, artwork)
 }
 
 type PageSize = Int where 1 <= it <= 200
@@ -219,14 +192,10 @@ fn show(_: Staff<Text>, id: Str) -> Response {
 
 // Designers may see a file whatever its licenses say, since they prepare it before those begin.
 fn original(_: Staff<Text>, edit out: http.Stream, request: Request, id: Str) {
-  artwork = error.found(database.state().artwork.get(id))
-  attachments.show(
-    request,
-    database.upload_folder(),
-    artwork.file,
-    artwork.format.media_type,
-    edit out,
-  )
+  loop {
+    artwork = error.found(database.state().artwork.get(id))
+    if artwork_files.send(request, id, artwork, edit out) { return }
+  }
 }
 
 // Returns the artwork, unless the request's If-Match is out of date. Call it inside the write that

@@ -11,7 +11,7 @@ import server/request_search
 import server/rules
 import server/scenarios {
   Reply, TestClient, anonymous, as_user, becomes_true, move_clock, power_loss, read_file_bytes,
-  remove_file, send_sigterm, start, write_file,
+  remove_file, send_sigterm, set_disk_fault, start, wait, write_file,
 }
 import server/store
 import ./countries { is_listed }
@@ -937,17 +937,38 @@ test "when designers bring an image back at once, each can fetch it straight awa
   })
 }
 
-test "repeating a sound upload leaves its file alone, so no fetch of it fails" with scenarios {
+test "repeating a sound upload never makes a fetch of its file fail" with scenarios {
   set_time_limit(5m)
+  route = each("file?country=US", "original")
   with_server(() => {
     id = upload_sample(sample_png).text_at("id")
-    files = stored_files()
     _ = simulate(only: [], () => tasks.map_index(4, turn => {
       if turn < 2 { expect upload_sample(sample_png).status() == 200 }
-      for _ in 0..3 { expect original(id).bytes() == sample_png }
+      for _ in 0..3 {
+        expect designer().get("/artwork/{id}/{route}").bytes() == sample_png
+      }
     }))
 
-    expect becomes_true(1m, () => stored_files() == files)
+    expect becomes_true(1m, () => stored_files().size == 1)
+  })
+}
+
+test "a fetch gets its file, even if a repeat replaces that as it's being opened" with scenarios {
+  route = each("file?country=US", "original")
+  with_server(() => {
+    id = upload_sample(sample_png).text_at("id")
+    name = stored_files()[0]
+
+    // The fetch only learns that it can't send this file after the repeat, as if that had freed it.
+    Damage.halve.apply(name)
+    set_disk_fault(:stalled("data/blobs/{name}"))
+    _ = tasks.map_index(2, turn => if turn == 0 {
+      expect designer().get("/artwork/{id}/{route}").bytes() == sample_png
+    } else {
+      wait(1s)
+      expect upload_sample(sample_png).status() == 200
+      set_disk_fault(:ok)
+    })
   })
 }
 

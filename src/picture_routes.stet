@@ -6,6 +6,7 @@ import server/attachments
 import server/http { Request, SignedIn }
 import server/saved_state
 import server/verbs { Verbs }
+import ./artwork_files
 import ./cropping
 import ./geometry { Dimensions, Length, Offset, Rect, Slot, Zoom, no_zoom }
 import ./licensing { Country, is_licensed }
@@ -163,16 +164,12 @@ fn licensed_file(
   // No file leaves by another way.
   claim never uses files except [attachments.show]
 
-  artwork = error.found(database.state().artwork.get(id))
-  if not licensing.allow(artwork.licenses, query.country, today()) {
-    fail error.forbidden("it isn't licensed for that country today", code: "not_licensed")
-  }
+  loop {
+    artwork = error.found(database.state().artwork.get(id))
+    if not licensing.allow(artwork.licenses, query.country, today()) {
+      fail error.forbidden("it isn't licensed for that country today", code: "not_licensed")
+    }
 
-  attachments.show(
-    request,
-    database.upload_folder(),
-    artwork.file,
-    artwork.format.media_type,
-    edit out,
-  )
+    if artwork_files.send(request, id, artwork, edit out) { return }
+  }
 }

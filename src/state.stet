@@ -71,8 +71,8 @@ pub State is saved_state.Stored {
     kept_by_staff = tx.keeps_rule("page servers never change artwork", by_staff)
     proved require kept_by_staff
 
-    // A page server fetches the file after it's given the crop, and the two have to match. A lost
-    // file may be replaced by another copy of the same bytes.
+    // A page server fetches the file after it's given the crop, and the two have to match. A
+    // repeated upload replaces it with another copy of the same bytes.
     same_image = artwork.all_changes(before.artwork, (_, was, now) => match (was, now) {
       (some(a), some(b)) => a.file.sha256 == b.file.sha256
         and a.format == b.format

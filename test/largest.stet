@@ -182,7 +182,7 @@ fn check_largest_profile(api: web.Client) {
   upload(api, `"show":"profile"`, concat([plain[..end], png_chunk("tEXt", text), plain[end..]]))
 }
 
-// Changes a byte near the end of the one stored file, which only reading all of it would show.
+// Changes a byte near the end of the one stored file.
 fn damage_stored_file() {
   [name] = io.list_names("data/blobs").filter(name => not name.starts_with("-"))
     else panic("there isn't just one file")
@@ -199,7 +199,7 @@ fn main() {
   largest = png(List.filled((64 << 20) - 8192, u8(7)))
   upload(api, `"show":"large"`, largest)
   damage_stored_file()
-  for _ in 0..2 { upload(api, `"show":"large"`, largest) }  // The first brings the file back.
+  upload(api, `"show":"large"`, largest)
   check_largest_profile(api)
   for subject in ["", `,"season":1`, `,"season":1,"episode":1`] {
     for i in 0..200 { upload(api, `"show":"busy"` + subject, png("{i}")) }

@@ -21,7 +21,7 @@ A designer uploads an image. Leave out `episode` for a season's artwork, and `se
 
 A license may name the 249 country codes of ISO 3166-1, and `XK` for Kosovo. Any other, such as `UK` for `GB`, gets 400, and `field` names the first such entry.
 
-A file gets 400 with the field `image` if it isn't the size given, is cut short, has no pixel data at all, or has Exif data that rotates or mirrors it, or is too garbled to tell. **Pixels aren't decoded, so damage to them goes unnoticed,** and such a file is accepted and offered.
+A file gets 400 with the field `image` if it isn't the size given, is cut short, has no pixel data at all, or has Exif data that rotates or mirrors it, or is too garbled to tell. **Pixels aren't decoded, so damage to them goes unnoticed,** and such a file is accepted and offered. So is one whose rotation is only in XMP.
 
 A PNG's Exif data may be in an `eXIf` chunk, or in a text chunk whose keyword is `Raw profile type exif` or `Raw profile type APP1`. The compressed profiles with those keywords may expand to 16 MiB (16,777,216 bytes) of text in all, and a file that exceeds that gets 400 too.
 
@@ -42,7 +42,7 @@ An episode's usable artwork beats its season's, which beats its show's. Among on
 | `GET /picture` | Both roles | Picks a picture. Leave out `episode`, or `season` too, for a season's or a show's page |
 | `GET /artwork/:id/file?country=` | Both roles | Sends the original, or 403 unless it's licensed there today |
 | `POST /artwork` | Designers | Stores a PNG, JPEG or WebP |
-| `GET /artwork?show=&limit=&from=` | Designers | Lists artwork. Each parameter is optional, but a blank `show` gets 400. `from` takes the last page's `next` |
+| `GET /artwork?show=&limit=&from=` | Designers | Lists artwork. Each parameter is optional, but a blank `show` gets 400. `from` takes the last page's `next`, and any other value isn't refused |
 | `GET /artwork/:id` | Designers | Shows its details |
 | `GET /artwork/:id/original` | Designers | Sends the original, whatever its licenses say |
 | `PATCH /artwork/:id` | Designers | Replaces `protected`, `licenses` or both |
@@ -68,7 +68,7 @@ A crop shows as much of its image as it can, which can leave the people in a thu
 
 The image is picked just as it would be without `zoom`, and only `crop` changes. Along the slot's longer side, or its width if it's square, the crop's length is multiplied by 100, divided by `zoom` and rounded up. The other side follows from the slot's shape, and the crop is centered as any other is.
 
-**A page may get less zoom than it asks for.** If a crop of that length would cut a protected rectangle, put one under the text or need enlarging, it gets the shortest longer crop that doesn't, which may be the one without `zoom`. Above, `zoom=400` asks for 7 by 7, and gets 10 by 10, since the protected rectangle is 10 high.
+**A page may get less zoom than it asks for, and the reply doesn't say so.** If a crop of that length would cut a protected rectangle, put one under the text or need enlarging, it gets the shortest longer crop that doesn't, which may be the one without `zoom`. Above, `zoom=400` asks for 7 by 7, and gets 10 by 10, since the protected rectangle is 10 high.
 
 ## Forecasts
 

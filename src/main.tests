@@ -1,6 +1,4 @@
 // These tests run the real server on a simulated network, disk and clock.
-import codec
-import gzip
 import io
 import json
 import multipart
@@ -16,7 +14,13 @@ import server/scenarios {
 import server/store
 import ./countries { is_listed }
 import ./geometry { Composition, Dimensions }
+import ./image_files { Format }
 import ./licensing { License }
+import ./samples/exif
+import ./samples/hex { from_hex }
+import ./samples/jpeg
+import ./samples/png { TextKind }
+import ./samples/webp
 import ./state { Artwork, ArtworkIndexes }
 import ./subjects { Subject }
 
@@ -61,16 +65,8 @@ fn Draft.details(self) -> Text {
   "\{{@subject},{size},\"protected\":[{@protected}],\"licenses\":[{@license}]}"
 }
 
-// A PNG's headers, with the details in place of pixels so that each draft has its own file.
-fn Draft.image(self) -> List<u8> {
-  signature: [u8] = [0x89, 'P', 'N', 'G', '\r', '\n', 0x1a, '\n']
-  size = concat([u32(@width).be_bytes(), u32(@height).be_bytes()])
-  concat([signature, png_chunk("IHDR", size), png_chunk("IDAT", @details()), png_chunk("IEND", "")])
-}
-
-fn png_chunk(name: Str, data: [u8]) -> List<u8> {
-  concat([u32(data.size).be_bytes(), name, data, "crc "])
-}
+// A PNG with the details in place of pixels, so that each draft has its own file.
+fn Draft.image(self) -> List<u8> { png.of_size(@width, @height, @details()) }
 
 fn send_form(client: TestClient, parts: [multipart.Part], target: Str = "/artwork") -> Reply {
   form = multipart.encode(parts) catch _ { panic("the parts have plain names") }
@@ -222,11 +218,7 @@ test "a page server gets a crop, and the original file" with scenarios {
   })
 }
 
-const sample_png: [u8] = embed "samples/gradient.png"
-const sample_jpeg: [u8] = embed "samples/gradient.jpg"
-const progressive_jpeg: [u8] = embed "samples/gray_progressive.jpg"
-
-// Details that suit each of those files, and a slot that they fit.
+// Details that suit each file in src/samples, and a slot that they fit.
 const sample = Draft { width: 48, height: 27, protected: "", license: us_this_century }
 const sample_slot = "width=16&height=9"
 
@@ -235,21 +227,18 @@ fn upload_sample(image: [u8]) -> Reply { send_upload(designer(), sample.details(
 test "a JPEG is offered and sent as one, unless it's turned" with scenarios {
   with_server(() => {
     details = Draft { width: 48, height: 27, protected: "" }.details()
-    quarter_turn = codec.from_hex(
-      "ffe1001e4578696600004d4d002a000000080001011200030000000100060000"
-    ) else panic("that isn't hex")
-    turned = concat([progressive_jpeg[..2], quarter_turn, progressive_jpeg[2..]])
+    turned = jpeg.with_segments(jpeg.exif_segment(exif.minimal(:big, 6)), jpeg.progressive)
     refusal = send_upload(designer(), details, turned)
     expect is_refused_for(refusal, "image") and refusal.contains("rotated")
 
-    id = send_upload(designer(), details, progressive_jpeg).text_at("id")
+    id = send_upload(designer(), details, jpeg.progressive).text_at("id")
     reply = ask("width=20&height=20")
     expect reply.text_at("media_type") == "image/jpeg"
     for file in [
       page_server().get(reply.text_at("file")),
       designer().get("/artwork/{id}/original"),
     ] {
-      expect file.bytes() == progressive_jpeg and file.header("content-type") == "image/jpeg"
+      expect file.bytes() == jpeg.progressive and file.header("content-type") == "image/jpeg"
     }
   })
 }
@@ -258,41 +247,27 @@ test "a JPEG that's cut short doesn't take the place of the season's picture" wi
   with_server(() => {
     _ = add(Draft { subject: show + `,"season":2` })
     details = Draft { width: 48, height: 27, protected: "" }.details()
-    cut_short = progressive_jpeg[..progressive_jpeg.size - 5]
+    cut_short = jpeg.progressive[..jpeg.progressive.size - 5]
     expect is_refused_for(send_upload(designer(), details, cut_short), "image")
     expect ask("width=20&height=20").text_at("source") == "season"
   })
 }
 
-fn from_hex(hex: Str) -> List<u8> { codec.from_hex(hex) else panic("that isn't hex") }
-
 test "a file with no pixels doesn't take the place of a good picture" with scenarios {
   with_server(() => {
-    id = upload_sample(sample_png).text_at("id")
-    scan = sample_jpeg.find_bytes(from_hex("ffda000c")) else panic("the sample has no scan")
+    id = upload_sample(png.gradient).text_at("id")
+    scan = jpeg.gradient.find_bytes(from_hex("ffda000c")) else panic("the sample has no scan")
     for file in [
-      concat([sample_png[..33], png_chunk("IEND", "")]),
-      concat([sample_png[..33], png_chunk("IDAT", ""), png_chunk("IEND", "")]),
-      concat([sample_jpeg[..scan + 14], from_hex("ffd9")]),
-      concat(["RIFF", from_hex("16000000"), "WEBPVP8X", from_hex("0a000000000000002f00001a0000")]),
+      png.of_chunks(""),
+      png.of_chunks(png.chunk("IDAT", "")),
+      concat([jpeg.gradient[..scan + 14], jpeg.end_marker]),
+      webp.of_chunks(webp.chunk("VP8X", from_hex("000000002f00001a0000"))),
     ] {
       expect is_refused_for(upload_sample(file), "image")
     }
 
     expect ask(sample_slot).text_at("id") == id
   })
-}
-
-// The sample PNG, with these chunks after its IHDR.
-fn png_with(chunks: [u8]) -> List<u8> { concat([sample_png[..33], chunks, sample_png[33..]]) }
-
-// The sample JPEG, with an Exif segment for each part.
-fn jpeg_with_exif(parts: [[u8]]) -> List<u8> {
-  segments = parts.flat_map(part => {
-    concat([from_hex("ffe1"), u16(part.size + 8).be_bytes(), from_hex("457869660000"), part])
-  })
-
-  concat([sample_jpeg[..2], segments, sample_jpeg[2..]])
 }
 
 fn is_accepted_whole(file: [u8]) -> Bool {
@@ -310,18 +285,13 @@ test "a PNG's Exif data counts in a text chunk too" with scenarios {
     for orientation in [6, 1] {
       hex = "4578696600004d4d002a0000000800010112000300000001000{orientation}000000000000"
       text = "\nexif\n      32\n{hex}\n"
-      packed = gzip.compress(text, format: :zlib)
-      for keyword in ["Raw profile type exif", "Raw profile type APP1", "Comment"] {
-        for chunk in [
-          png_chunk("tEXt", concat([keyword, from_hex("00"), text])),
-          png_chunk("zTXt", concat([keyword, from_hex("0000"), packed])),
-          png_chunk("iTXt", concat([keyword, from_hex("0000000000"), text])),
-          png_chunk("iTXt", concat([keyword, from_hex("0001000000"), packed])),
-        ] {
+      for keyword in [png.exif_keyword, png.app1_keyword, "Comment"] {
+        for kind in TextKind.all {
+          file = png.with_chunks(png.text_chunk(kind, keyword, text, language: "", translated: ""))
           if orientation == 1 or keyword == "Comment" {
-            expect is_accepted_whole(png_with(chunk))
+            expect is_accepted_whole(file)
           } else {
-            expect is_refused_as(png_with(chunk), "rotated or mirrored")
+            expect is_refused_as(file, "rotated or mirrored")
           }
         }
       }
@@ -332,15 +302,7 @@ test "a PNG's Exif data counts in a text chunk too" with scenarios {
 test "a JPEG's Exif data may continue in a second segment" with scenarios {
   with_server(() => {
     for orientation in [1, 6] {
-      tiff = concat([
-        from_hex("4d4d002a000000080002"),
-        from_hex("010e00020001117000000026"),  // an ImageDescription of 70,000 bytes
-        from_hex("0112000300000001000{orientation}000000000000"),
-        "a".repeat(69_999),
-        from_hex("00"),
-      ])
-
-      file = jpeg_with_exif([tiff[..65_527], tiff[65_527..]])
+      file = jpeg.with_segments(jpeg.exif_segments(exif.with_description(orientation, 70_000)))
       expect if orientation == 1 {
         is_accepted_whole(file)
       } else {
@@ -352,28 +314,20 @@ test "a JPEG's Exif data may continue in a second segment" with scenarios {
 
 test "a JPEG's Exif segment may be empty, but not garbled" with scenarios {
   with_server(() => {
-    expect is_accepted_whole(jpeg_with_exif([from_hex("")]))
-    expect is_refused_as(jpeg_with_exif([from_hex("4d4d002a00001388")]), "Exif")
+    expect is_accepted_whole(exif.in_file(:jpeg, ""))
+    expect is_refused_as(exif.in_file(:jpeg, exif.garbled()), "Exif")
   })
 }
 
 test "in any format, the refusal of Exif data that's too short to tell names it" with scenarios {
   with_server(() => {
-    whole = from_hex("4d4d002a000000080001011200030000000100010000")
+    whole = exif.minimal(:big, 1)
     for size in 1..whole.size {
       tiff = whole[..size]
-      chunks = concat([
-        "WEBPVP8L",
-        from_hex("060000002f2f80061000"),
-        "EXIF",
-        u32(size).le_bytes(),
-        tiff,
-        List.filled(size % 2, u8(0)),
-      ])
+      for format in Format.all { expect is_refused_as(exif.in_file(format, tiff), "Exif") }
 
-      expect is_refused_as(concat(["RIFF", u32(chunks.size).le_bytes(), chunks]), "Exif")
-      expect is_refused_as(png_with(png_chunk("eXIf", tiff)), "Exif")
-      expect is_refused_as(jpeg_with_exif([tiff]), "Exif")
+      // A WebP's Exif data counts even if it isn't in the extended layout.
+      expect is_refused_as(webp.of_chunks(webp.lossless() + webp.chunk("EXIF", tiff)), "Exif")
     }
   })
 }
@@ -821,19 +775,19 @@ fn original(id: Str) -> Reply { designer().get("/artwork/{id}/original") }
 test "uploading a lost image again brings it back, even after a crash" with scenarios {
   damage = each(Damage.halve, Damage.delete, Damage.change_byte(60))
   with_server(() => {
-    first = upload_sample(sample_png)
+    first = upload_sample(png.gradient)
     id = first.text_at("id")
     send_sigterm()
     damage.apply(stored_files()[0])
     start([])
     expect original(id).status() == 503
 
-    again = upload_sample(sample_png)
+    again = upload_sample(png.gradient)
     expect again.status() == 200 and again.body == first.body
     expect again.header("etag") == first.header("etag")
     for _ in 0..2 {
-      expect page_server().get(ask(sample_slot).text_at("file")).bytes() == sample_png
-      expect original(id).bytes() == sample_png
+      expect page_server().get(ask(sample_slot).text_at("file")).bytes() == png.gradient
+      expect original(id).bytes() == png.gradient
       restart()
     }
   })
@@ -841,16 +795,16 @@ test "uploading a lost image again brings it back, even after a crash" with scen
 
 test "only a repeat with the same details brings an image back, and it's no newer" with scenarios {
   with_server(() => {
-    older = upload_sample(sample_png).text_at("id")
+    older = upload_sample(png.gradient).text_at("id")
     file = stored_files()[0]
-    newer = upload_sample(sample_jpeg).text_at("id")
+    newer = upload_sample(jpeg.gradient).text_at("id")
     Damage.delete.apply(file)
 
     canadian = Draft { ..sample, license: us_this_century.replace("US", "CA") }
-    expect send_upload(designer(), canadian.details(), sample_png).status() == 409
+    expect send_upload(designer(), canadian.details(), png.gradient).status() == 409
     expect original(older).status() == 503
 
-    expect upload_sample(sample_png).status() == 200 and original(older).bytes() == sample_png
+    expect upload_sample(png.gradient).status() == 200 and original(older).bytes() == png.gradient
     expect designer().get("/artwork").int_at("artwork.size") == 2
     expect ask(sample_slot).text_at("id") == newer
   })
@@ -860,7 +814,7 @@ test "only a repeat with the same details brings an image back, and it's no newe
 data Sending { is_jpeg: Bool, is_for_show: Bool }
 
 fn Sending.image(self) -> [u8] {
-  if @is_jpeg { sample_jpeg } else { sample_png }
+  if @is_jpeg { jpeg.gradient } else { png.gradient }
 }
 
 fn Sending.send(self, name: Str) -> Reply {
@@ -909,28 +863,28 @@ test "whatever fails, an image that was brought back stays" with scenarios {
   set_time_limit(5m)
   damage = each(Damage.halve, Damage.delete)
   with_server(() => {
-    id = upload_sample(sample_png).text_at("id")
+    id = upload_sample(png.gradient).text_at("id")
     damage.apply(stored_files()[0])
-    if simulate(() => upload_sample(sample_png)).end is not :status(200) {
-      expect upload_sample(sample_png).status() == 200
+    if simulate(() => upload_sample(png.gradient)).end is not :status(200) {
+      expect upload_sample(png.gradient).status() == 200
     }
 
     restart()
-    expect original(id).bytes() == sample_png
+    expect original(id).bytes() == png.gradient
   })
 }
 
 test "when designers bring an image back at once, each can fetch it straight away" with scenarios {
   set_time_limit(5m)
   with_server(() => {
-    id = upload_sample(sample_png).text_at("id")
+    id = upload_sample(png.gradient).text_at("id")
     Damage.halve.apply(stored_files()[0])
     files = simulate(only: [], () => tasks.map(["ann", "bo", "ann"], name => {
-      expect send_upload(caller(name), sample.details(), sample_png).status() == 200
+      expect send_upload(caller(name), sample.details(), png.gradient).status() == 200
       original(id).bytes()
     }))
 
-    expect files.all(file => file == sample_png)
+    expect files.all(file => file == png.gradient)
 
     // The damaged file and the spare copies don't stay on the disk.
     expect becomes_true(1m, () => stored_files().size == 1)
@@ -941,11 +895,11 @@ test "repeating a sound upload never makes a fetch of its file fail" with scenar
   set_time_limit(5m)
   route = each("file?country=US", "original")
   with_server(() => {
-    id = upload_sample(sample_png).text_at("id")
+    id = upload_sample(png.gradient).text_at("id")
     _ = simulate(only: [], () => tasks.map_index(4, turn => {
-      if turn < 2 { expect upload_sample(sample_png).status() == 200 }
+      if turn < 2 { expect upload_sample(png.gradient).status() == 200 }
       for _ in 0..3 {
-        expect designer().get("/artwork/{id}/{route}").bytes() == sample_png
+        expect designer().get("/artwork/{id}/{route}").bytes() == png.gradient
       }
     }))
 
@@ -956,17 +910,17 @@ test "repeating a sound upload never makes a fetch of its file fail" with scenar
 test "a fetch gets its file, even if a repeat replaces that as it's being opened" with scenarios {
   route = each("file?country=US", "original")
   with_server(() => {
-    id = upload_sample(sample_png).text_at("id")
+    id = upload_sample(png.gradient).text_at("id")
     name = stored_files()[0]
 
     // The fetch only learns that it can't send this file after the repeat, as if that had freed it.
     Damage.halve.apply(name)
     set_disk_fault(:stalled("data/blobs/{name}"))
     _ = tasks.map_index(2, turn => if turn == 0 {
-      expect designer().get("/artwork/{id}/{route}").bytes() == sample_png
+      expect designer().get("/artwork/{id}/{route}").bytes() == png.gradient
     } else {
       wait(1s)
-      expect upload_sample(sample_png).status() == 200
+      expect upload_sample(png.gradient).status() == 200
       set_disk_fault(:ok)
     })
   })

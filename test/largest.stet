@@ -9,6 +9,7 @@ import multipart
 import settings
 import time { Date }
 import web
+import /src/samples/png
 
 data Rect is Json { x: Int, y: Int, width: Int, height: Int }
 data Picture is Json { file: Text, crop: Rect }
@@ -36,16 +37,6 @@ fn start() -> exec.Child {
   :started(server) = exec.start(program, options) else panic("the server didn't start")
   if Exec.stream(server, :output)?.next() is none { panic("the server didn't start") }
   server
-}
-
-fn png_chunk(name: Str, data: [u8]) -> List<u8> {
-  concat([u32(data.size).be_bytes(), name, data, "crc "])
-}
-
-fn png(pixels: [u8], width: Int = side, height: Int = side) -> List<u8> {
-  signature: [u8] = [0x89, 'P', 'N', 'G', '\r', '\n', 0x1a, '\n']
-  size = concat([u32(width).be_bytes(), u32(height).be_bytes()])
-  concat([signature, png_chunk("IHDR", size), png_chunk("IDAT", pixels), png_chunk("IEND", "")])
 }
 
 // Uploads an image that has 64 protected pixels along its bottom edge.
@@ -95,7 +86,7 @@ fn upload_still(api: web.Client, subject: Str, frame: Int, licenses: List<Licens
   send_upload(
     api,
     "\{{subject},\"width\":3840,\"height\":2160,{lists}}",
-    png("{frame}", 3840, 2160),
+    png.of_size(3840, 2160, "{frame}"),
   )
 }
 
@@ -163,7 +154,8 @@ fn check_slow_zoom(api: web.Client) {
   protected = List.filled_by(64, i => Rect { x: side - 3, y: 100 * i, width: 3, height: 3 })
   licenses: List<License> = [License { countries, from: year[0], through: year[365] }]
   lists = "\"protected\":{json.encode(protected)},\"licenses\":{json.encode(licenses)}"
-  send_upload(api, "\{\"show\":\"slow\",\"width\":{side},\"height\":{side},{lists}}", png("slow"))
+  details = "\{\"show\":\"slow\",\"width\":{side},\"height\":{side},{lists}}"
+  send_upload(api, details, png.of_size(side, side, "slow"))
 
   text = `"text":{"x":0,"y":0,"width":6999,"height":7000}`
   slot = "\{\"name\":\"a\",\"width\":7000,\"height\":7000,\"zoom\":400,{text}}"
@@ -177,9 +169,8 @@ fn check_largest_profile(api: web.Client) {
   size = (32 << 20) - 8192
   hex = "4d4d002a00000008000101120003000000010001".pad_end(2 * size, '0')
   text = concat(["Raw profile type APP1", List.filled(1, u8(0)), "\nAPP1\n{size}\n{hex}\n"])
-  plain = png("pixels")
-  end = plain.size - 12
-  upload(api, `"show":"profile"`, concat([plain[..end], png_chunk("tEXt", text), plain[end..]]))
+  file = png.with_last_chunks(png.of_size(side, side, "pixels"), png.chunk("tEXt", text))
+  upload(api, `"show":"profile"`, file)
 }
 
 // Changes a byte near the end of the one stored file.
@@ -196,13 +187,15 @@ fn main() {
   var api = web.Client { site: web.site(url) }, server = start()
   api.auth = web.bearer_from_secret(token, url)
 
-  largest = png(List.filled((64 << 20) - 8192, u8(7)))
+  largest = png.of_size(side, side, List.filled((64 << 20) - 8192, u8(7)))
   upload(api, `"show":"large"`, largest)
   damage_stored_file()
   upload(api, `"show":"large"`, largest)
   check_largest_profile(api)
   for subject in ["", `,"season":1`, `,"season":1,"episode":1`] {
-    for i in 0..200 { upload(api, `"show":"busy"` + subject, png("{i}")) }
+    for i in 0..200 {
+      upload(api, `"show":"busy"` + subject, png.of_size(side, side, "{i}"))
+    }
   }
 
   // It's all really on the disk.

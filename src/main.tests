@@ -48,8 +48,16 @@ const show = `"show":"harbor"`
 const episode = `"show":"harbor","season":2,"episode":5`
 const face = `{"x":1200,"y":200,"width":300,"height":400}`
 
-// A scene begins on 2027-03-01.
-const us_in_march = `{"countries":["US"],"from":"2027-03-01","through":"2027-03-31"}`
+fn march(day: Int) -> Text { "2027-03-{day.zero_pad(2)}" }
+
+// A license as JSON, for countries that are given as in "US CA". A scene begins on 2027-03-01.
+fn license_for(countries: Str, from: Str = "2027-03-01", through: Str = "2027-03-31") -> Text {
+  codes = countries.words().map(code => "\"{code}\"").join(",")
+  "\{\"countries\":[{codes}],\"from\":\"{from}\",\"through\":\"{through}\"}"
+}
+
+const us_in_march = license_for("US")
+const us_this_century = license_for("US", "2020-01-01", "2099-12-31")
 
 // What a designer sends about an image, with each part as JSON.
 data Draft {
@@ -115,9 +123,9 @@ test "an upload with a mistake is refused, and the reply says where it is" with 
     expect is_refused_for(upload(Draft { subject: show + `,"seasn":2` }), "seasn")
     expect upload(Draft { subject: show + `,"episode":5` }).status() == 400
 
-    lower_case = us_in_march.replace("US", "us")
+    lower_case = license_for("us")
     expect is_refused_for(upload(Draft { license: lower_case }), "licenses[0].countries[0]")
-    backward = us_in_march.replace("03-31", "02-28")
+    backward = license_for("US", through: "2027-02-28")
     expect is_refused_for(upload(Draft { license: backward }), "licenses[0]")
 
     draft = Draft { protected: "" }
@@ -137,19 +145,17 @@ fn repeated(item: Str, count: Size) -> Text { List.filled(count, copy item).join
 test "an upload may reach each limit, but not pass it" with scenarios {
   with_server(() => {
     for (past, status) in [(0, 201), (1, 400)] {
-      countries = repeated(`"US"`, 300 + past)
       expect upload(Draft { width: 30_000 + past }).status() == status
       expect upload(Draft { protected: repeated(face, 64 + past) }).status() == status
       expect upload(Draft { license: repeated(us_in_march, 50 + past) }).status() == status
-      expect upload(Draft { license: us_in_march.replace(`"US"`, countries) }).status() == status
+      expect upload(Draft { license: license_for("US ".repeat(300 + past)) }).status() == status
       expect upload(Draft { subject: "\"show\":\"{"a".repeat(100 + past)}\"" }).status() == status
       expect upload(Draft { subject: "{show},\"season\":{999_999_999 + past}" }).status() == status
     }
 
     // The most licenses, with the most countries, fit in an edit too.
-    widest = repeated(us_in_march.replace(`"US"`, repeated(`"US"`, 300)), 50)
-    expect designer().patch("/artwork/{add(Draft {})}", "\{\"licenses\":[{widest}]}").status()
-      == 200
+    widest = repeated(license_for("US ".repeat(300)), 50)
+    expect relicense(add(Draft {}), widest).status() == 200
   })
 }
 
@@ -158,8 +164,8 @@ test "a full subject refuses only new artwork, until some is deleted" with scena
   with_server(() => {
     ids = List.filled_by(200, i => add(Draft { width: 2000 + i }))
     expect upload(Draft {}).status() == 409 and upload(Draft { width: 2000 }).status() == 200
-    expect designer().patch("/artwork/{ids[0]}", `{"protected":[]}`).status() == 200
-    expect designer().delete("/artwork/{ids[0]}").status() == 204
+    expect protect(ids[0], "").status() == 200
+    expect delete(ids[0]).status() == 204
     expect upload(Draft {}).status() == 201
   })
 }
@@ -167,14 +173,14 @@ test "a full subject refuses only new artwork, until some is deleted" with scena
 test "a null, a repeat or a misspelling can't clear the protected rectangles" with scenarios {
   with_server(() => {
     draft = Draft {}
-    path = "/artwork/{add(draft)}"
+    id = add(draft)
     for member in [`"protected":null`, "\"protected\":[{face}],\"protected\":[]", `"protect":[]`] {
       details = Draft { subject: show, protected: "" }.details().replace(`"protected":[]`, member)
       expect send_upload(designer(), details, draft.image()).status() == 400
-      expect designer().patch(path, "\{{member}}").status() == 400
+      expect amend(id, "\{{member}}").status() == 400
     }
 
-    expect designer().get(path).json_at("protected") == "[{face}]"
+    expect details_of(id).json_at("protected") == "[{face}]"
   })
 }
 
@@ -196,9 +202,20 @@ fn add(draft: Draft) -> Text {
   reply.text_at("id")
 }
 
-// Asks for the episode's picture.
-fn ask(slot: Str = "width=300&height=300", country: Str = "US") -> Reply {
-  page_server().get("/picture?show=harbor&season=2&episode=5&country={country}&{slot}")
+// Asks for a page's picture, which is the episode's unless another is named.
+fn ask(
+  slot: Str = "width=300&height=300",
+  country: Str = "US",
+  page: Str = "show=harbor&season=2&episode=5",
+) -> Reply {
+  page_server().get("/picture?{page}&country={country}&{slot}")
+}
+
+const show_page = "show=harbor"
+
+// Fetches the artwork's file as a page server does.
+fn fetch(id: Str, country: Str) -> Reply {
+  page_server().get("/artwork/{id}/file?country={country}")
 }
 
 test "a page server gets a crop, and the original file" with scenarios {
@@ -234,10 +251,7 @@ test "a JPEG is offered and sent as one, unless it's turned" with scenarios {
     id = send_upload(designer(), details, jpeg.progressive).text_at("id")
     reply = ask("width=20&height=20")
     expect reply.text_at("media_type") == "image/jpeg"
-    for file in [
-      page_server().get(reply.text_at("file")),
-      designer().get("/artwork/{id}/original"),
-    ] {
+    for file in [page_server().get(reply.text_at("file")), original(id)] {
       expect file.bytes() == jpeg.progressive and file.header("content-type") == "image/jpeg"
     }
   })
@@ -350,9 +364,7 @@ test "a larger slot falls back to the season's artwork, and then the show's" wit
     expect ask("width=1921&height=1080").text_at("source") == "season"
     expect ask("width=2561&height=1440").text_at("source") == "show"
     expect ask("width=3841&height=2160").status() == 404
-
-    show_page = page_server().get("/picture?show=harbor&country=US&width=300&height=300")
-    expect show_page.text_at("source") == "show"
+    expect ask(page: show_page).text_at("source") == "show"
   })
 }
 
@@ -377,10 +389,10 @@ test "only uploading anew makes artwork newer, and being newer only breaks a tie
   with_server(() => {
     (older, newer) = (add(Draft {}), add(Draft { width: 3840, height: 2160 }))
     expect upload(Draft {}).status() == 200
-    expect designer().patch("/artwork/{older}", `{"protected":[]}`).status() == 200
+    expect protect(older, "").status() == 200
     expect ask().text_at("id") == newer
 
-    expect designer().delete("/artwork/{older}").status() == 204
+    expect delete(older).status() == 204
     again = add(Draft {})
     expect ask().text_at("id") == again
 
@@ -416,7 +428,7 @@ test "the 99% is of the best share among the images that are usable" with scenar
     })
 
     expect ask("width=50&height=50").text_at("id") == ids[1]
-    expect Change.withdraw_license.send(ids[0], designer()).status() == 200
+    expect relicense(ids[0], "").status() == 200
     expect ask("width=50&height=50").text_at("id") == ids[2]
   })
 }
@@ -433,7 +445,7 @@ test "a season's newer artwork doesn't beat an episode's by keeping more" with s
 
 test "a picture and its link work only in the licensed countries and days" with scenarios {
   with_server(() => {
-    id = add(Draft { license: `{"countries":["US"],"from":"2027-03-02","through":"2027-03-02"}` })
+    id = add(Draft { license: license_for("US", march(2), march(2)) })
     link = "/artwork/{id}/file?country=US"
 
     move_clock(14h + 58m)  // It's now just before midnight.
@@ -442,7 +454,7 @@ test "a picture and its link work only in the licensed countries and days" with 
     move_clock(2m)
     expect ask().text_at("file") == link and page_server().get(link).status() == 200
     expect ask(country: "CA").status() == 404
-    expect page_server().get("/artwork/{id}/file?country=CA").status() == 403
+    expect fetch(id, "CA").status() == 403
     expect page_server().get("/artwork/{id}/file").status() == 400
 
     move_clock(23h + 58m)
@@ -459,8 +471,8 @@ test "each country gets the picture that's licensed there, and a link that works
     with scenarios {
   with_server(() => {
     american = Draft {}
-    european = Draft { license: us_in_march.replace(`"US"`, `"GB","IE"`) }
-    japanese = Draft { subject: show, license: us_in_march.replace("US", "JP") }
+    european = Draft { license: license_for("GB IE") }
+    japanese = Draft { subject: show, license: license_for("JP") }
     ids = [american, european, japanese].map(draft => add(draft))
 
     for (country, id, draft) in [
@@ -475,7 +487,7 @@ test "each country gets the picture that's licensed there, and a link that works
       expect page_server().get(reply.text_at("file")).bytes() == draft.image()
 
       for other in ids {
-        status = page_server().get("/artwork/{other}/file?country={country}").status()
+        status = fetch(other, country).status()
         expect status == if other == id { 200 } else { 403 }
       }
     }
@@ -502,8 +514,7 @@ test "a slot that makes no sense is refused" with scenarios {
     expect is_refused_for(ask("width=0&height=300"), "width")
     expect is_refused_for(ask("width=300"), "height")
     expect is_refused_for(ask(country: "USA"), "country")
-    expect page_server().get("/picture?show=harbor&episode=5&country=US&width=9&height=9").status()
-      == 400
+    expect ask("width=9&height=9", page: "show=harbor&episode=5").status() == 400
   })
 }
 
@@ -515,7 +526,6 @@ test "a misspelled text area is refused, and isn't taken for no text" with scena
 }
 
 const thumbnail = "width=160&height=90"
-const us_this_century = `{"countries":["US"],"from":"2020-01-01","through":"2099-12-31"}`
 
 // A 4K image of the show, with a face in the middle.
 const portrait = Draft {
@@ -526,10 +536,6 @@ const portrait = Draft {
   license: us_this_century,
 }
 
-fn ask_for_show(slot: Str, name: Str = "harbor") -> Reply {
-  page_server().get("/picture?show={name}&country=US&{slot}")
-}
-
 fn rect_at(reply: Reply, path: Str = "crop") -> List<Int> {
   ["x", "y", "width", "height"].map(name => reply.int_at("{path}.{name}"))
 }
@@ -537,14 +543,14 @@ fn rect_at(reply: Reply, path: Str = "crop") -> List<Int> {
 test "zooming changes the crop, and nothing else in the reply" with scenarios {
   with_server(() => {
     _ = add(portrait)
-    plain = ask_for_show(thumbnail)
+    plain = ask(thumbnail, page: show_page)
     expect rect_at(plain) == [0, 0, 3840, 2160]
     for (zoom, crop) in [
       (100, [0, 0, 3840, 2160]),
       (200, [960, 540, 1920, 1080]),
       (400, [1440, 810, 960, 540]),
     ] {
-      reply = ask_for_show("{thumbnail}&zoom={zoom}")
+      reply = ask("{thumbnail}&zoom={zoom}", page: show_page)
       expect rect_at(reply) == crop
       expect reply.body == plain.body.replace(plain.json_at("crop"), reply.json_at("crop"))
     }
@@ -554,15 +560,15 @@ test "zooming changes the crop, and nothing else in the reply" with scenarios {
 test "a zoomed crop is centered on the face" with scenarios {
   with_server(() => {
     _ = add(Draft { ..portrait, protected: `{"x":2250,"y":700,"width":300,"height":400}` })
-    expect rect_at(ask_for_show("{thumbnail}&zoom=200")) == [1440, 360, 1920, 1080]
-    expect rect_at(ask_for_show("width=96&height=96&zoom=300")) == [2040, 540, 720, 720]
+    expect rect_at(ask("{thumbnail}&zoom=200", page: show_page)) == [1440, 360, 1920, 1080]
+    expect rect_at(ask("width=96&height=96&zoom=300", page: show_page)) == [2040, 540, 720, 720]
   })
 }
 
 test "a zoomed crop's length is rounded up, along the slot's longer side" with scenarios {
   with_server(() => {
     _ = add(Draft { ..portrait, width: 1000, height: 1001, protected: "" })
-    expect rect_at(ask_for_show("width=60&height=40&zoom=300")) == [333, 389, 334, 223]
+    expect rect_at(ask("width=60&height=40&zoom=300", page: show_page)) == [333, 389, 334, 223]
 
     _ = add(Draft {
       ..portrait,
@@ -572,7 +578,7 @@ test "a zoomed crop's length is rounded up, along the slot's longer side" with s
       protected: "",
     })
 
-    expect rect_at(ask_for_show("width=40&height=60&zoom=300", "pier")) == [389, 333, 223, 334]
+    expect rect_at(ask("width=40&height=60&zoom=300", page: "show=pier")) == [389, 333, 223, 334]
   })
 }
 
@@ -620,44 +626,41 @@ test "a zoom has to be a whole percentage from 100 to 400" with scenarios {
       "200&zoom=300",
       "9".repeat(30),
     ] {
-      expect is_refused_for(ask_for_show("{thumbnail}&zoom={zoom}"), "zoom")
+      expect is_refused_for(ask("{thumbnail}&zoom={zoom}", page: show_page), "zoom")
     }
   })
 }
 
 test "a designer's edit changes the next pick, and keeps what it doesn't mention" with scenarios {
   with_server(() => {
-    path = "/artwork/{add(Draft {})}"
+    id = add(Draft {})
     link = ask().text_at("file")
 
-    moved = `{"protected":[{"x":0,"y":0,"width":50,"height":50}]}`
-    expect designer().patch(path, moved).json_at("licenses.0") == us_in_march
+    expect protect(id, face_in_corner).json_at("licenses.0") == us_in_march
     expect ask().int_at("crop.x") == 0
 
-    expect is_refused_for(
-      designer().patch(path, moved.replace(`"x":0`, `"x":1871`)),
-      "protected[0]",
-    )
-    expect designer().patch(path, `{"width":4000}`).status() == 400
-    expect designer().get(path).int_at("protected.0.x") == 0
+    past_the_edge = face_in_corner.replace(`"x":0`, `"x":1871`)
+    expect is_refused_for(protect(id, past_the_edge), "protected[0]")
+    expect amend(id, `{"width":4000}`).status() == 400
+    expect details_of(id).int_at("protected.0.x") == 0
 
-    expect designer().patch(path, `{"licenses":[]}`).int_at("protected.size") == 1
+    expect relicense(id, "").int_at("protected.size") == 1
     expect ask().status() == 404 and page_server().get(link).status() == 403
-    expect designer().get("{path}/original").bytes() == Draft {}.image()
-    expect page_server().get("{path}/original").status() == 403
+    expect original(id).bytes() == Draft {}.image()
+    expect page_server().get("/artwork/{id}/original").status() == 403
   })
 }
 
 test "deleted artwork is gone, and the show's takes its place" with scenarios {
   with_server(() => {
     fallback = add(Draft { subject: show })
-    path = "/artwork/{add(Draft {})}"
+    id = add(Draft {})
     link = ask().text_at("file")
 
-    expect designer().delete(path).status() == 204
+    expect delete(id).status() == 204
     expect ask().text_at("id") == fallback
-    expect page_server().get(link).status() == 404 and designer().get(path).status() == 404
-    expect designer().delete(path).status() == 404 and designer().patch(path, `{}`).status() == 404
+    expect page_server().get(link).status() == 404 and details_of(id).status() == 404
+    expect delete(id).status() == 404 and amend(id, `{}`).status() == 404
   })
 }
 
@@ -666,7 +669,7 @@ test "artwork is listed in pages, for one show or for all" with scenarios {
     of_episode = add(Draft {})
     _ = add(Draft { subject: `"show":"harbor-nights"` })
     of_show = add(Draft { subject: show })
-    expect designer().get("/artwork").int_at("artwork.size") == 3
+    expect artwork_count() == 3
 
     first = designer().get("/artwork?show=harbor&limit=1")
     second = designer().get("/artwork?show=harbor&limit=1&from={first.text_at("next")}")
@@ -710,21 +713,20 @@ test "when two designers upload one image at once, it's stored once" with scenar
     }))
 
     expect statuses.sorted() == [200, 201]
-    expect designer().get("/artwork").int_at("artwork.size") == 1
+    expect artwork_count() == 1
   })
 }
 
 test "when two designers edit different details at once, both edits are kept" with scenarios {
   with_server(() => {
-    path = "/artwork/{add(Draft {})}"
-    edits = [("ann", `{"protected":[]}`), ("bo", `{"licenses":[]}`)]
-    statuses = simulate(
-      only: [],
-      () => tasks.map(edits, ((name, body)) => caller(name).patch(path, body).status()),
-    )
+    id = add(Draft {})
+    statuses = simulate(only: [], () => tasks.map_index(2, turn => match turn {
+      0 => protect(id, "", caller("ann")).status()
+      else => relicense(id, "", caller("bo")).status()
+    }))
 
     expect statuses == [200, 200]
-    stored = designer().get(path)
+    stored = details_of(id)
     expect stored.int_at("protected.size") == 0 and stored.int_at("licenses.size") == 0
   })
 }
@@ -742,10 +744,10 @@ test "whatever fails, an acknowledged upload is kept and a retry doesn't save it
       expect retry.status() is 200 | 201
       id = retry.text_at("id")
       if replies[at].end is :status(201) { expect id == replies[at].text_at("id") }
-      expect designer().get("/artwork/{id}/original").bytes() == draft.image()
+      expect original(id).bytes() == draft.image()
     }
 
-    expect designer().get("/artwork").int_at("artwork.size") == 2
+    expect artwork_count() == 2
   })
 }
 
@@ -769,8 +771,6 @@ fn Damage.apply(self, name: Str) {
 
   write_file(path, contents)
 }
-
-fn original(id: Str) -> Reply { designer().get("/artwork/{id}/original") }
 
 test "uploading a lost image again brings it back, even after a crash" with scenarios {
   damage = each(Damage.halve, Damage.delete, Damage.change_byte(60))
@@ -800,12 +800,12 @@ test "only a repeat with the same details brings an image back, and it's no newe
     newer = upload_sample(jpeg.gradient).text_at("id")
     Damage.delete.apply(file)
 
-    canadian = Draft { ..sample, license: us_this_century.replace("US", "CA") }
+    canadian = Draft { ..sample, license: license_for("CA", "2020-01-01", "2099-12-31") }
     expect send_upload(designer(), canadian.details(), png.gradient).status() == 409
     expect original(older).status() == 503
 
     expect upload_sample(png.gradient).status() == 200 and original(older).bytes() == png.gradient
-    expect designer().get("/artwork").int_at("artwork.size") == 2
+    expect artwork_count() == 2
     expect ask(sample_slot).text_at("id") == newer
   })
 }
@@ -846,7 +846,7 @@ test "an acknowledged upload can be fetched, whatever had happened to the files"
           sound = Set()
         }
         :delete(sending) => if ids.swap_remove(sending) is some(id) {
-          expect designer().delete("/artwork/{id}").status() == 204
+          expect delete(id).status() == 204
         }
         :restart => restart()
       }
@@ -926,15 +926,37 @@ test "a fetch gets its file, even if a repeat replaces that as it's being opened
   })
 }
 
+fn amend(id: Str, body: Str, client: TestClient = designer()) -> Reply {
+  client.patch("/artwork/{id}", body)
+}
+
+// `licenses` and `rects` are the items of a JSON list.
+fn relicense(id: Str, licenses: Str, client: TestClient = designer()) -> Reply {
+  amend(id, "\{\"licenses\":[{licenses}]}", client)
+}
+
+fn protect(id: Str, rects: Str, client: TestClient = designer()) -> Reply {
+  amend(id, "\{\"protected\":[{rects}]}", client)
+}
+
+fn delete(id: Str, client: TestClient = designer()) -> Reply { client.delete("/artwork/{id}") }
+
+fn details_of(id: Str) -> Reply { designer().get("/artwork/{id}") }
+
+fn original(id: Str) -> Reply { designer().get("/artwork/{id}/original") }
+
+fn artwork_count() -> Int { designer().get("/artwork").int_at("artwork.size") }
+
+const face_in_corner = `{"x":0,"y":0,"width":50,"height":50}`
+
 // What a designer can do to stored artwork that changes what may be shown.
 type Change = withdraw_license | move_face | delete
 
-fn Change.send(self, id: Str, client: TestClient) -> Reply {
+fn Change.send(self, id: Str, client: TestClient = designer()) -> Reply {
   match self {
-    :withdraw_license => client.patch("/artwork/{id}", `{"licenses":[]}`)
-    :move_face =>
-      client.patch("/artwork/{id}", `{"protected":[{"x":0,"y":0,"width":50,"height":50}]}`)
-    :delete => client.delete("/artwork/{id}")
+    :withdraw_license => relicense(id, "", client)
+    :move_face => protect(id, face_in_corner, client)
+    :delete => delete(id, client)
   }
 }
 
@@ -942,7 +964,7 @@ fn Change.send(self, id: Str, client: TestClient) -> Reply {
 // link to the episode's file.
 fn shown(id: Str) -> (Text, Int, Int) {
   reply = ask()
-  file = page_server().get("/artwork/{id}/file?country=US")
+  file = fetch(id, "US")
   if file.status() == 200 { expect file.bytes() == Draft {}.image() }
   (reply.text_at("source"), reply.int_at("crop.x"), file.status())
 }
@@ -961,7 +983,7 @@ test "a withdrawn license, a moved face and a deletion each outlast a power loss
   with_server(() => {
     _ = add(Draft { subject: show })
     id = add(Draft {})
-    expect change.send(id, designer()).status() == if change is :delete { 204 } else { 200 }
+    expect change.send(id).status() == if change is :delete { 204 } else { 200 }
     restart()
     expect shown(id) == shown_after(change)
   })
@@ -973,7 +995,7 @@ fn check_change_under_faults(change: Change) {
     fallback =
       send_upload(designer(), Draft { subject: show }.details(), Draft {}.image()).text_at("id")
     id = add(Draft {})
-    reply = simulate(() => change.send(id, designer()))
+    reply = simulate(() => change.send(id))
 
     // A change that wasn't acknowledged may have been made or not, but never in part.
     seen = shown(id)
@@ -988,11 +1010,11 @@ fn check_change_under_faults(change: Change) {
     if seen == shown_after(change) { expect shown(id) == seen }
 
     is_gone = shown(id) == shown_after(:delete)
-    expect change.send(id, designer()).status()
+    expect change.send(id).status()
       == if is_gone { 404 } else if change is :delete { 204 } else { 200 }
     restart()
     expect shown(id) == shown_after(change)
-    expect designer().get("/artwork/{fallback}/original").bytes() == Draft {}.image()
+    expect original(fallback).bytes() == Draft {}.image()
   })
 }
 
@@ -1015,15 +1037,15 @@ test "an edit or an upload that races with a deletion doesn't bring the artwork 
     with scenarios {
   with_server(() => {
     draft = Draft {}
-    path = "/artwork/{add(draft)}"
+    id = add(draft)
     statuses = simulate(only: [], () => tasks.map_index(3, turn => match turn {
-      0 => designer().delete(path).status()
-      1 => caller("bo").patch(path, "\{\"licenses\":[{us_in_march}]}").status()
+      0 => delete(id).status()
+      1 => relicense(id, us_in_march, caller("bo")).status()
       else => upload(draft).status()
     }))
 
     expect statuses[0] == 204 and statuses[1] is 200 | 404 and statuses[2] is 200 | 201
-    expect designer().get(path).status() == 404
+    expect details_of(id).status() == 404
 
     // An upload that came after the deletion is new artwork, and has its file.
     if statuses[2] == 201 {
@@ -1034,13 +1056,6 @@ test "an edit or an upload that races with a deletion doesn't bring the artwork 
   })
 }
 
-// A license for March, in countries that are given as in "US CA".
-fn license_for(countries: Str) -> Text { us_in_march.replace("US", countries.replace(" ", `","`)) }
-
-fn relicense(client: TestClient, id: Str, countries: Str) -> Reply {
-  client.patch("/artwork/{id}", "\{\"licenses\":[{license_for(countries)}]}")
-}
-
 // The test client leaves out an empty header, so this adds a space, which HTTP strips.
 fn if_match(tags: Str, name: Str = "ann") -> TestClient {
   caller(name).with_header("if-match", " {tags}")
@@ -1049,8 +1064,8 @@ fn if_match(tags: Str, name: Str = "ann") -> TestClient {
 test "a stale edit doesn't put back a withdrawn license" with scenarios {
   with_server(() => {
     id = add(Draft { license: license_for("US CA") })
-    expect relicense(caller("bo"), id, "US").status() == 200
-    expect relicense(if_match(`"stale"`), id, "US CA GB").status() == 412
+    expect relicense(id, license_for("US"), caller("bo")).status() == 200
+    expect relicense(id, license_for("US CA GB"), if_match(`"stale"`)).status() == 412
     expect ask(country: "CA").status() == 404
   })
 }
@@ -1061,39 +1076,39 @@ test "a tag outlasts a restart, and an edit has to list the current one" with sc
     first = upload(draft)
     (id, a) = (first.text_at("id"), first.header("etag"))
     expect a.starts_with(`"`) and a.ends_with(`"`)
-    expect designer().get("/artwork/{id}").header("etag") == a and upload(draft).header("etag") == a
+    expect details_of(id).header("etag") == a and upload(draft).header("etag") == a
     restart()
-    expect designer().get("/artwork/{id}").header("etag") == a
+    expect details_of(id).header("etag") == a
 
-    withdrawal = relicense(if_match(a), id, "US")
+    withdrawal = relicense(id, license_for("US"), if_match(a))
     b = withdrawal.header("etag")
     expect withdrawal.status() == 200 and b != a
-    expect relicense(if_match(a), id, "US CA GB").status() == 412
+    expect relicense(id, license_for("US CA GB"), if_match(a)).status() == 412
     expect ask(country: "CA").status() == 404
-    expect relicense(if_match("{a}, {b}"), id, "US GB").status() == 200
+    expect relicense(id, license_for("US GB"), if_match("{a}, {b}")).status() == 200
   })
 }
 
 test "a deletion needs the current tag, and 401, 403 and 404 come first" with scenarios {
   with_server(() => {
     first = upload(Draft { protected: "" })
-    (path, a) = ("/artwork/{first.text_at("id")}", first.header("etag"))
-    amended = designer().patch(path, "\{\"protected\":[{face}]}")
+    (id, a) = (first.text_at("id"), first.header("etag"))
+    amended = protect(id, face)
     b = amended.header("etag")
     expect amended.status() == 200 and b != a
 
-    for tags in [a, "W/{b}", "", "*, {a}"] { expect if_match(tags).delete(path).status() == 412 }
-    expect ask().text_at("id") == first.text_at("id")
+    for tags in [a, "W/{b}", "", "*, {a}"] { expect delete(id, if_match(tags)).status() == 412 }
+    expect ask().text_at("id") == id
 
     for change in Change.all {
-      expect change.send(first.text_at("id"), if_match(a, "eve")).status() == 401
-      expect change.send(first.text_at("id"), if_match(a, "web")).status() == 403
+      expect change.send(id, if_match(a, "eve")).status() == 401
+      expect change.send(id, if_match(a, "web")).status() == 403
       expect change.send("unknown", if_match(a)).status() == 404
       expect change.send("unknown", if_match("*")).status() == 404
     }
 
-    expect if_match(b).delete(path).status() == 204
-    expect if_match(b).delete(path).status() == 404
+    expect delete(id, if_match(b)).status() == 204
+    expect delete(id, if_match(b)).status() == 404
   })
 }
 
@@ -1102,8 +1117,9 @@ test "If-Match may be a long list, and is the only condition that's read" with s
     first = upload(Draft {})
     id = first.text_at("id")
     long_list = "{repeated(`"stale"`, 1000)},{first.header("etag")}"
-    expect relicense(if_match(long_list), id, "CA").status() == 200
-    expect relicense(designer().with_header("if-none-match", "*"), id, "GB").status() == 200
+    expect relicense(id, license_for("CA"), if_match(long_list)).status() == 200
+    expect relicense(id, license_for("GB"), designer().with_header("if-none-match", "*")).status()
+      == 200
   })
 }
 
@@ -1113,12 +1129,12 @@ test "when two designers edit one list at once with its tag, the second is refus
     id = first.text_at("id")
     edits = [("ann", "CA"), ("bo", "GB")]
     statuses = simulate(only: [], () => tasks.map(edits, ((name, country)) => {
-      relicense(if_match(first.header("etag"), name), id, country).status()
+      relicense(id, license_for(country), if_match(first.header("etag"), name)).status()
     }))
 
     expect statuses.sorted() == [200, 412]
     winner = if statuses[0] == 200 { "CA" } else { "GB" }
-    expect designer().get("/artwork/{id}").json_at("licenses") == "[{license_for(winner)}]"
+    expect details_of(id).json_at("licenses") == "[{license_for(winner)}]"
   })
 }
 
@@ -1146,9 +1162,9 @@ type Attempts = List<(Action, Condition)> where it.size <= 12
 fn Action.send(self, id: Str, client: TestClient) -> Reply {
   match self {
     :change(change) => change.send(id, client)
-    :restore_license => relicense(client, id, "US")
-    :restore_face => client.patch("/artwork/{id}", "\{\"protected\":[{face}]}")
-    :change_nothing => client.patch("/artwork/{id}", `{}`)
+    :restore_license => relicense(id, us_in_march, client)
+    :restore_face => protect(id, face, client)
+    :change_nothing => amend(id, `{}`, client)
   }
 }
 
@@ -1181,7 +1197,7 @@ test "a change that names a tag takes effect only on the details that it stood f
       }
 
       reply = action.send(id, client)
-      stored = designer().get("/artwork/{id}")
+      stored = details_of(id)
       if goes_ahead and action is :change(:delete) {
         expect reply.status() == 204 and stored.status() == 404
         return
@@ -1228,17 +1244,17 @@ test "a license for UK is refused, and the designer is told to use GB" with scen
     refusal = upload(Draft { license: license_for("US UK EU") })
     expect is_refused_for(refusal, "licenses[0].countries[1]")
     expect refusal.text_at("message").contains("GB")
-    expect designer().get("/artwork").int_at("artwork.size") == 0
+    expect artwork_count() == 0
 
     accepted = upload(Draft { license: license_for("US GB XK") })
     expect accepted.status() == 201
     id = accepted.text_at("id")
-    expect is_refused_for(relicense(designer(), id, "EU"), "licenses[0].countries[0]")
-    expect designer().get("/artwork/{id}").header("etag") == accepted.header("etag")
+    expect is_refused_for(relicense(id, license_for("EU")), "licenses[0].countries[0]")
+    expect details_of(id).header("etag") == accepted.header("etag")
 
     nowhere = ask(country: "ZZ")
     expect nowhere.status() == 404 and nowhere.text_at("error") == "no_picture"
-    expect page_server().get("/artwork/{id}/file?country=ZZ").status() == 403
+    expect fetch(id, "ZZ").status() == 403
   })
 }
 
@@ -1258,12 +1274,9 @@ test "an upload or an edit is refused for its first country that doesn't exist" 
   with_server(() => {
     fields = ["licenses[0].countries[0]", "licenses[1].countries[0]", "licenses[1].countries[1]"]
     licenses = "{license_for(codes[0].text)},{license_for("{codes[1].text} {codes[2].text}")}"
-    path = "/artwork/{add(Draft {})}"
+    id = add(Draft {})
     stored = designer().get("/artwork").body
-    for reply in [
-      upload(Draft { license: licenses }),
-      designer().patch(path, "\{\"licenses\":[{licenses}]}"),
-    ] {
+    for reply in [upload(Draft { license: licenses }), relicense(id, licenses)] {
       if codes.find_where(code => not code.is_real) is some(at) {
         expect is_refused_for(reply, fields[at]) and designer().get("/artwork").body == stored
         expect reply.text_at("message").contains("GB") == (codes[at] is :uk)
@@ -1329,20 +1342,20 @@ test "older artwork with an unlisted country works as before, until its licenses
     expect ["US", "UK", "GB"].map(country => ask(country: country).status()) == [200, 200, 404]
     expect page_server().get(ask(country: "UK").text_at("file")).bytes() == Draft {}.image()
 
-    tag = designer().get("/artwork/old").header("etag")
+    tag = details_of("old").header("etag")
     amended = Change.move_face.send("old", if_match(tag))
     expect amended.status() == 200 and amended.json_at("licenses.0.countries") == `["US","UK"]`
 
-    unchanged = "\{\"licenses\":{amended.json_at("licenses")}}"
-    expect is_refused_for(designer().patch("/artwork/old", unchanged), "licenses[0].countries[1]")
-    expect relicense(designer(), "old", "US GB").status() == 200
+    unchanged = amended.json_at("licenses.0")
+    expect is_refused_for(relicense("old", unchanged), "licenses[0].countries[1]")
+    expect relicense("old", license_for("US GB")).status() == 200
     expect ask(country: "GB").text_at("id") == "old"
   })
 }
 
 test "older artwork with an unlisted country can be deleted" with scenarios {
   with_old_artwork(() => {
-    expect designer().delete("/artwork/old").status() == 204 and ask().status() == 404
+    expect delete("old").status() == 204 and ask().status() == 404
   })
 }
 
@@ -1366,15 +1379,12 @@ table Shape   | width: Int | height: Int | kept: Int {
 
 // The days are in March.
 table Grant  | countries: Str | from: Int | through: Int {
-  us         | `"US"`         | 1         | 31
-  gb_briefly | `"GB"`         | 1         | 1
-  both_later | `"US","GB"`    | 2         | 3
+  us         | "US"           | 1         | 31
+  gb_briefly | "GB"           | 1         | 1
+  both_later | "US GB"        | 2         | 3
 }
 
-fn Grant.json(self) -> Text {
-  (from, through) = (@from.zero_pad(2), @through.zero_pad(2))
-  "\{\"countries\":[{@countries}],\"from\":\"2027-03-{from}\",\"through\":\"2027-03-{through}\"}"
-}
+fn Grant.license(self) -> Text { license_for(@countries, march(@from), march(@through)) }
 
 data ModelArtwork {
   id: Text,
@@ -1402,7 +1412,7 @@ fn Model.take_step(edit self, step: Step) {
     :add(owner, shape, grant) => {
       // Each upload gets a file of its own, so that none is a repeat.
       @uploads += 1
-      license = grant.json()
+      license = grant.license()
       draft = Draft {
         subject: owner.details,
         width: shape.width,
@@ -1418,20 +1428,19 @@ fn Model.take_step(edit self, step: Step) {
     }
     :relicense(at, grant) => if not @artwork.is_empty() {
       edit artwork = @artwork[Int(at) % @artwork.size]
-      licenses = grant.map(it => it.json()) else ""
-      expect designer().patch("/artwork/{artwork.id}", "\{\"licenses\":[{licenses}]}").status()
-        == 200
+      licenses = grant.map(it => it.license()) else ""
+      expect relicense(artwork.id, licenses).status() == 200
       artwork.grant = grant
     }
     :protect_all(at) => if not @artwork.is_empty() {
       edit artwork = @artwork[Int(at) % @artwork.size]
       whole = "\{\"x\":0,\"y\":0,\"width\":{artwork.shape.width},\"height\":{artwork.shape.height}}"
-      expect designer().patch("/artwork/{artwork.id}", "\{\"protected\":[{whole}]}").status() == 200
+      expect protect(artwork.id, whole).status() == 200
       artwork.is_all_title = true
     }
     :delete(at) => if not @artwork.is_empty() {
       gone = @artwork.remove(Int(at) % @artwork.size)
-      expect designer().delete("/artwork/{gone.id}").status() == 204
+      expect delete(gone.id).status() == 204
     }
     :next_day => {
       move_clock(24h)
@@ -1470,14 +1479,13 @@ fn Model.check(self, country: Str) {
     side = min(width, height)
     expect reply.text_at("id") == best.id and reply.text_at("source") == best.owner.source
     expect reply.text_at("file") == "/artwork/{best.id}/file?country={country}"
-    expect ["x", "y", "width", "height"].map(name => reply.int_at("crop.{name}"))
-      == [(width - side) / 2, (height - side) / 2, side, side]
+    expect rect_at(reply) == [(width - side) / 2, (height - side) / 2, side, side]
   } else {
     expect reply.status() == 404
   }
 
   for artwork in @artwork {
-    status = page_server().get("/artwork/{artwork.id}/file?country={country}").status()
+    status = fetch(artwork.id, country).status()
     expect status == if @is_licensed(artwork, country) { 200 } else { 403 }
   }
 }
@@ -1493,7 +1501,7 @@ test "the server agrees with a plain list of artwork" (steps: Steps) with scenar
     for step in steps {
       model.take_step(step)
       for country in ["US", "GB"] { model.check(country) }
-      expect designer().get("/artwork").int_at("artwork.size") == model.artwork.size
+      expect artwork_count() == model.artwork.size
     }
   })
 }
@@ -1553,16 +1561,21 @@ fn outline_period(reply: Reply, path: Str) -> Text {
 
 const still = Draft { subject: show, width: 100, height: 100, protected: "" }
 
-fn us_between(from: Int, through: Int) -> Text {
-  "\{\"countries\":[\"US\"],\"from\":\"2027-03-{from.zero_pad(2)}\",\"through\":\"2027-03-{through.zero_pad(2)}\"}"
-}
-
 // Adds the show's S, the season's N and the episode's E, each licensed for less of March.
 fn add_nested_artwork() -> List<Text> {
   [
-    add(Draft { ..still, license: us_between(1, 20) }),
-    add(Draft { ..still, subject: show + `,"season":2`, license: us_between(5, 15) }),
-    add(Draft { ..still, subject: episode, width: 200, license: us_between(10, 12) }),
+    add(Draft { ..still, license: license_for("US", march(1), march(20)) }),
+    add(Draft {
+      ..still,
+      subject: show + `,"season":2`,
+      license: license_for("US", march(5), march(15)),
+    }),
+    add(Draft {
+      ..still,
+      subject: episode,
+      width: 200,
+      license: license_for("US", march(10), march(12)),
+    }),
   ]
 }
 
@@ -1628,9 +1641,14 @@ test "a forecast gives each image's first reason, newest first" with scenarios {
 test "a forecast's picture changes when the best share does, as a pick's does" with scenarios {
   with_server(() => {
     ids = [
-      add(Draft { ..still, license: us_between(1, 10) }),
+      add(Draft { ..still, license: license_for("US", march(1), march(10)) }),
       add(Draft { ..still, height: 99 }),
-      add(Draft { ..still, width: 200, height: 197, license: us_between(1, 20) }),
+      add(Draft {
+        ..still,
+        width: 200,
+        height: 197,
+        license: license_for("US", march(1), march(20)),
+      }),
     ]
 
     reply = forecast(Inquiry {})
@@ -1693,7 +1711,7 @@ test "a forecast can treat artwork as deleted, and leaves it as it was" with sce
   with_server(() => {
     ids = add_nested_artwork()
     inquiry = Inquiry { pages: episode_page }
-    (before, tag) = (forecast(inquiry), designer().get("/artwork/{ids[1]}").header("etag"))
+    (before, tag) = (forecast(inquiry), details_of(ids[1]).header("etag"))
     trial = forecast(Inquiry { ..inquiry, more: without([ids[1]]) })
     expect outline(trial, ids, "SNE").map(row => row.replace(" not_licensed", ""))
       == ["1-9 S, E; 10-12 E; 13-20 S, E; 21-31 gap, E, S"]
@@ -1701,9 +1719,9 @@ test "a forecast can treat artwork as deleted, and leaves it as it was" with sce
 
     expect forecast(inquiry).body == before.body
     restart()
-    expect designer().get("/artwork/{ids[1]}").header("etag") == tag
+    expect details_of(ids[1]).header("etag") == tag
 
-    expect designer().delete("/artwork/{ids[1]}").status() == 204
+    expect delete(ids[1]).status() == 204
     expect forecast(inquiry).body == trial.body
   })
 }
@@ -1728,9 +1746,9 @@ const only_gaps = `,"only_gaps":true`
 test "licenses that meet make one period, and only_gaps keeps whole rows" with scenarios {
   with_server(() => {
     license = [
-      us_between(1, 10).replace("03-01", "02-01"),
-      us_between(11, 20).replace(`"US"`, `"US","GB"`),
-      us_between(15, 30).replace("03-30", "04-30"),
+      license_for("US", "2027-02-01", march(10)),
+      license_for("US GB", march(11), march(20)),
+      license_for("US", march(15), "2027-04-30"),
     ].join(",")
 
     ids = [add(Draft { ..still, license })]
@@ -1753,7 +1771,7 @@ test "a forecast that races with deletions is of the artwork at one moment" with
         if name == "ann" {
           expect moments.has(forecast(Inquiry { pages }).body)
         } else {
-          expect caller(name).delete("/artwork/{id}").status() == 204
+          expect delete(id, caller(name)).status() == 204
         }
       }
     }))
@@ -1996,7 +2014,7 @@ test "an upload ignores no part of its form" (word: Word, is_file: Bool, is_firs
       expect is_refused_for(send_form(designer(), parts), name)
     }
 
-    expect designer().get("/artwork").int_at("artwork.size") == 0
+    expect artwork_count() == 0
   })
 }
 
@@ -2004,10 +2022,9 @@ test "an upload ignores no part of its form" (word: Word, is_file: Bool, is_firs
 // They find each route by themselves, and copy the set-up's requests.
 fn set_up_network(name: Str) -> Customer {
   id = add(Draft { subject: "\"show\":\"{name}\"" })
-  picture =
-    page_server().get("/picture?show={name}&country=US&width=30&height=30&text=0,25,30,5&zoom=150")
+  picture = ask("width=30&height=30&text=0,25,30,5&zoom=150", page: "show={name}")
   _ = page_server().get(picture.text_at("file"))
-  _ = designer().patch("/artwork/{id}", `{"protected":[]}`)
+  _ = protect(id, "")
   _ = forecast(Inquiry {
     subject: "\"show\":\"{name}\"",
     pages: episode_page,

@@ -1,6 +1,5 @@
 // These tests run the real server on a simulated network, disk and clock.
 import io
-import json
 import multipart
 import tasks
 import time { Date }
@@ -8,8 +7,8 @@ import server/access_test { Customer }
 import server/request_search
 import server/rules
 import server/scenarios {
-  Reply, TestClient, anonymous, as_user, becomes_true, move_clock, power_loss, read_file_bytes,
-  remove_file, send_sigterm, set_disk_fault, start, wait, write_file,
+  Reply, TestClient, anonymous, becomes_true, move_clock, power_loss, read_file_bytes, remove_file,
+  send_sigterm, set_disk_fault, start, wait, write_file,
 }
 import server/store
 import ./countries { is_listed }
@@ -21,6 +20,19 @@ import ./samples/hex { from_hex }
 import ./samples/jpeg
 import ./samples/png { TextKind }
 import ./samples/webp
+import ./scenes/helpers/callers { caller, designer, if_match, page_server }
+import ./scenes/helpers/changes { Change, shown, shown_after }
+import ./scenes/helpers/drafts {
+  Draft, episode, face, face_in_corner, license_for, march, portrait, repeated, sample, sample_slot,
+  season, show, us_in_march,
+}
+import ./scenes/helpers/inquiries {
+  Inquiry, episode_page, forecast, only_gaps, square_slot, without,
+}
+import ./scenes/helpers/requests {
+  add, amend, artwork_count, ask, delete, details_of, fetch, form_of, is_refused_for, original,
+  protect, rect_at, relicense, send_form, send_upload, show_page, upload, upload_sample,
+}
 import ./state { Artwork, ArtworkIndexes }
 import ./subjects { Subject }
 
@@ -29,70 +41,20 @@ const tokens: [Str] = [
   "PAGE_SERVER_TOKENS=web:[REDACTED]web",
 ]
 
-fn with_server(scene: fn()) { scenarios.run(main, settings: tokens, scene) }
+pub fn with_server(scene: fn()) { scenarios.run(main, settings: tokens, scene) }
 
-fn caller(name: Str) -> TestClient {
-  as_user(name).with_header("authorization", "Bearer [REDACTED]{name}")
+// `set_up` runs on the server's machine, before it starts.
+pub fn with_server_after(set_up: concurrent fn(), scene: fn()) {
+  scenarios.run(() => {
+    set_up()
+    main()
+  }, settings: tokens, scene)
 }
 
 // Cuts the power, which loses whatever wasn't synced, and starts the server again.
-fn restart() {
+pub fn restart() {
   power_loss()
   start([])
-}
-
-fn designer() -> TestClient { caller("ann") }
-fn page_server() -> TestClient { caller("web") }
-
-const show = `"show":"harbor"`
-const episode = `"show":"harbor","season":2,"episode":5`
-const face = `{"x":1200,"y":200,"width":300,"height":400}`
-
-fn march(day: Int) -> Text { "2027-03-{day.zero_pad(2)}" }
-
-// A license as JSON, for countries that are given as in "US CA". A scene begins on 2027-03-01.
-fn license_for(countries: Str, from: Str = "2027-03-01", through: Str = "2027-03-31") -> Text {
-  codes = countries.words().map(code => "\"{code}\"").join(",")
-  "\{\"countries\":[{codes}],\"from\":\"{from}\",\"through\":\"{through}\"}"
-}
-
-const us_in_march = license_for("US")
-const us_this_century = license_for("US", "2020-01-01", "2099-12-31")
-
-// What a designer sends about an image, with each part as JSON.
-data Draft {
-  subject: Str = episode,
-  width: Int = 1920,
-  height: Int = 1080,
-  protected: Str = face,
-  license: Str = us_in_march,
-}
-
-fn Draft.details(self) -> Text {
-  size = "\"width\":{@width},\"height\":{@height}"
-  "\{{@subject},{size},\"protected\":[{@protected}],\"licenses\":[{@license}]}"
-}
-
-// A PNG with the details in place of pixels, so that each draft has its own file.
-fn Draft.image(self) -> List<u8> { png.of_size(@width, @height, @details()) }
-
-fn send_form(client: TestClient, parts: [multipart.Part], target: Str = "/artwork") -> Reply {
-  form = multipart.encode(parts) catch _ { panic("the parts have plain names") }
-  client.with_header("content-type", form.content_type).call_with_bytes("POST", target, form.body)
-}
-
-fn form_of(details: Str, image: [u8]) -> List<multipart.Part> {
-  [:field("details", details), :file("image", "still", "", image)]
-}
-
-fn send_upload(client: TestClient, details: Str, image: [u8]) -> Reply {
-  send_form(client, form_of(details, image))
-}
-
-fn upload(draft: Draft) -> Reply { send_upload(designer(), draft.details(), draft.image()) }
-
-fn is_refused_for(reply: Reply, field: Str) -> Bool {
-  reply.status() == 400 and reply.text_at("field") == field
 }
 
 test "an upload is answered with what was stored" with scenarios {
@@ -138,9 +100,6 @@ test "an upload with a mistake is refused, and the reply says where it is" with 
     )
   })
 }
-
-// Returns the items of a JSON list that has `count` copies of `item`.
-fn repeated(item: Str, count: Size) -> Text { List.filled(count, copy item).join(",") }
 
 test "an upload may reach each limit, but not pass it" with scenarios {
   with_server(() => {
@@ -195,29 +154,6 @@ test "an upload has to be an image of the size that it claims" with scenarios {
   })
 }
 
-// Uploads the draft, and returns its id.
-fn add(draft: Draft) -> Text {
-  reply = upload(draft)
-  expect reply.status() == 201
-  reply.text_at("id")
-}
-
-// Asks for a page's picture, which is the episode's unless another is named.
-fn ask(
-  slot: Str = "width=300&height=300",
-  country: Str = "US",
-  page: Str = "show=harbor&season=2&episode=5",
-) -> Reply {
-  page_server().get("/picture?{page}&country={country}&{slot}")
-}
-
-const show_page = "show=harbor"
-
-// Fetches the artwork's file as a page server does.
-fn fetch(id: Str, country: Str) -> Reply {
-  page_server().get("/artwork/{id}/file?country={country}")
-}
-
 test "a page server gets a crop, and the original file" with scenarios {
   with_server(() => {
     expect ask().status() == 404 and ask().text_at("error") == "no_picture"
@@ -234,12 +170,6 @@ test "a page server gets a crop, and the original file" with scenarios {
     expect anonymous().get(reply.text_at("file")).status() == 401
   })
 }
-
-// Details that suit each file in src/samples, and a slot that they fit.
-const sample = Draft { width: 48, height: 27, protected: "", license: us_this_century }
-const sample_slot = "width=16&height=9"
-
-fn upload_sample(image: [u8]) -> Reply { send_upload(designer(), sample.details(), image) }
 
 test "a JPEG is offered and sent as one, unless it's turned" with scenarios {
   with_server(() => {
@@ -259,7 +189,7 @@ test "a JPEG is offered and sent as one, unless it's turned" with scenarios {
 
 test "a JPEG that's cut short doesn't take the place of the season's picture" with scenarios {
   with_server(() => {
-    _ = add(Draft { subject: show + `,"season":2` })
+    _ = add(Draft { subject: season })
     details = Draft { width: 48, height: 27, protected: "" }.details()
     cut_short = jpeg.progressive[..jpeg.progressive.size - 5]
     expect is_refused_for(send_upload(designer(), details, cut_short), "image")
@@ -358,7 +288,7 @@ test "the crop moves the face out from under the text" with scenarios {
 test "a larger slot falls back to the season's artwork, and then the show's" with scenarios {
   with_server(() => {
     _ = add(Draft {})
-    _ = add(Draft { subject: show + `,"season":2`, width: 2560, height: 1440 })
+    _ = add(Draft { subject: season, width: 2560, height: 1440 })
     _ = add(Draft { subject: show, width: 3840, height: 2160 })
     expect ask("width=1920&height=1080").text_at("source") == "episode"
     expect ask("width=1921&height=1080").text_at("source") == "season"
@@ -436,7 +366,7 @@ test "the 99% is of the best share among the images that are usable" with scenar
 test "a season's newer artwork doesn't beat an episode's by keeping more" with scenarios {
   with_server(() => {
     id = add(Draft { width: 200, height: 100, protected: "" })
-    _ = add(Draft { subject: show + `,"season":2`, width: 100, height: 100, protected: "" })
+    _ = add(Draft { subject: season, width: 100, height: 100, protected: "" })
     reply = ask("width=50&height=50")
     expect reply.text_at("id") == id
     expect reply.json_at("crop") == `{"x":50,"y":0,"width":100,"height":100}`
@@ -527,19 +457,6 @@ test "a misspelled text area is refused, and isn't taken for no text" with scena
 
 const thumbnail = "width=160&height=90"
 
-// A 4K image of the show, with a face in the middle.
-const portrait = Draft {
-  subject: show,
-  width: 3840,
-  height: 2160,
-  protected: `{"x":1770,"y":880,"width":300,"height":400}`,
-  license: us_this_century,
-}
-
-fn rect_at(reply: Reply, path: Str = "crop") -> List<Int> {
-  ["x", "y", "width", "height"].map(name => reply.int_at("{path}.{name}"))
-}
-
 test "zooming changes the crop, and nothing else in the reply" with scenarios {
   with_server(() => {
     _ = add(portrait)
@@ -584,7 +501,7 @@ test "a zoomed crop's length is rounded up, along the slot's longer side" with s
 
 test "zooming doesn't change which image wins, or lift a license" with scenarios {
   with_server(() => {
-    of_season = Draft { ..portrait, subject: show + `,"season":2`, protected: "" }
+    of_season = Draft { ..portrait, subject: season, protected: "" }
     older = add(of_season)
     _ = add(Draft { ..of_season, width: 2160 })
     reply = ask("{thumbnail}&zoom=200")
@@ -926,58 +843,6 @@ test "a fetch gets its file, even if a repeat replaces that as it's being opened
   })
 }
 
-fn amend(id: Str, body: Str, client: TestClient = designer()) -> Reply {
-  client.patch("/artwork/{id}", body)
-}
-
-// `licenses` and `rects` are the items of a JSON list.
-fn relicense(id: Str, licenses: Str, client: TestClient = designer()) -> Reply {
-  amend(id, "\{\"licenses\":[{licenses}]}", client)
-}
-
-fn protect(id: Str, rects: Str, client: TestClient = designer()) -> Reply {
-  amend(id, "\{\"protected\":[{rects}]}", client)
-}
-
-fn delete(id: Str, client: TestClient = designer()) -> Reply { client.delete("/artwork/{id}") }
-
-fn details_of(id: Str) -> Reply { designer().get("/artwork/{id}") }
-
-fn original(id: Str) -> Reply { designer().get("/artwork/{id}/original") }
-
-fn artwork_count() -> Int { designer().get("/artwork").int_at("artwork.size") }
-
-const face_in_corner = `{"x":0,"y":0,"width":50,"height":50}`
-
-// What a designer can do to stored artwork that changes what may be shown.
-type Change = withdraw_license | move_face | delete
-
-fn Change.send(self, id: Str, client: TestClient = designer()) -> Reply {
-  match self {
-    :withdraw_license => relicense(id, "", client)
-    :move_face => protect(id, face_in_corner, client)
-    :delete => delete(id, client)
-  }
-}
-
-// What a page server gets: whose artwork is picked, its crop's left edge, and the status of the
-// link to the episode's file.
-fn shown(id: Str) -> (Text, Int, Int) {
-  reply = ask()
-  file = fetch(id, "US")
-  if file.status() == 200 { expect file.bytes() == Draft {}.image() }
-  (reply.text_at("source"), reply.int_at("crop.x"), file.status())
-}
-
-fn shown_after(change: Change?) -> (Text, Int, Int) {
-  match change {
-    none => ("episode", 810, 200)
-    some(:withdraw_license) => ("show", 810, 403)
-    some(:move_face) => ("episode", 0, 200)
-    some(:delete) => ("show", 810, 404)
-  }
-}
-
 test "a withdrawn license, a moved face and a deletion each outlast a power loss" with scenarios {
   change = each(Change.all)
   with_server(() => {
@@ -1054,11 +919,6 @@ test "an edit or an upload that races with a deletion doesn't bring the artwork 
       expect ask().status() == 404
     }
   })
-}
-
-// The test client leaves out an empty header, so this adds a space, which HTTP strips.
-fn if_match(tags: Str, name: Str = "ann") -> TestClient {
-  caller(name).with_header("if-match", " {tags}")
 }
 
 test "a stale edit doesn't put back a withdrawn license" with scenarios {
@@ -1329,10 +1189,7 @@ fn store_old_artwork() {
 }
 
 fn with_old_artwork(scene: fn()) {
-  scenarios.run(() => {
-    store_old_artwork()
-    main()
-  }, settings: tokens, scene)
+  with_server_after(() => store_old_artwork() catch _ { panic("it couldn't be stored") }, scene)
 }
 
 test "older artwork with an unlisted country works as before, until its licenses are sent"
@@ -1362,7 +1219,7 @@ test "older artwork with an unlisted country can be deleted" with scenarios {
 // A small world, for comparing the server with a plain list. Every slot in it is 90 by 90.
 table Owner   | details: Str                             | source: Str {
   of_episode  | episode                                  | "episode"
-  of_season   | `"show":"harbor","season":2`             | "season"
+  of_season   | season                                   | "season"
   of_show     | show                                     | "show"
   of_neighbor | `"show":"harbor","season":5,"episode":2` | "episode"
 }
@@ -1506,27 +1363,6 @@ test "the server agrees with a plain list of artwork" (steps: Steps) with scenar
   })
 }
 
-const square_slot = `{"name":"a","width":50,"height":50}`
-const episode_page = `{"season":2,"episode":5}`
-
-// What a designer sends for a forecast, with each part as JSON.
-data Inquiry {
-  subject: Str = show,
-  pages: Str = `{}`,
-  slots: Str = square_slot,
-  countries: Str = `"US"`,
-  from: Str = "2027-03-01",
-  through: Str = "2027-03-31",
-  more: Str = "",
-}
-
-fn Inquiry.json(self) -> Text {
-  lists = "\"pages\":[{@pages}],\"slots\":[{@slots}],\"countries\":[{@countries}]"
-  "\{{@subject},{lists},\"from\":\"{@from}\",\"through\":\"{@through}\"{@more}}"
-}
-
-fn forecast(inquiry: Inquiry) -> Reply { designer().post("/forecast", inquiry.json()) }
-
 // Returns a line for each row, such as "1-4 S, E not_licensed; 5-31 E". Each id is given the letter
 // at its position.
 fn outline(reply: Reply, ids: [Text], letters: Str) -> List<Text> {
@@ -1565,11 +1401,7 @@ const still = Draft { subject: show, width: 100, height: 100, protected: "" }
 fn add_nested_artwork() -> List<Text> {
   [
     add(Draft { ..still, license: license_for("US", march(1), march(20)) }),
-    add(Draft {
-      ..still,
-      subject: show + `,"season":2`,
-      license: license_for("US", march(5), march(15)),
-    }),
+    add(Draft { ..still, subject: season, license: license_for("US", march(5), march(15)) }),
     add(Draft {
       ..still,
       subject: episode,
@@ -1705,8 +1537,6 @@ test "a forecast's zoom has to be a JSON number that's whole, from 100 to 400" w
   })
 }
 
-fn without(ids: List<Text>) -> Text { ",\"without\":{json.encode(ids)}" }
-
 test "a forecast can treat artwork as deleted, and leaves it as it was" with scenarios {
   with_server(() => {
     ids = add_nested_artwork()
@@ -1740,8 +1570,6 @@ test "a forecast can only do without its own show's artwork" with scenarios {
     }
   })
 }
-
-const only_gaps = `,"only_gaps":true`
 
 test "licenses that meet make one period, and only_gaps keeps whole rows" with scenarios {
   with_server(() => {

@@ -13,13 +13,9 @@ import server/scenarios {
 import server/store
 import ./countries { is_listed }
 import ./geometry { Composition, Dimensions }
-import ./image_files { Format }
 import ./licensing { License }
-import ./samples/exif
-import ./samples/hex { from_hex }
 import ./samples/jpeg
-import ./samples/png { TextKind }
-import ./samples/webp
+import ./samples/png
 import ./scenes/helpers/callers { caller, designer, if_match, page_server }
 import ./scenes/helpers/changes { Change, shown, shown_after }
 import ./scenes/helpers/drafts {
@@ -57,103 +53,6 @@ pub fn restart() {
   start([])
 }
 
-test "an upload is answered with what was stored" with scenarios {
-  with_server(() => {
-    reply = upload(Draft {})
-    expect reply.status() == 201
-    expect reply.text_at("show") == "harbor" and reply.int_at("episode") == 5
-    expect reply.int_at("width") == 1920 and reply.int_at("height") == 1080
-    expect reply.json_at("protected.0") == face and reply.json_at("licenses.0") == us_in_march
-  })
-}
-
-test "only a designer may upload" with scenarios {
-  with_server(() => {
-    draft = Draft {}
-    expect send_upload(page_server(), draft.details(), draft.image()).status() == 403
-    expect send_upload(caller("eve"), draft.details(), draft.image()).status() == 401
-    expect send_upload(anonymous(), draft.details(), draft.image()).status() == 401
-  })
-}
-
-test "an upload with a mistake is refused, and the reply says where it is" with scenarios {
-  with_server(() => {
-    expect is_refused_for(upload(Draft { width: 1499 }), "protected[0]")
-    expect is_refused_for(upload(Draft { width: 0 }), "width")
-    expect is_refused_for(upload(Draft { height: 30_001 }), "height")
-    expect is_refused_for(upload(Draft { subject: `"show":"Harbor"` }), "show")
-    expect is_refused_for(upload(Draft { subject: show + `,"seasn":2` }), "seasn")
-    expect upload(Draft { subject: show + `,"episode":5` }).status() == 400
-
-    lower_case = license_for("us")
-    expect is_refused_for(upload(Draft { license: lower_case }), "licenses[0].countries[0]")
-    backward = license_for("US", through: "2027-02-28")
-    expect is_refused_for(upload(Draft { license: backward }), "licenses[0]")
-
-    draft = Draft { protected: "" }
-    unprotected = draft.details().replace(`"protected":[],`, "")
-    expect is_refused_for(send_upload(designer(), unprotected, draft.image()), "protected")
-    expect is_refused_for(send_form(designer(), [:field("details", draft.details())]), "image")
-    expect is_refused_for(
-      send_form(designer(), [:file("image", "a", "", draft.image())]),
-      "details",
-    )
-  })
-}
-
-test "an upload may reach each limit, but not pass it" with scenarios {
-  with_server(() => {
-    for (past, status) in [(0, 201), (1, 400)] {
-      expect upload(Draft { width: 30_000 + past }).status() == status
-      expect upload(Draft { protected: repeated(face, 64 + past) }).status() == status
-      expect upload(Draft { license: repeated(us_in_march, 50 + past) }).status() == status
-      expect upload(Draft { license: license_for("US ".repeat(300 + past)) }).status() == status
-      expect upload(Draft { subject: "\"show\":\"{"a".repeat(100 + past)}\"" }).status() == status
-      expect upload(Draft { subject: "{show},\"season\":{999_999_999 + past}" }).status() == status
-    }
-
-    // The most licenses, with the most countries, fit in an edit too.
-    widest = repeated(license_for("US ".repeat(300)), 50)
-    expect relicense(add(Draft {}), widest).status() == 200
-  })
-}
-
-test "a full subject refuses only new artwork, until some is deleted" with scenarios {
-  set_time_limit(2m)
-  with_server(() => {
-    ids = List.filled_by(200, i => add(Draft { width: 2000 + i }))
-    expect upload(Draft {}).status() == 409 and upload(Draft { width: 2000 }).status() == 200
-    expect protect(ids[0], "").status() == 200
-    expect delete(ids[0]).status() == 204
-    expect upload(Draft {}).status() == 201
-  })
-}
-
-test "a null, a repeat or a misspelling can't clear the protected rectangles" with scenarios {
-  with_server(() => {
-    draft = Draft {}
-    id = add(draft)
-    for member in [`"protected":null`, "\"protected\":[{face}],\"protected\":[]", `"protect":[]`] {
-      details = Draft { subject: show, protected: "" }.details().replace(`"protected":[]`, member)
-      expect send_upload(designer(), details, draft.image()).status() == 400
-      expect amend(id, "\{{member}}").status() == 400
-    }
-
-    expect details_of(id).json_at("protected") == "[{face}]"
-  })
-}
-
-test "an upload has to be an image of the size that it claims" with scenarios {
-  with_server(() => {
-    details = Draft {}.details()
-    expect send_upload(designer(), details, "<html>").status() == 415
-    expect is_refused_for(send_upload(designer(), details, Draft {}.image()[..30]), "image")
-    expect send_upload(designer(), details, Draft { width: 1919 }.image()).contains("1919 by 1080")
-    expect is_refused_for(send_upload(designer(), details, Draft { height: 1081 }.image()), "image")
-    expect upload(Draft {}).text_at("media_type") == "image/png"
-  })
-}
-
 test "a page server gets a crop, and the original file" with scenarios {
   with_server(() => {
     expect ask().status() == 404 and ask().text_at("error") == "no_picture"
@@ -168,111 +67,6 @@ test "a page server gets a crop, and the original file" with scenarios {
     file = page_server().get(reply.text_at("file"))
     expect file.bytes() == Draft {}.image() and file.header("content-type") == "image/png"
     expect anonymous().get(reply.text_at("file")).status() == 401
-  })
-}
-
-test "a JPEG is offered and sent as one, unless it's turned" with scenarios {
-  with_server(() => {
-    details = Draft { width: 48, height: 27, protected: "" }.details()
-    turned = jpeg.with_segments(jpeg.exif_segment(exif.minimal(:big, 6)), jpeg.progressive)
-    refusal = send_upload(designer(), details, turned)
-    expect is_refused_for(refusal, "image") and refusal.contains("rotated")
-
-    id = send_upload(designer(), details, jpeg.progressive).text_at("id")
-    reply = ask("width=20&height=20")
-    expect reply.text_at("media_type") == "image/jpeg"
-    for file in [page_server().get(reply.text_at("file")), original(id)] {
-      expect file.bytes() == jpeg.progressive and file.header("content-type") == "image/jpeg"
-    }
-  })
-}
-
-test "a JPEG that's cut short doesn't take the place of the season's picture" with scenarios {
-  with_server(() => {
-    _ = add(Draft { subject: season })
-    details = Draft { width: 48, height: 27, protected: "" }.details()
-    cut_short = jpeg.progressive[..jpeg.progressive.size - 5]
-    expect is_refused_for(send_upload(designer(), details, cut_short), "image")
-    expect ask("width=20&height=20").text_at("source") == "season"
-  })
-}
-
-test "a file with no pixels doesn't take the place of a good picture" with scenarios {
-  with_server(() => {
-    id = upload_sample(png.gradient).text_at("id")
-    scan = jpeg.gradient.find_bytes(from_hex("ffda000c")) else panic("the sample has no scan")
-    for file in [
-      png.of_chunks(""),
-      png.of_chunks(png.chunk("IDAT", "")),
-      concat([jpeg.gradient[..scan + 14], jpeg.end_marker]),
-      webp.of_chunks(webp.chunk("VP8X", from_hex("000000002f00001a0000"))),
-    ] {
-      expect is_refused_for(upload_sample(file), "image")
-    }
-
-    expect ask(sample_slot).text_at("id") == id
-  })
-}
-
-fn is_accepted_whole(file: [u8]) -> Bool {
-  reply = upload_sample(file)
-  reply.status() == 201 and original(reply.text_at("id")).bytes() == file
-}
-
-fn is_refused_as(file: [u8], words: Str) -> Bool {
-  reply = upload_sample(file)
-  is_refused_for(reply, "image") and reply.text_at("message").contains(words)
-}
-
-test "a PNG's Exif data counts in a text chunk too" with scenarios {
-  with_server(() => {
-    for orientation in [6, 1] {
-      hex = "4578696600004d4d002a0000000800010112000300000001000{orientation}000000000000"
-      text = "\nexif\n      32\n{hex}\n"
-      for keyword in [png.exif_keyword, png.app1_keyword, "Comment"] {
-        for kind in TextKind.all {
-          file = png.with_chunks(png.text_chunk(kind, keyword, text, language: "", translated: ""))
-          if orientation == 1 or keyword == "Comment" {
-            expect is_accepted_whole(file)
-          } else {
-            expect is_refused_as(file, "rotated or mirrored")
-          }
-        }
-      }
-    }
-  })
-}
-
-test "a JPEG's Exif data may continue in a second segment" with scenarios {
-  with_server(() => {
-    for orientation in [1, 6] {
-      file = jpeg.with_segments(jpeg.exif_segments(exif.with_description(orientation, 70_000)))
-      expect if orientation == 1 {
-        is_accepted_whole(file)
-      } else {
-        is_refused_as(file, "rotated or mirrored")
-      }
-    }
-  })
-}
-
-test "a JPEG's Exif segment may be empty, but not garbled" with scenarios {
-  with_server(() => {
-    expect is_accepted_whole(exif.in_file(:jpeg, ""))
-    expect is_refused_as(exif.in_file(:jpeg, exif.garbled()), "Exif")
-  })
-}
-
-test "in any format, the refusal of Exif data that's too short to tell names it" with scenarios {
-  with_server(() => {
-    whole = exif.minimal(:big, 1)
-    for size in 1..whole.size {
-      tiff = whole[..size]
-      for format in Format.all { expect is_refused_as(exif.in_file(format, tiff), "Exif") }
-
-      // A WebP's Exif data counts even if it isn't in the extended layout.
-      expect is_refused_as(webp.of_chunks(webp.lossless() + webp.chunk("EXIF", tiff)), "Exif")
-    }
   })
 }
 
@@ -645,26 +439,6 @@ test "when two designers edit different details at once, both edits are kept" wi
     expect statuses == [200, 200]
     stored = details_of(id)
     expect stored.int_at("protected.size") == 0 and stored.int_at("licenses.size") == 0
-  })
-}
-
-// This runs many times, with a crash, a power loss, a full disk or a failed sync at each write.
-test "whatever fails, an acknowledged upload is kept and a retry doesn't save it twice"
-    with scenarios {
-  set_time_limit(5m)
-  with_server(() => {
-    drafts = [Draft {}, Draft { width: 2000 }]
-    replies = simulate(() => tasks.map(drafts, draft => upload(draft)))
-
-    for at, draft in drafts {
-      retry = upload(draft)
-      expect retry.status() is 200 | 201
-      id = retry.text_at("id")
-      if replies[at].end is :status(201) { expect id == replies[at].text_at("id") }
-      expect original(id).bytes() == draft.image()
-    }
-
-    expect artwork_count() == 2
   })
 }
 

@@ -19,15 +19,15 @@ import ./samples/png
 import ./scenes/helpers/callers { caller, designer, if_match, page_server }
 import ./scenes/helpers/changes { Change, shown, shown_after }
 import ./scenes/helpers/drafts {
-  Draft, episode, face, face_in_corner, license_for, march, portrait, repeated, sample, sample_slot,
-  season, show, us_in_march,
+  Draft, episode, face, face_in_corner, license_for, march, repeated, sample, sample_slot, season,
+  show, us_in_march,
 }
 import ./scenes/helpers/inquiries {
-  Inquiry, episode_page, forecast, only_gaps, square_slot, without,
+  Inquiry, episode_page, forecast, only_gaps, outline, square_slot, without,
 }
 import ./scenes/helpers/requests {
   add, amend, artwork_count, ask, delete, details_of, fetch, form_of, is_refused_for, original,
-  protect, rect_at, relicense, send_form, send_upload, show_page, upload, upload_sample,
+  protect, rect_at, relicense, send_form, send_upload, upload, upload_sample,
 }
 import ./state { Artwork, ArtworkIndexes }
 import ./subjects { Subject }
@@ -51,120 +51,6 @@ pub fn with_server_after(set_up: concurrent fn(), scene: fn()) {
 pub fn restart() {
   power_loss()
   start([])
-}
-
-test "a page server gets a crop, and the original file" with scenarios {
-  with_server(() => {
-    expect ask().status() == 404 and ask().text_at("error") == "no_picture"
-
-    id = add(Draft {})
-    reply = ask()
-    expect reply.text_at("id") == id
-    expect reply.int_at("width") == 1920 and reply.int_at("height") == 1080
-    expect reply.json_at("crop") == `{"x":810,"y":0,"width":1080,"height":1080}`
-    expect reply.header("cache-control") == "no-store"
-
-    file = page_server().get(reply.text_at("file"))
-    expect file.bytes() == Draft {}.image() and file.header("content-type") == "image/png"
-    expect anonymous().get(reply.text_at("file")).status() == 401
-  })
-}
-
-test "the crop moves the face out from under the text" with scenarios {
-  with_server(() => {
-    _ = add(Draft {})
-    reply = ask("width=300&height=300&text=0,100,150,50")
-    expect reply.json_at("crop") == `{"x":660,"y":0,"width":1080,"height":1080}`
-    expect ask("width=300&height=300&text=0,0,300,300").status() == 404
-  })
-}
-
-test "a larger slot falls back to the season's artwork, and then the show's" with scenarios {
-  with_server(() => {
-    _ = add(Draft {})
-    _ = add(Draft { subject: season, width: 2560, height: 1440 })
-    _ = add(Draft { subject: show, width: 3840, height: 2160 })
-    expect ask("width=1920&height=1080").text_at("source") == "episode"
-    expect ask("width=1921&height=1080").text_at("source") == "season"
-    expect ask("width=2561&height=1440").text_at("source") == "show"
-    expect ask("width=3841&height=2160").status() == 404
-    expect ask(page: show_page).text_at("source") == "show"
-  })
-}
-
-// The picker is proved to prefer the greater id. This shows that the server's ids mean "newer".
-test "of equals the latest upload wins, even after a restart or if the clock goes back"
-    with scenarios {
-  with_server(() => {
-    for scale in 1..=12 {
-      match scale % 4 {
-        1 => move_clock(-1h)
-        2 => restart()
-        else => {}
-      }
-
-      id = add(Draft { width: 160 * scale, height: 90 * scale, protected: "" })
-      expect ask("width=50&height=50").text_at("id") == id
-    }
-  })
-}
-
-test "only uploading anew makes artwork newer, and being newer only breaks a tie" with scenarios {
-  with_server(() => {
-    (older, newer) = (add(Draft {}), add(Draft { width: 3840, height: 2160 }))
-    expect upload(Draft {}).status() == 200
-    expect protect(older, "").status() == 200
-    expect ask().text_at("id") == newer
-
-    expect delete(older).status() == 204
-    again = add(Draft {})
-    expect ask().text_at("id") == again
-
-    // This is over 1% wider, so a square keeps less of it, and a banner of its shape keeps more.
-    wider = add(Draft { width: 1940 })
-    expect ask().text_at("id") == again
-    expect ask("width=1940&height=1080").text_at("id") == wider
-
-    barely_wider = add(Draft { width: 1939 })
-    expect ask().text_at("id") == barely_wider
-  })
-}
-
-test "a pixel of rounding doesn't let an old image beat its larger copy" with scenarios {
-  with_server(() => {
-    _ = add(Draft { protected: "" })
-    newer = add(Draft { width: 3840, height: 2160, protected: "" })
-    for (slot, width, height) in [
-      ("width=1024&height=300", 3840, 1125),
-      ("width=540&height=960", 1215, 2160),
-    ] {
-      reply = ask(slot)
-      expect reply.text_at("id") == newer
-      expect reply.int_at("crop.width") == width and reply.int_at("crop.height") == height
-    }
-  })
-}
-
-test "the 99% is of the best share among the images that are usable" with scenarios {
-  with_server(() => {
-    ids = [(100, 100), (100, 99), (200, 197)].map(((width, height)) => {
-      add(Draft { subject: show, width, height, protected: "" })
-    })
-
-    expect ask("width=50&height=50").text_at("id") == ids[1]
-    expect relicense(ids[0], "").status() == 200
-    expect ask("width=50&height=50").text_at("id") == ids[2]
-  })
-}
-
-test "a season's newer artwork doesn't beat an episode's by keeping more" with scenarios {
-  with_server(() => {
-    id = add(Draft { width: 200, height: 100, protected: "" })
-    _ = add(Draft { subject: season, width: 100, height: 100, protected: "" })
-    reply = ask("width=50&height=50")
-    expect reply.text_at("id") == id
-    expect reply.json_at("crop") == `{"x":50,"y":0,"width":100,"height":100}`
-  })
 }
 
 test "a picture and its link work only in the licensed countries and days" with scenarios {
@@ -225,120 +111,6 @@ test "a cache has to ask before it reuses a file" with scenarios {
   with_server(() => {
     link = "/artwork/{add(Draft {})}/file?country=US"
     expect page_server().get(link).header("cache-control") == "private, no-cache"
-  })
-}
-
-test "a slot that makes no sense is refused" with scenarios {
-  with_server(() => {
-    for text in ["", "0,0,10", "0,0,10,10,10", "-1,0,10,10", "0,0,0,10", "291,0,10,10", "a,b,c,d"] {
-      expect is_refused_for(ask("width=300&height=300&text={text}"), "text")
-    }
-
-    expect ask("width=300&height=300&text=0,0,9,9&text=20,20,9,9").status() == 400
-    expect is_refused_for(ask("width=0&height=300"), "width")
-    expect is_refused_for(ask("width=300"), "height")
-    expect is_refused_for(ask(country: "USA"), "country")
-    expect ask("width=9&height=9", page: "show=harbor&episode=5").status() == 400
-  })
-}
-
-test "a misspelled text area is refused, and isn't taken for no text" with scenarios {
-  with_server(() => {
-    _ = add(Draft {})
-    expect is_refused_for(ask("width=300&height=300&txt=0,100,150,50"), "txt")
-  })
-}
-
-const thumbnail = "width=160&height=90"
-
-test "zooming changes the crop, and nothing else in the reply" with scenarios {
-  with_server(() => {
-    _ = add(portrait)
-    plain = ask(thumbnail, page: show_page)
-    expect rect_at(plain) == [0, 0, 3840, 2160]
-    for (zoom, crop) in [
-      (100, [0, 0, 3840, 2160]),
-      (200, [960, 540, 1920, 1080]),
-      (400, [1440, 810, 960, 540]),
-    ] {
-      reply = ask("{thumbnail}&zoom={zoom}", page: show_page)
-      expect rect_at(reply) == crop
-      expect reply.body == plain.body.replace(plain.json_at("crop"), reply.json_at("crop"))
-    }
-  })
-}
-
-test "a zoomed crop is centered on the face" with scenarios {
-  with_server(() => {
-    _ = add(Draft { ..portrait, protected: `{"x":2250,"y":700,"width":300,"height":400}` })
-    expect rect_at(ask("{thumbnail}&zoom=200", page: show_page)) == [1440, 360, 1920, 1080]
-    expect rect_at(ask("width=96&height=96&zoom=300", page: show_page)) == [2040, 540, 720, 720]
-  })
-}
-
-test "a zoomed crop's length is rounded up, along the slot's longer side" with scenarios {
-  with_server(() => {
-    _ = add(Draft { ..portrait, width: 1000, height: 1001, protected: "" })
-    expect rect_at(ask("width=60&height=40&zoom=300", page: show_page)) == [333, 389, 334, 223]
-
-    _ = add(Draft {
-      ..portrait,
-      subject: `"show":"pier"`,
-      width: 1001,
-      height: 1000,
-      protected: "",
-    })
-
-    expect rect_at(ask("width=40&height=60&zoom=300", page: "show=pier")) == [389, 333, 223, 334]
-  })
-}
-
-test "zooming doesn't change which image wins, or lift a license" with scenarios {
-  with_server(() => {
-    of_season = Draft { ..portrait, subject: season, protected: "" }
-    older = add(of_season)
-    _ = add(Draft { ..of_season, width: 2160 })
-    reply = ask("{thumbnail}&zoom=200")
-    expect reply.text_at("id") == older and reply.text_at("source") == "season"
-    expect rect_at(reply) == [960, 540, 1920, 1080]
-
-    abroad = ask("{thumbnail}&zoom=200", "GB")
-    expect abroad.status() == 404 and abroad.text_at("error") == "no_picture"
-  })
-}
-
-test "an image that can't be zoomed that far is still picked, and zoomed less" with scenarios {
-  with_server(() => {
-    _ = add(Draft { ..portrait, protected: "" })
-    id = add(Draft {})
-    for (slot, crop) in [
-      ("width=300&height=300", [1150, 200, 400, 400]),                  // The face is 400 high.
-      ("width=300&height=300&text=0,0,150,300", [900, 100, 600, 600]),  // It has half the width.
-      ("width=800&height=800", [950, 0, 800, 800]),                     // It can't be enlarged.
-    ] {
-      reply = ask("{slot}&zoom=400")
-      expect reply.text_at("id") == id and rect_at(reply) == crop
-    }
-  })
-}
-
-test "a zoom has to be a whole percentage from 100 to 400" with scenarios {
-  with_server(() => {
-    _ = add(portrait)
-    for zoom in [
-      "99",
-      "401",
-      "150.5",
-      "big",
-      "",
-      "0",
-      "-200",
-      "200%25",
-      "200&zoom=300",
-      "9".repeat(30),
-    ] {
-      expect is_refused_for(ask("{thumbnail}&zoom={zoom}", page: show_page), "zoom")
-    }
   })
 }
 
@@ -1137,38 +909,6 @@ test "the server agrees with a plain list of artwork" (steps: Steps) with scenar
   })
 }
 
-// Returns a line for each row, such as "1-4 S, E not_licensed; 5-31 E". Each id is given the letter
-// at its position.
-fn outline(reply: Reply, ids: [Text], letters: Str) -> List<Text> {
-  List.filled_by(reply.int_at("rows.size"), row => {
-    periods = "rows.{row}.periods"
-    var line = List
-      .filled_by(reply.int_at("{periods}.size"), at => outline_period(reply, "{periods}.{at}"))
-      .join("; ")
-    for at, id in ids { line = line.replace(id, letters[at..at + 1]) }
-    line
-  })
-}
-
-fn outline_period(reply: Reply, path: Str) -> Text {
-  days = ["from", "through"].map(
-    end => reply.text_at("{path}.{end}").replace("2027-03-0", "").replace("2027-03-", "")
-  )
-  picture = if reply.json_at("{path}.picture") == "null" {
-    "gap"
-  } else {
-    reply.text_at("{path}.picture.id")
-  }
-
-  var line = "{days.join("-")} {picture}"
-  for at in 0..reply.int_at("{path}.passed_over.size") {
-    entry = "{path}.passed_over.{at}"
-    line += ", {reply.text_at("{entry}.id")} {reply.text_at("{entry}.reason")}"
-  }
-
-  line
-}
-
 const still = Draft { subject: show, width: 100, height: 100, protected: "" }
 
 // Adds the show's S, the season's N and the episode's E, each licensed for less of March.
@@ -1271,43 +1011,6 @@ test "a forecast's picture changes when the best share does, as a pick's does" w
 
     // The month is now in the past.
     expect forecast(Inquiry {}).body == reply.body
-  })
-}
-
-test "a forecast's slot may zoom, which changes only its crops" with scenarios {
-  with_server(() => {
-    ids = [add(portrait)]
-    slots =
-      `{"name":"wide","width":160,"height":90},{"name":"close","width":160,"height":90,"zoom":200}`
-    inquiry = Inquiry { slots, from: "2099-12-30", through: "2100-01-02" }
-    reply = forecast(inquiry)
-    expect outline(reply, ids, "A")
-      == List.filled(2, "2099-12-30-2099-12-31 A; 2100-01-01-2100-01-02 gap, A not_licensed")
-    expect rect_at(reply, "rows.0.periods.0.picture.crop") == [0, 0, 3840, 2160]
-    expect rect_at(reply, "rows.1.periods.0.picture.crop") == [960, 540, 1920, 1080]
-
-    expect forecast(Inquiry { ..inquiry, slots: slots.replace("200", "100") }).body
-      == forecast(Inquiry { ..inquiry, slots: slots.replace(`,"zoom":200`, "") }).body
-  })
-}
-
-test "a forecast's zoom stops short where a pick's does" with scenarios {
-  with_server(() => {
-    _ = add(Draft { subject: show })
-    slots = `{"name":"a","width":300,"height":300,"zoom":400}`
-    expect rect_at(forecast(Inquiry { slots }), "rows.0.periods.0.picture.crop")
-      == [1150, 200, 400, 400]
-  })
-}
-
-test "a forecast's zoom has to be a JSON number that's whole, from 100 to 400" with scenarios {
-  with_server(() => {
-    for zoom in ["99", "401", `"200"`, "null", "150.5", "true"] {
-      slot = "\{\"name\":\"b\",\"width\":160,\"height\":90,\"zoom\":{zoom}}"
-      both = "{square_slot},{slot}"
-      expect is_refused_for(forecast(Inquiry { slots: slot }), "slots[0].zoom")
-      expect is_refused_for(forecast(Inquiry { slots: both }), "slots[1].zoom")
-    }
   })
 }
 

@@ -1,4 +1,4 @@
-// How scenes ask for a forecast.
+// How scenes ask for a forecast, and read it.
 import json
 import server/scenarios { Reply }
 import ./callers { designer }
@@ -29,3 +29,35 @@ pub fn Inquiry.json(self) -> Text {
 }
 
 pub fn forecast(inquiry: Inquiry) -> Reply { designer().post("/forecast", inquiry.json()) }
+
+// Returns a line for each row, such as "1-4 S, E not_licensed; 5-31 E". Each id is given the letter
+// at its position.
+pub fn outline(reply: Reply, ids: [Text], letters: Str) -> List<Text> {
+  List.filled_by(reply.int_at("rows.size"), row => {
+    periods = "rows.{row}.periods"
+    var line = List
+      .filled_by(reply.int_at("{periods}.size"), at => outline_period(reply, "{periods}.{at}"))
+      .join("; ")
+    for at, id in ids { line = line.replace(id, letters[at..at + 1]) }
+    line
+  })
+}
+
+fn outline_period(reply: Reply, path: Str) -> Text {
+  days = ["from", "through"].map(
+    end => reply.text_at("{path}.{end}").replace("2027-03-0", "").replace("2027-03-", "")
+  )
+  picture = if reply.json_at("{path}.picture") == "null" {
+    "gap"
+  } else {
+    reply.text_at("{path}.picture.id")
+  }
+
+  var line = "{days.join("-")} {picture}"
+  for at in 0..reply.int_at("{path}.passed_over.size") {
+    entry = "{path}.passed_over.{at}"
+    line += ", {reply.text_at("{entry}.id")} {reply.text_at("{entry}.reason")}"
+  }
+
+  line
+}

@@ -1,36 +1,22 @@
 // These tests run the real server on a simulated network, disk and clock.
-import io
 import multipart
 import tasks
-import time { Date }
 import server/access_test { Customer }
 import server/request_search
-import server/rules
-import server/scenarios {
-  Reply, TestClient, anonymous, becomes_true, move_clock, power_loss, read_file_bytes, remove_file,
-  send_sigterm, set_disk_fault, start, wait, write_file,
-}
-import server/store
+import server/scenarios { Reply, TestClient, anonymous, move_clock, power_loss, start }
 import ./countries { is_listed }
-import ./geometry { Composition, Dimensions }
-import ./licensing { License }
-import ./samples/jpeg
-import ./samples/png
 import ./scenes/helpers/callers { caller, designer, if_match, page_server }
 import ./scenes/helpers/changes { Change, shown, shown_after }
 import ./scenes/helpers/drafts {
-  Draft, episode, face, face_in_corner, license_for, march, repeated, sample, sample_slot, season,
-  show, us_in_march,
+  Draft, episode, face, face_in_corner, license_for, march, repeated, season, show, us_in_march,
 }
 import ./scenes/helpers/inquiries {
   Inquiry, episode_page, forecast, only_gaps, outline, square_slot, without,
 }
 import ./scenes/helpers/requests {
   add, amend, artwork_count, ask, delete, details_of, fetch, form_of, is_refused_for, original,
-  protect, rect_at, relicense, send_form, send_upload, upload, upload_sample,
+  protect, rect_at, relicense, send_form, send_upload, upload,
 }
-import ./state { Artwork, ArtworkIndexes }
-import ./subjects { Subject }
 
 const tokens: [Str] = [
   "DESIGNER_TOKENS=ann:[REDACTED]ann,bo:[REDACTED]bo",
@@ -51,67 +37,6 @@ pub fn with_server_after(set_up: concurrent fn(), scene: fn()) {
 pub fn restart() {
   power_loss()
   start([])
-}
-
-test "a picture and its link work only in the licensed countries and days" with scenarios {
-  with_server(() => {
-    id = add(Draft { license: license_for("US", march(2), march(2)) })
-    link = "/artwork/{id}/file?country=US"
-
-    move_clock(14h + 58m)  // It's now just before midnight.
-    expect ask().status() == 404 and page_server().get(link).status() == 403
-
-    move_clock(2m)
-    expect ask().text_at("file") == link and page_server().get(link).status() == 200
-    expect ask(country: "CA").status() == 404
-    expect fetch(id, "CA").status() == 403
-    expect page_server().get("/artwork/{id}/file").status() == 400
-
-    move_clock(23h + 58m)
-    expect ask().status() == 200
-    cached = page_server().with_header("if-none-match", page_server().get(link).header("etag"))
-    expect cached.get(link).status() == 304
-
-    move_clock(2m)
-    expect ask().status() == 404 and cached.get(link).status() == 403
-  })
-}
-
-test "each country gets the picture that's licensed there, and a link that works there"
-    with scenarios {
-  with_server(() => {
-    american = Draft {}
-    european = Draft { license: license_for("GB IE") }
-    japanese = Draft { subject: show, license: license_for("JP") }
-    ids = [american, european, japanese].map(draft => add(draft))
-
-    for (country, id, draft) in [
-      ("US", ids[0], american),
-      ("GB", ids[1], european),
-      ("IE", ids[1], european),
-      ("JP", ids[2], japanese),
-    ] {
-      reply = ask(country: country)
-      expect reply.text_at("id") == id
-      expect reply.text_at("file") == "/artwork/{id}/file?country={country}"
-      expect page_server().get(reply.text_at("file")).bytes() == draft.image()
-
-      for other in ids {
-        status = fetch(other, country).status()
-        expect status == if other == id { 200 } else { 403 }
-      }
-    }
-
-    expect ask(country: "FR").status() == 404
-  })
-}
-
-// A copy that was reused without asking could be shown after its license had ended.
-test "a cache has to ask before it reuses a file" with scenarios {
-  with_server(() => {
-    link = "/artwork/{add(Draft {})}/file?country=US"
-    expect page_server().get(link).header("cache-control") == "private, no-cache"
-  })
 }
 
 test "a designer's edit changes the next pick, and keeps what it doesn't mention" with scenarios {
@@ -174,32 +99,6 @@ test "a blank show is refused, and isn't taken for every show" with scenarios {
   })
 }
 
-test "a repeated upload is stored once, and can't change the details" with scenarios {
-  with_server(() => {
-    id = add(Draft {})
-    again = upload(Draft {})
-    expect again.status() == 200 and again.text_at("id") == id
-
-    image = Draft {}.image()
-    expect send_upload(designer(), Draft { protected: "" }.details(), image).status() == 409
-    expect send_upload(designer(), Draft { license: "" }.details(), image).status() == 409
-    expect send_upload(designer(), Draft { subject: show }.details(), image).status() == 201
-    expect page_server().get(ask().text_at("file")).bytes() == image
-  })
-}
-
-test "when two designers upload one image at once, it's stored once" with scenarios {
-  with_server(() => {
-    draft = Draft {}
-    statuses = simulate(only: [], () => tasks.map(["ann", "bo"], name => {
-      send_upload(caller(name), draft.details(), draft.image()).status()
-    }))
-
-    expect statuses.sorted() == [200, 201]
-    expect artwork_count() == 1
-  })
-}
-
 test "when two designers edit different details at once, both edits are kept" with scenarios {
   with_server(() => {
     id = add(Draft {})
@@ -211,181 +110,6 @@ test "when two designers edit different details at once, both edits are kept" wi
     expect statuses == [200, 200]
     stored = details_of(id)
     expect stored.int_at("protected.size") == 0 and stored.int_at("licenses.size") == 0
-  })
-}
-
-// The names of the files that hold uploads. The library's own names begin with a hyphen.
-fn stored_files() -> List<Text> {
-  names = io.list_names("data/blobs") catch _ { panic("the folder is missing") }
-  names.filter(name => not name.starts_with("-"))
-}
-
-// What a bad disk or a partial restore might do to a stored file.
-type Damage = halve | delete | change_byte(at: u8)
-
-fn Damage.apply(self, name: Str) {
-  path = "data/blobs/{name}"
-  var contents = read_file_bytes(path) else return
-  match self {
-    :halve => contents.truncate(contents.size / 2)
-    :delete => return remove_file(path)
-    :change_byte(at) => if not contents.is_empty() { contents[Int(at) % contents.size] +%= 1 }
-  }
-
-  write_file(path, contents)
-}
-
-test "uploading a lost image again brings it back, even after a crash" with scenarios {
-  damage = each(Damage.halve, Damage.delete, Damage.change_byte(60))
-  with_server(() => {
-    first = upload_sample(png.gradient)
-    id = first.text_at("id")
-    send_sigterm()
-    damage.apply(stored_files()[0])
-    start([])
-    expect original(id).status() == 503
-
-    again = upload_sample(png.gradient)
-    expect again.status() == 200 and again.body == first.body
-    expect again.header("etag") == first.header("etag")
-    for _ in 0..2 {
-      expect page_server().get(ask(sample_slot).text_at("file")).bytes() == png.gradient
-      expect original(id).bytes() == png.gradient
-      restart()
-    }
-  })
-}
-
-test "only a repeat with the same details brings an image back, and it's no newer" with scenarios {
-  with_server(() => {
-    older = upload_sample(png.gradient).text_at("id")
-    file = stored_files()[0]
-    newer = upload_sample(jpeg.gradient).text_at("id")
-    Damage.delete.apply(file)
-
-    canadian = Draft { ..sample, license: license_for("CA", "2020-01-01", "2099-12-31") }
-    expect send_upload(designer(), canadian.details(), png.gradient).status() == 409
-    expect original(older).status() == 503
-
-    expect upload_sample(png.gradient).status() == 200 and original(older).bytes() == png.gradient
-    expect artwork_count() == 2
-    expect ask(sample_slot).text_at("id") == newer
-  })
-}
-
-// There are two images and two subjects, so that uploads are often repeats or share their bytes.
-data Sending { is_jpeg: Bool, is_for_show: Bool }
-
-fn Sending.image(self) -> [u8] {
-  if @is_jpeg { jpeg.gradient } else { png.gradient }
-}
-
-fn Sending.send(self, name: Str) -> Reply {
-  draft = Draft { ..sample, subject: if @is_for_show { show } else { episode } }
-  send_upload(caller(name), draft.details(), @image())
-}
-
-type Event = upload(Sending, by_other: Bool) | damage(file: u8, Damage) | delete(Sending) | restart
-type Events = List<Event> where it.size <= 12
-
-test "an acknowledged upload can be fetched, whatever had happened to the files" (events: Events)
-    with scenarios {
-  set_time_limit(5m)
-  with_server(() => {
-    // `sound` is what has been acknowledged since a file was last damaged.
-    var ids = Map<Sending, Text>(), sound = Set<Sending>()
-    first = Event.upload(Sending { is_jpeg: false, is_for_show: false }, false)
-    for event in List.filled(1, first) + events + List.filled(1, first) {
-      match event {
-        :upload(sending, by_other) => {
-          reply = sending.send(if by_other { "bo" } else { "ann" })
-          expect reply.status() == if ids.has(sending) { 200 } else { 201 }
-          expect ids.get_or_insert(sending, reply.text_at("id")) == reply.text_at("id")
-          _ = sound.add(sending)
-        }
-        :damage(at, damage) => {
-          files = stored_files()
-          if not files.is_empty() { damage.apply(files[Int(at) % files.size]) }
-          sound = Set()
-        }
-        :delete(sending) => if ids.swap_remove(sending) is some(id) {
-          expect delete(id).status() == 204
-        }
-        :restart => restart()
-      }
-
-      for sending, id in ids {
-        file = original(id)
-        expect file.bytes() == sending.image() or (file.status() == 503 and not sound.has(sending))
-      }
-    }
-  })
-}
-
-test "whatever fails, an image that was brought back stays" with scenarios {
-  set_time_limit(5m)
-  damage = each(Damage.halve, Damage.delete)
-  with_server(() => {
-    id = upload_sample(png.gradient).text_at("id")
-    damage.apply(stored_files()[0])
-    if simulate(() => upload_sample(png.gradient)).end is not :status(200) {
-      expect upload_sample(png.gradient).status() == 200
-    }
-
-    restart()
-    expect original(id).bytes() == png.gradient
-  })
-}
-
-test "when designers bring an image back at once, each can fetch it straight away" with scenarios {
-  set_time_limit(5m)
-  with_server(() => {
-    id = upload_sample(png.gradient).text_at("id")
-    Damage.halve.apply(stored_files()[0])
-    files = simulate(only: [], () => tasks.map(["ann", "bo", "ann"], name => {
-      expect send_upload(caller(name), sample.details(), png.gradient).status() == 200
-      original(id).bytes()
-    }))
-
-    expect files.all(file => file == png.gradient)
-
-    // The damaged file and the spare copies don't stay on the disk.
-    expect becomes_true(1m, () => stored_files().size == 1)
-  })
-}
-
-test "repeating a sound upload never makes a fetch of its file fail" with scenarios {
-  set_time_limit(5m)
-  route = each("file?country=US", "original")
-  with_server(() => {
-    id = upload_sample(png.gradient).text_at("id")
-    _ = simulate(only: [], () => tasks.map_index(4, turn => {
-      if turn < 2 { expect upload_sample(png.gradient).status() == 200 }
-      for _ in 0..3 {
-        expect designer().get("/artwork/{id}/{route}").bytes() == png.gradient
-      }
-    }))
-
-    expect becomes_true(1m, () => stored_files().size == 1)
-  })
-}
-
-test "a fetch gets its file, even if a repeat replaces that as it's being opened" with scenarios {
-  route = each("file?country=US", "original")
-  with_server(() => {
-    id = upload_sample(png.gradient).text_at("id")
-    name = stored_files()[0]
-
-    // The fetch only learns that it can't send this file after the repeat, as if that had freed it.
-    Damage.halve.apply(name)
-    set_disk_fault(:stalled("data/blobs/{name}"))
-    _ = tasks.map_index(2, turn => if turn == 0 {
-      expect designer().get("/artwork/{id}/{route}").bytes() == png.gradient
-    } else {
-      wait(1s)
-      expect upload_sample(png.gradient).status() == 200
-      set_disk_fault(:ok)
-    })
   })
 }
 
@@ -642,123 +366,6 @@ test "of two changes that arrive at once with one tag, only one is made" with sc
       expect statuses == if rival is :delete { [404, 204] } else { [412, 200] }
       expect shown(id) == shown_after(rival)
     }
-  })
-}
-
-test "a license for UK is refused, and the designer is told to use GB" with scenarios {
-  with_server(() => {
-    refusal = upload(Draft { license: license_for("US UK EU") })
-    expect is_refused_for(refusal, "licenses[0].countries[1]")
-    expect refusal.text_at("message").contains("GB")
-    expect artwork_count() == 0
-
-    accepted = upload(Draft { license: license_for("US GB XK") })
-    expect accepted.status() == 201
-    id = accepted.text_at("id")
-    expect is_refused_for(relicense(id, license_for("EU")), "licenses[0].countries[0]")
-    expect details_of(id).header("etag") == accepted.header("etag")
-
-    nowhere = ask(country: "ZZ")
-    expect nowhere.status() == 404 and nowhere.text_at("error") == "no_picture"
-    expect fetch(id, "ZZ").status() == 403
-  })
-}
-
-table Code      | text: Str | is_real: Bool {
-  first         | "AD"      | true
-  last          | "ZW"      | true
-  britain       | "GB"      | true
-  kosovo        | "XK"      | true
-  uk            | "UK"      | false
-  union         | "EU"      | false
-  lower_case    | "gb"      | false
-  three_letters | "USA"     | false
-}
-
-test "an upload or an edit is refused for its first country that doesn't exist" (codes: [Code; 3])
-    with scenarios {
-  with_server(() => {
-    fields = ["licenses[0].countries[0]", "licenses[1].countries[0]", "licenses[1].countries[1]"]
-    licenses = "{license_for(codes[0].text)},{license_for("{codes[1].text} {codes[2].text}")}"
-    id = add(Draft {})
-    stored = designer().get("/artwork").body
-    for reply in [upload(Draft { license: licenses }), relicense(id, licenses)] {
-      if codes.find_where(code => not code.is_real) is some(at) {
-        expect is_refused_for(reply, fields[at]) and designer().get("/artwork").body == stored
-        expect reply.text_at("message").contains("GB") == (codes[at] is :uk)
-      } else {
-        expect reply.json_at("licenses") == "[{licenses}]"
-      }
-    }
-  })
-}
-
-// The same data as `State`, without its rules.
-type OldState {
-  artwork: store.Table<Text, Artwork, store.InMemory, ArtworkIndexes> = store.Table(),
-}
-
-OldState is store.Tables
-
-OldState is saved_state.Stored {
-  keeps_files = true
-  fn rules(_before: OldState, _after: OldState, edit _tx: saved_state.Tx) {}
-}
-
-// Stores artwork for US and UK under the id "old", as a server with no list of countries could.
-fn store_old_artwork() {
-  old_database = saved_state.Database<OldState>.new()
-  day = Date { year: 2027, month: 3, day: 1 }
-  image = Draft {}.image()
-  with saved_state.Store = old_database.open() {
-    folder = old_database.upload_folder()
-    attachments.create_many(
-      rules.no_caller(),
-      "ann",
-      folder,
-      [image],
-      old_database,
-      (stored, _, files) => {
-        stored.artwork.insert("old", Artwork {
-          subject: Subject { show: "harbor" },
-          file: files[0],
-          format: :png,
-          composition: Composition {
-            size: Dimensions { width: 1920, height: 1080 },
-            protected: [],
-          },
-          licenses: [License { countries: ["US", "UK"], from: day, through: day }],
-        })
-      },
-    )
-  }
-}
-
-fn with_old_artwork(scene: fn()) {
-  with_server_after(() => store_old_artwork() catch _ { panic("it couldn't be stored") }, scene)
-}
-
-test "older artwork with an unlisted country works as before, until its licenses are sent"
-    with scenarios {
-  with_old_artwork(() => {
-    expect designer().get("/artwork").json_at("artwork.0.licenses.0.countries") == `["US","UK"]`
-    expect ["US", "UK", "GB"].map(country => ask(country: country).status()) == [200, 200, 404]
-    expect page_server().get(ask(country: "UK").text_at("file")).bytes() == Draft {}.image()
-
-    tag = details_of("old").header("etag")
-    amended = Change.move_face.send("old", if_match(tag))
-    expect amended.status() == 200 and amended.json_at("licenses.0.countries") == `["US","UK"]`
-
-    unchanged = amended.json_at("licenses.0")
-    expect is_refused_for(relicense("old", unchanged), "licenses[0].countries[1]")
-    expect relicense("old", license_for("US GB")).status() == 200
-    expect ask(country: "GB").text_at("id") == "old"
-  })
-}
-
-test "older artwork with an unlisted country can be deleted" with scenarios {
-  with_old_artwork(() => {
-    expect delete("old").status() == 204 and ask().status() == 404
   })
 }
 

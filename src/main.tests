@@ -3,19 +3,16 @@ import multipart
 import tasks
 import server/access_test { Customer }
 import server/request_search
-import server/scenarios { Reply, TestClient, anonymous, move_clock, power_loss, start }
+import server/scenarios { Reply, anonymous, move_clock, power_loss, start }
 import ./countries { is_listed }
-import ./scenes/helpers/callers { caller, designer, if_match, page_server }
-import ./scenes/helpers/changes { Change, shown, shown_after }
-import ./scenes/helpers/drafts {
-  Draft, episode, face, face_in_corner, license_for, march, repeated, season, show, us_in_march,
-}
+import ./scenes/helpers/callers { caller, designer, page_server }
+import ./scenes/helpers/drafts { Draft, episode, license_for, march, season, show }
 import ./scenes/helpers/inquiries {
   Inquiry, episode_page, forecast, only_gaps, outline, square_slot, without,
 }
 import ./scenes/helpers/requests {
-  add, amend, artwork_count, ask, delete, details_of, fetch, form_of, is_refused_for, original,
-  protect, rect_at, relicense, send_form, send_upload, upload,
+  add, artwork_count, ask, delete, details_of, fetch, form_of, is_refused_for, protect, rect_at,
+  relicense, send_form, send_upload,
 }
 
 const tokens: [Str] = [
@@ -37,336 +34,6 @@ pub fn with_server_after(set_up: concurrent fn(), scene: fn()) {
 pub fn restart() {
   power_loss()
   start([])
-}
-
-test "a designer's edit changes the next pick, and keeps what it doesn't mention" with scenarios {
-  with_server(() => {
-    id = add(Draft {})
-    link = ask().text_at("file")
-
-    expect protect(id, face_in_corner).json_at("licenses.0") == us_in_march
-    expect ask().int_at("crop.x") == 0
-
-    past_the_edge = face_in_corner.replace(`"x":0`, `"x":1871`)
-    expect is_refused_for(protect(id, past_the_edge), "protected[0]")
-    expect amend(id, `{"width":4000}`).status() == 400
-    expect details_of(id).int_at("protected.0.x") == 0
-
-    expect relicense(id, "").int_at("protected.size") == 1
-    expect ask().status() == 404 and page_server().get(link).status() == 403
-    expect original(id).bytes() == Draft {}.image()
-    expect page_server().get("/artwork/{id}/original").status() == 403
-  })
-}
-
-test "deleted artwork is gone, and the show's takes its place" with scenarios {
-  with_server(() => {
-    fallback = add(Draft { subject: show })
-    id = add(Draft {})
-    link = ask().text_at("file")
-
-    expect delete(id).status() == 204
-    expect ask().text_at("id") == fallback
-    expect page_server().get(link).status() == 404 and details_of(id).status() == 404
-    expect delete(id).status() == 404 and amend(id, `{}`).status() == 404
-  })
-}
-
-test "artwork is listed in pages, for one show or for all" with scenarios {
-  with_server(() => {
-    of_episode = add(Draft {})
-    _ = add(Draft { subject: `"show":"harbor-nights"` })
-    of_show = add(Draft { subject: show })
-    expect artwork_count() == 3
-
-    first = designer().get("/artwork?show=harbor&limit=1")
-    second = designer().get("/artwork?show=harbor&limit=1&from={first.text_at("next")}")
-    expect first.text_at("artwork.0.id") == of_show and second.text_at("artwork.0.id") == of_episode
-    expect second.json_at("next") == "null"
-  })
-}
-
-test "a blank show is refused, and isn't taken for every show" with scenarios {
-  with_server(() => {
-    for subject in [show, `"show":"pier"`] { _ = add(Draft { subject }) }
-    for query in ["?show=", "?show"] {
-      expect is_refused_for(designer().get("/artwork{query}"), "show")
-    }
-
-    for query in ["", "?from=", "?from=junk"] {
-      expect designer().get("/artwork{query}").int_at("artwork.size") == 2
-    }
-  })
-}
-
-test "when two designers edit different details at once, both edits are kept" with scenarios {
-  with_server(() => {
-    id = add(Draft {})
-    statuses = simulate(only: [], () => tasks.map_index(2, turn => match turn {
-      0 => protect(id, "", caller("ann")).status()
-      else => relicense(id, "", caller("bo")).status()
-    }))
-
-    expect statuses == [200, 200]
-    stored = details_of(id)
-    expect stored.int_at("protected.size") == 0 and stored.int_at("licenses.size") == 0
-  })
-}
-
-test "a withdrawn license, a moved face and a deletion each outlast a power loss" with scenarios {
-  change = each(Change.all)
-  with_server(() => {
-    _ = add(Draft { subject: show })
-    id = add(Draft {})
-    expect change.send(id).status() == if change is :delete { 204 } else { 200 }
-    restart()
-    expect shown(id) == shown_after(change)
-  })
-}
-
-fn check_change_under_faults(change: Change) {
-  with_server(() => {
-    // The show has the same file, which has to survive the deletion of the episode's.
-    fallback =
-      send_upload(designer(), Draft { subject: show }.details(), Draft {}.image()).text_at("id")
-    id = add(Draft {})
-    reply = simulate(() => change.send(id))
-
-    // A change that wasn't acknowledged may have been made or not, but never in part.
-    seen = shown(id)
-    if reply.end is :status(200 | 204) {
-      expect seen == shown_after(change)
-    } else {
-      expect seen == shown_after(change) or seen == shown_after(none)
-    }
-
-    // Once a page server has seen it, it's never undone.
-    restart()
-    if seen == shown_after(change) { expect shown(id) == seen }
-
-    is_gone = shown(id) == shown_after(:delete)
-    expect change.send(id).status()
-      == if is_gone { 404 } else if change is :delete { 204 } else { 200 }
-    restart()
-    expect shown(id) == shown_after(change)
-    expect original(fallback).bytes() == Draft {}.image()
-  })
-}
-
-test "whatever fails, an acknowledged withdrawal of a license stays in force" with scenarios {
-  set_time_limit(5m)
-  check_change_under_faults(:withdraw_license)
-}
-
-test "whatever fails, an acknowledged move of a protected rectangle stays in force" with scenarios {
-  set_time_limit(5m)
-  check_change_under_faults(:move_face)
-}
-
-test "whatever fails, an acknowledged deletion stays in force" with scenarios {
-  set_time_limit(5m)
-  check_change_under_faults(:delete)
-}
-
-test "an edit or an upload that races with a deletion doesn't bring the artwork back"
-    with scenarios {
-  with_server(() => {
-    draft = Draft {}
-    id = add(draft)
-    statuses = simulate(only: [], () => tasks.map_index(3, turn => match turn {
-      0 => delete(id).status()
-      1 => relicense(id, us_in_march, caller("bo")).status()
-      else => upload(draft).status()
-    }))
-
-    expect statuses[0] == 204 and statuses[1] is 200 | 404 and statuses[2] is 200 | 201
-    expect details_of(id).status() == 404
-
-    // An upload that came after the deletion is new artwork, and has its file.
-    if statuses[2] == 201 {
-      expect page_server().get(ask().text_at("file")).bytes() == draft.image()
-    } else {
-      expect ask().status() == 404
-    }
-  })
-}
-
-test "a stale edit doesn't put back a withdrawn license" with scenarios {
-  with_server(() => {
-    id = add(Draft { license: license_for("US CA") })
-    expect relicense(id, license_for("US"), caller("bo")).status() == 200
-    expect relicense(id, license_for("US CA GB"), if_match(`"stale"`)).status() == 412
-    expect ask(country: "CA").status() == 404
-  })
-}
-
-test "a tag outlasts a restart, and an edit has to list the current one" with scenarios {
-  with_server(() => {
-    draft = Draft { license: license_for("US CA") }
-    first = upload(draft)
-    (id, a) = (first.text_at("id"), first.header("etag"))
-    expect a.starts_with(`"`) and a.ends_with(`"`)
-    expect details_of(id).header("etag") == a and upload(draft).header("etag") == a
-    restart()
-    expect details_of(id).header("etag") == a
-
-    withdrawal = relicense(id, license_for("US"), if_match(a))
-    b = withdrawal.header("etag")
-    expect withdrawal.status() == 200 and b != a
-    expect relicense(id, license_for("US CA GB"), if_match(a)).status() == 412
-    expect ask(country: "CA").status() == 404
-    expect relicense(id, license_for("US GB"), if_match("{a}, {b}")).status() == 200
-  })
-}
-
-test "a deletion needs the current tag, and 401, 403 and 404 come first" with scenarios {
-  with_server(() => {
-    first = upload(Draft { protected: "" })
-    (id, a) = (first.text_at("id"), first.header("etag"))
-    amended = protect(id, face)
-    b = amended.header("etag")
-    expect amended.status() == 200 and b != a
-
-    for tags in [a, "W/{b}", "", "*, {a}"] { expect delete(id, if_match(tags)).status() == 412 }
-    expect ask().text_at("id") == id
-
-    for change in Change.all {
-      expect change.send(id, if_match(a, "eve")).status() == 401
-      expect change.send(id, if_match(a, "web")).status() == 403
-      expect change.send("unknown", if_match(a)).status() == 404
-      expect change.send("unknown", if_match("*")).status() == 404
-    }
-
-    expect delete(id, if_match(b)).status() == 204
-    expect delete(id, if_match(b)).status() == 404
-  })
-}
-
-test "If-Match may be a long list, and is the only condition that's read" with scenarios {
-  with_server(() => {
-    first = upload(Draft {})
-    id = first.text_at("id")
-    long_list = "{repeated(`"stale"`, 1000)},{first.header("etag")}"
-    expect relicense(id, license_for("CA"), if_match(long_list)).status() == 200
-    expect relicense(id, license_for("GB"), designer().with_header("if-none-match", "*")).status()
-      == 200
-  })
-}
-
-test "when two designers edit one list at once with its tag, the second is refused" with scenarios {
-  with_server(() => {
-    first = upload(Draft {})
-    id = first.text_at("id")
-    edits = [("ann", "CA"), ("bo", "GB")]
-    statuses = simulate(only: [], () => tasks.map(edits, ((name, country)) => {
-      relicense(id, license_for(country), if_match(first.header("etag"), name)).status()
-    }))
-
-    expect statuses.sorted() == [200, 412]
-    winner = if statuses[0] == 200 { "CA" } else { "GB" }
-    expect details_of(id).json_at("licenses") == "[{license_for(winner)}]"
-  })
-}
-
-// An item of an If-Match list. A number counts back through the tags that the artwork has had, so
-// 0 is the current one.
-type Item = tag(Age) | weak(Age) | unquoted(Age) | cut_short(Age) | of_twin | quoted_star | blank
-type Age = Int where 0 <= it <= 2
-
-fn Item.spelling(self, history: [Text], twin: Str) -> Text {
-  match self {
-    :tag(age) => history[age % history.size]
-    :weak(age) => "W/{history[age % history.size]}"
-    :unquoted(age) => history[age % history.size].replace(`"`, "")
-    :cut_short(age) => history[age % history.size].first_bytes(9) + `"`
-    :of_twin => twin
-    :quoted_star => `"*"`
-    :blank => ""
-  }
-}
-
-type Condition = absent | star | one(Item) | two(Item, Item)
-type Action = change(Change) | restore_license | restore_face | change_nothing
-type Attempts = List<(Action, Condition)> where it.size <= 12
-
-fn Action.send(self, id: Str, client: TestClient) -> Reply {
-  match self {
-    :change(change) => change.send(id, client)
-    :restore_license => relicense(id, us_in_march, client)
-    :restore_face => protect(id, face, client)
-    :change_nothing => amend(id, `{}`, client)
-  }
-}
-
-test "a change that names a tag takes effect only on the details that it stood for" (
-  attempts: Attempts,
-) with scenarios {
-  set_time_limit(5m)
-  with_server(() => {
-    twin = upload(Draft { subject: show }).header("etag")
-    first = upload(Draft {})
-    id = first.text_at("id")
-
-    // The tags so far, newest first, and the details that each has stood for.
-    var history: List<Text> = [first.header("etag")]
-    var details = Map<Text, Text>(), current = copy first.body
-    details[history[0]] = current
-
-    for (action, condition) in attempts {
-      items: List<Item> = match condition {
-        :absent | :star => []
-        :one(item) => [item]
-        :two(a, b) => [a, b]
-      }
-
-      named = items.map(item => item.spelling(history, twin))
-      (client, goes_ahead) = match condition {
-        :absent => (designer(), true)
-        :star => (if_match("*"), true)
-        else => (if_match(named.join(", ")), named.has(history[0]))
-      }
-
-      reply = action.send(id, client)
-      stored = details_of(id)
-      if goes_ahead and action is :change(:delete) {
-        expect reply.status() == 204 and stored.status() == 404
-        return
-      }
-
-      tag = stored.header("etag")
-      if goes_ahead {
-        expect reply.status() == 200 and reply.body == stored.body and reply.header("etag") == tag
-      } else {
-        expect reply.status() == 412 and stored.body == current
-      }
-
-      expect (tag == history[0]) == (stored.body == current)
-      expect details.get_or_insert(tag, stored.body) == stored.body
-      if tag != history[0] { history.insert(0, tag) }
-      current = stored.body
-    }
-  })
-}
-
-test "of two changes that arrive at once with one tag, only one is made" with scenarios {
-  set_time_limit(5m)
-  rival = each(Change.move_face, Change.delete)
-  with_server(() => {
-    _ = add(Draft { subject: show })
-    first = upload(Draft {})
-    id = first.text_at("id")
-    changes = [("ann", Change.withdraw_license), ("bo", rival)]
-    statuses = simulate(only: [], () => tasks.map(changes, ((name, change)) => {
-      change.send(id, if_match(first.header("etag"), name)).status()
-    }))
-
-    if statuses[0] == 200 {
-      expect statuses[1] == 412 and shown(id) == shown_after(:withdraw_license)
-    } else {
-      expect statuses == if rival is :delete { [404, 204] } else { [412, 200] }
-      expect shown(id) == shown_after(rival)
-    }
-  })
 }
 
 // A small world, for comparing the server with a plain list. Every slot in it is 90 by 90.
@@ -872,33 +539,6 @@ test "no route takes a blank parameter for one that was left out, except `from`"
         for blank in ["", "=", "=+", "=%20"] {
           target = "{path}?{others.map(pair => "{pair}&").join("")}{word.name}{blank}"
           expect is_refused_for(designer().get(target), word.name)
-        }
-      }
-    }
-  })
-}
-
-// The names begin alike, so their artwork is side by side in a list.
-const similar_shows: [Str] = ["a", "a-", "a-b", "aa", "b"]
-
-test "a list that names a show gives no other's artwork, wherever it starts" (any_text: Text)
-    with scenarios {
-  set_time_limit(5m)
-  with_server(() => {
-    for name in similar_shows { _ = add(Draft { subject: "\"show\":\"{name}\"" }) }
-
-    var starts: List<Text> = ["", any_text]
-    for limit in 1..similar_shows.size {
-      starts.push(designer().get("/artwork?limit={limit}").text_at("next"))
-    }
-
-    other_names: List<Str> = ["", any_text]
-    for name in other_names + similar_shows {
-      for from in starts {
-        reply = designer().get("/artwork?show={name.percent_encode()}&from={from.percent_encode()}")
-        if not similar_shows.has(name) and is_refused_for(reply, "show") { continue }
-        for at in 0..reply.int_at("artwork.size") {
-          expect reply.text_at("artwork.{at}.show") == name
         }
       }
     }

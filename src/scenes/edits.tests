@@ -4,7 +4,7 @@ import server/scenarios
 import ../main { restart, with_server }
 import ./helpers/callers { caller, designer, page_server }
 import ./helpers/changes { Change, shown, shown_after }
-import ./helpers/drafts { Draft, face_in_corner, show, us_in_march }
+import ./helpers/drafts { Draft, face_in_corner, sample, sample_slot, show, us_in_march }
 import ./helpers/requests {
   add, amend, ask, delete, details_of, is_refused_for, original, protect, relicense, send_upload,
   upload,
@@ -27,6 +27,17 @@ test "a designer's edit changes the next pick, and keeps what it doesn't mention
     expect ask().status() == 404 and page_server().get(link).status() == 403
     expect original(id).bytes() == Draft {}.image()
     expect page_server().get("/artwork/{id}/original").status() == 403
+  })
+}
+
+test "an edit's body may have 256 KiB, but no more" with scenarios {
+  with_server(() => {
+    id = add(sample)
+    withdrawal = `{"licenses":[]}`
+    expect amend(id, withdrawal.pad_end(262_145)).status() == 413
+    expect details_of(id).json_at("licenses") == "[{sample.license}]"
+    expect amend(id, withdrawal.pad_end(262_144)).status() == 200
+    expect details_of(id).json_at("licenses") == "[]" and ask(sample_slot).status() == 404
   })
 }
 

@@ -48,6 +48,19 @@ test "a JPEG is offered and sent as one, unless it's turned" with scenarios {
   })
 }
 
+test "a WebP is offered and sent as one" with scenarios {
+  with_server(() => {
+    image = webp.of_chunks(webp.lossless())
+    expect image == from_hex("5249464612000000574542505650384c060000002f2f80061000")
+    expect upload_sample(image).status() == 201
+
+    reply = ask(sample_slot)
+    expect reply.text_at("media_type") == "image/webp"
+    file = page_server().get(reply.text_at("file"))
+    expect file.bytes() == image and file.header("content-type") == "image/webp"
+  })
+}
+
 test "a JPEG that's cut short doesn't take the place of the season's picture" with scenarios {
   with_server(() => {
     _ = add(Draft { subject: season })

@@ -19,6 +19,21 @@ test "artwork is listed in pages, for one show or for all" with scenarios {
   })
 }
 
+test "a page has 50 pieces of artwork, unless its limit asks for 1 to 200" with scenarios {
+  with_server(() => {
+    ids = List.filled_by(51, at => add(Draft { subject: show, width: 2000 + at }))
+    first = designer().get("/artwork?show=harbor")
+    second = designer().get("/artwork?show=harbor&from={first.text_at("next")}")
+    expect first.int_at("artwork.size") == 50 and second.int_at("artwork.size") == 1
+    expect second.text_at("artwork.0.id") == ids[50] and second.json_at("next") == "null"
+
+    expect designer().get("/artwork?show=harbor&limit=200").int_at("artwork.size") == 51
+    for limit in [0, 201] {
+      expect is_refused_for(designer().get("/artwork?show=harbor&limit={limit}"), "limit")
+    }
+  })
+}
+
 test "a blank show is refused, and isn't taken for every show" with scenarios {
   with_server(() => {
     for subject in [show, `"show":"pier"`] { _ = add(Draft { subject }) }

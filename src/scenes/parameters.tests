@@ -1,4 +1,4 @@
-// No route ignores a query parameter or a part of a form.
+// What each route does with a query parameter or a part of a form that it doesn't read.
 import multipart
 import server/scenarios { Reply, anonymous }
 import ../main { with_server }
@@ -109,6 +109,10 @@ test "HEAD takes the same parameters as GET, and a stranger still gets 401" with
     expect page_server().call("HEAD", "{link}&day=1", "").status() == 400
     expect anonymous().get("{link}&day=1").status() == 401
   })
+}
+
+test "/healthz ignores its query, and needs no token" with scenarios {
+  with_server(() => { expect anonymous().get("/healthz?probe=1").status() == 200 })
 }
 
 test "an upload ignores no part of its form" (word: Word, is_file: Bool, is_first: Bool)

@@ -8,7 +8,7 @@ import server/scenarios {
 import ../main { restart, with_server }
 import ../samples/jpeg
 import ../samples/png
-import ./helpers/callers { caller, designer, page_server }
+import ./helpers/callers { caller, designer, if_match, page_server }
 import ./helpers/drafts { Draft, episode, license_for, sample, sample_slot, show }
 import ./helpers/requests {
   add, artwork_count, ask, delete, original, send_upload, upload, upload_sample,
@@ -25,6 +25,20 @@ test "a repeated upload is stored once, and can't change the details" with scena
     expect send_upload(designer(), Draft { license: "" }.details(), image).status() == 409
     expect send_upload(designer(), Draft { subject: show }.details(), image).status() == 201
     expect page_server().get(ask().text_at("file")).bytes() == image
+  })
+}
+
+test "a repeat changes the file's own tag" with scenarios {
+  with_server(() => {
+    expect upload_sample(png.gradient).status() == 201
+    link = ask(sample_slot).text_at("file")
+    tag = page_server().get(link).header("etag")
+    expect if_match(tag, "web").get(link).status() == 200
+
+    expect upload_sample(png.gradient).status() == 200
+    refreshed = page_server().with_header("if-none-match", tag).get(link)
+    expect refreshed.status() == 200 and refreshed.bytes() == png.gradient
+    expect if_match(tag, "web").get(link).status() == 412
   })
 }
 

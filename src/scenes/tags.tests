@@ -4,8 +4,10 @@ import server/scenarios { Reply, TestClient }
 import ../main { restart, with_server }
 import ./helpers/callers { caller, designer, if_match }
 import ./helpers/changes { Change, shown, shown_after }
-import ./helpers/drafts { Draft, face, license_for, repeated, show, us_in_march }
-import ./helpers/requests { add, amend, ask, delete, details_of, protect, relicense, upload }
+import ./helpers/drafts { Draft, face, license_for, repeated, sample, show, us_in_march }
+import ./helpers/requests {
+  add, amend, ask, delete, details_of, is_refused_for, protect, relicense, upload,
+}
 
 test "a stale edit doesn't put back a withdrawn license" with scenarios {
   with_server(() => {
@@ -55,6 +57,20 @@ test "a deletion needs the current tag, and 401, 403 and 404 come first" with sc
 
     expect delete(id, if_match(b)).status() == 204
     expect delete(id, if_match(b)).status() == 404
+  })
+}
+
+test "If-Match is checked before an edit's body, and a tag comes back with its details"
+    with scenarios {
+  with_server(() => {
+    first = upload(sample)
+    (id, a) = (first.text_at("id"), first.header("etag"))
+    past_the_edge = `{"x":40,"y":0,"width":9,"height":9}`
+    expect relicense(id, "").status() == 200
+    expect protect(id, past_the_edge, if_match(a)).status() == 412
+
+    expect relicense(id, sample.license).header("etag") == a
+    expect is_refused_for(protect(id, past_the_edge, if_match(a)), "protected[0]")
   })
 }
 

@@ -1,7 +1,7 @@
 // Zooming, in a pick and in a forecast.
 import server/scenarios
 import ../main { with_server }
-import ./helpers/drafts { Draft, portrait, season, show }
+import ./helpers/drafts { Draft, portrait, sample, sample_slot, season, show }
 import ./helpers/inquiries { Inquiry, forecast, outline, square_slot }
 import ./helpers/requests { add, ask, is_refused_for, rect_at, show_page }
 
@@ -132,5 +132,17 @@ test "a forecast's zoom has to be a JSON number that's whole, from 100 to 400" w
       expect is_refused_for(forecast(Inquiry { slots: slot }), "slots[0].zoom")
       expect is_refused_for(forecast(Inquiry { slots: both }), "slots[1].zoom")
     }
+  })
+}
+
+test "a zoom of 200.0 is refused in a pick, and counts as 200 in a forecast" with scenarios {
+  with_server(() => {
+    _ = add(Draft { ..sample, subject: show })
+    expect is_refused_for(ask("{sample_slot}&zoom=200.0", page: show_page), "zoom")
+
+    slots = `{"name":"a","width":16,"height":9,"zoom":200.0}`
+    reply = forecast(Inquiry { slots })
+    expect reply.body == forecast(Inquiry { slots: slots.replace("200.0", "200") }).body
+    expect rect_at(reply, "rows.0.periods.0.picture.crop") == [12, 6, 24, 14]
   })
 }

@@ -101,7 +101,7 @@ fn read_details(form: multipart.Form) -> Details {
 
 // Crops are worked out from the size that the designer gave, so it has to be the file's real one.
 fn check_image(file: [u8], size: Dimensions) -> Format {
-  header = image_files.read_header(file) catch refusal {
+  header = image_files.validate(file) catch refusal {
     fail error.with_field(
       match refusal {
         :unknown_format => error.new(415, "must be a PNG, JPEG or WebP file", code: "bad_type")

@@ -1,6 +1,6 @@
 // Refuses Exif data that rotates or mirrors its image, or that's too garbled to tell.
 import cursor
-import ./image_files { Refusal }
+import ./image_refusals { Refusal }
 
 pub const prefix: [u8] = ['E', 'x', 'i', 'f', 0]  // A byte of padding comes next.
 const big_endian_tiff: [u8] = ['M', 'M', 0, 42]

@@ -1,4 +1,4 @@
-import ./image_files { Format, Header, expect_judged_as, read_header, refusal_of }
+import ./image_files { Format, ImageInfo, expect_judged_as, validate, refusal_of }
 import ./samples/exif { NumberType, Orientation }
 import ./samples/hex { from_hex }
 import ./samples/jpeg { exif_header }
@@ -6,9 +6,9 @@ import ./samples/png { TextKind, app1_keyword, exif_keyword }
 
 test "an image that viewers would turn is refused, and an upright one isn't" {
   (format, order) = (each(Format.all), each(cursor.ByteOrder.all))
-  expect read_header(exif.in_file(format, exif.typical(order, 1)))
-    == Header { format, width: 48, height: 27 }
-  expect read_header(exif.in_file(format, exif.typical(order, each(2..9)))) fails Refusal.turned
+  expect validate(exif.in_file(format, exif.typical(order, 1)))
+    == ImageInfo { format, width: 48, height: 27 }
+  expect validate(exif.in_file(format, exif.typical(order, each(2..9)))) fails Refusal.turned
 }
 
 test "an orientation counts however it's written" {
@@ -24,8 +24,8 @@ test "an orientation counts however it's written" {
 
 test "empty Exif data leaves an image upright" {
   format = each(Format.all)
-  expect read_header(exif.in_file(format, "")).width == 48
-  expect read_header(exif.in_file(format, exif_header)).width == 48
+  expect validate(exif.in_file(format, "")).width == 48
+  expect validate(exif.in_file(format, exif_header)).width == 48
 }
 
 // Each place where a file may keep Exif data.
@@ -78,5 +78,5 @@ test "damage to Exif data in any place never causes a panic" (
 ) {
   var file = place.file_with(exif.typical(:big, 1))
   for (at, byte) in changes { file[Int(at) % file.size] = byte }
-  _ = read_header(file) catch _ {}
+  _ = validate(file) catch _ {}
 }

@@ -1,8 +1,9 @@
-// Reads an image file's format and size from its headers, and checks that it has pixel data and
-// isn't cut short. The pixels are never decoded.
+// Walks the whole of an uploaded file to find its format and size, and to decide whether it's fit
+// to store. The pixels are never decoded.
 import cursor
 import ./exif_data
 import ./png_profiles
+import ./image_refusals { Refusal }
 
 pub table Format | media_type: Str {
   png            | "image/png"
@@ -10,21 +11,18 @@ pub table Format | media_type: Str {
   webp           | "image/webp"
 }
 
-pub data Header { format: Format, width: Int, height: Int }
-
-// An image is `turned` if its Exif data has viewers rotate or mirror it. Some obey that and some
-// don't, so no crop's coordinates would be right for them all.
-pub type Refusal = unknown_format | damaged | no_pixels | turned | garbled_exif | profiles_too_large
+pub data ImageInfo { format: Format, width: Int, height: Int }
 
 const png_signature: [u8] = [0x89, 'P', 'N', 'G', '\r', '\n', 0x1a, '\n']
 const jpeg_signature: [u8] = [0xff, 0xd8]
 const jpeg_end_marker: [u8] = [0xff, 0xd9]
 
-pub fn read_header(file: [u8]) -> Header {
+// Fails with a Refusal if the file is cut short, has no pixel data, or isn't upright.
+pub fn validate(file: [u8]) -> ImageInfo {
   {
-    if file.strip_prefix(png_signature) is some(chunks) { return read_png(chunks) }
-    if file.strip_prefix(jpeg_signature) is some(segments) { return read_jpeg(segments) }
-    if file.starts_with("RIFF") and file.slice(8, 12) == "WEBP".bytes { return read_webp(file) }
+    if file.strip_prefix(png_signature) is some(chunks) { return validate_png(chunks) }
+    if file.strip_prefix(jpeg_signature) is some(segments) { return validate_jpeg(segments) }
+    if file.starts_with("RIFF") and file.slice(8, 12) == "WEBP".bytes { return validate_webp(file) }
   } catch cursor.Error(_) {
     fail Refusal.damaged
   }
@@ -32,14 +30,14 @@ pub fn read_header(file: [u8]) -> Header {
   fail Refusal.unknown_format
 }
 
-fn require_image(header: Header?, has_pixels: Bool) -> Header {
-  found = header else fail Refusal.damaged
+fn require_image(info: ImageInfo?, has_pixels: Bool) -> ImageInfo {
+  found = info else fail Refusal.damaged
   if not has_pixels { fail Refusal.no_pixels }
   found
 }
 
-fn read_png(chunks: [u8]) -> Header {
-  var input = cursor.new(chunks), header: Header? = none, has_pixels = false
+fn validate_png(chunks: [u8]) -> ImageInfo {
+  var input = cursor.new(chunks), info: ImageInfo? = none, has_pixels = false
   var profiles = png_profiles.Checker()
   loop {
     size = input.be32()
@@ -47,8 +45,8 @@ fn read_png(chunks: [u8]) -> Header {
     var chunk = cursor.new(input.bytes(size))
     _checksum = input.be32()
 
-    if name == "IHDR".bytes and header is none {
-      header = Header { format: :png, width: chunk.be32(), height: chunk.be32() }
+    if name == "IHDR".bytes and info is none {
+      info = ImageInfo { format: :png, width: chunk.be32(), height: chunk.be32() }
     } else if name == "eXIf".bytes {
       exif_data.require_upright(chunk.rest)
     } else if name == "tEXt".bytes or name == "zTXt".bytes or name == "iTXt".bytes {
@@ -56,13 +54,13 @@ fn read_png(chunks: [u8]) -> Header {
     } else if name == "IDAT".bytes and size > 0 {
       has_pixels = true
     } else if name == "IEND".bytes {
-      return require_image(header, has_pixels)
+      return require_image(info, has_pixels)
     }
   }
 }
 
-fn read_jpeg(segments: [u8]) -> Header {
-  var input = cursor.new(segments), header: Header? = none, exif = exif_data.Segments()
+fn validate_jpeg(segments: [u8]) -> ImageInfo {
+  var input = cursor.new(segments), info: ImageInfo? = none, exif = exif_data.Segments()
   loop {
     if input.u8() != 0xff { fail Refusal.damaged }
     marker = read_marker(edit input)
@@ -71,10 +69,10 @@ fn read_jpeg(segments: [u8]) -> Header {
     match marker {
       // The start of a frame, in each of JPEG's encodings.
       0xc0..=0xc3 | 0xc5..=0xc7 | 0xc9..=0xcb | 0xcd..=0xcf => {
-        if header is not none { fail Refusal.damaged }
+        if info is not none { fail Refusal.damaged }
         _precision = segment.u8()
         height = segment.be16()
-        header = Header { format: :jpeg, width: segment.be16(), height }
+        info = ImageInfo { format: :jpeg, width: segment.be16(), height }
       }
       0xe1 => exif.add(segment.rest)
       // The start of the pixels. They can't contain the end marker, and other data may follow it.
@@ -82,7 +80,7 @@ fn read_jpeg(segments: [u8]) -> Header {
         if not input.rest.contains(jpeg_end_marker) { fail Refusal.damaged }
         has_pixels = read_scans(input.rest, edit exif)
         exif.require_upright()
-        return require_image(header, has_pixels)
+        return require_image(info, has_pixels)
       }
       else => {}
     }
@@ -123,21 +121,21 @@ fn read_scans(scans: [u8], edit exif: exif_data.Segments) -> Bool {
   has_pixels
 }
 
-fn read_webp(file: [u8]) -> Header {
+fn validate_webp(file: [u8]) -> ImageInfo {
   var riff = cursor.new(file)
   _ = riff.bytes(4)
-  var input = cursor.new(riff.bytes(riff.le32())), header: Header? = none, has_pixels = false
+  var input = cursor.new(riff.bytes(riff.le32())), info: ImageInfo? = none, has_pixels = false
   _ = input.bytes(4)
 
   while not input.is_at_end() {
     (name, chunk) = read_webp_chunk(edit input)
-    if header is none { header = read_webp_size(name, chunk) }
+    if info is none { info = read_webp_size(name, chunk) }
     if name == "EXIF".bytes { exif_data.require_upright(chunk) }
     has_pixels = has_pixels
       or if name == "ANMF".bytes { frame_has_pixels(chunk) } else { holds_pixels(name, chunk) }
   }
 
-  require_image(header, has_pixels)
+  require_image(info, has_pixels)
 }
 
 // Returns the chunk's name and its data.
@@ -166,18 +164,18 @@ fn frame_has_pixels(frame: [u8]) -> Bool {
 }
 
 // A WebP's first chunk has its size, in one of three layouts.
-fn read_webp_size(name: [u8], chunk: [u8]) -> Header {
+fn read_webp_size(name: [u8], chunk: [u8]) -> ImageInfo {
   var input = cursor.new(chunk)
   if name == "VP8 ".bytes {
     _ = input.bytes(6)
-    Header { format: :webp, width: input.le16() & 0x3fff, height: input.le16() & 0x3fff }
+    ImageInfo { format: :webp, width: input.le16() & 0x3fff, height: input.le16() & 0x3fff }
   } else if name == "VP8L".bytes {
     _ = input.u8()
     bits = input.le32()
-    Header { format: :webp, width: (bits & 0x3fff) + 1, height: ((bits >> 14) & 0x3fff) + 1 }
+    ImageInfo { format: :webp, width: (bits & 0x3fff) + 1, height: ((bits >> 14) & 0x3fff) + 1 }
   } else if name == "VP8X".bytes {
     _ = input.bytes(4)
-    Header { format: :webp, width: Int(input.le24()) + 1, height: Int(input.le24()) + 1 }
+    ImageInfo { format: :webp, width: Int(input.le24()) + 1, height: Int(input.le24()) + 1 }
   } else {
     fail Refusal.damaged
   }

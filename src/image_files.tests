@@ -5,33 +5,33 @@ import ./samples/png
 import ./samples/webp
 
 pub fn refusal_of(file: [u8]) -> Refusal? {
-  _ = read_header(file) catch refusal { return refusal }
+  _ = validate(file) catch refusal { return refusal }
   none
 }
 
 pub fn expect_judged_as(file: [u8], is_upright: Bool) {
   if is_upright {
-    expect read_header(file).width == 48
+    expect validate(file).width == 48
   } else {
-    expect read_header(file) fails Refusal.turned
+    expect validate(file) fails Refusal.turned
   }
 }
 
 test "each kind of file has its format and size read" {
-  expect read_header(png.gradient) == Header { format: :png, width: 48, height: 27 }
-  expect read_header(jpeg.gradient) == Header { format: :jpeg, width: 48, height: 27 }
-  expect read_header(jpeg.progressive) == Header { format: :jpeg, width: 48, height: 27 }
+  expect validate(png.gradient) == ImageInfo { format: :png, width: 48, height: 27 }
+  expect validate(jpeg.gradient) == ImageInfo { format: :jpeg, width: 48, height: 27 }
+  expect validate(jpeg.progressive) == ImageInfo { format: :jpeg, width: 48, height: 27 }
   for chunks in [webp.lossy(), webp.lossless(), webp.extended()] {
-    expect read_header(webp.of_chunks(chunks)) == Header { format: :webp, width: 48, height: 27 }
+    expect validate(webp.of_chunks(chunks)) == ImageInfo { format: :webp, width: 48, height: 27 }
   }
 }
 
 test "other files, and those whose headers are cut short, are refused" {
-  expect read_header("") fails Refusal.unknown_format
-  expect read_header("<svg/>") fails Refusal.unknown_format
-  expect read_header(png.gradient[..png.gradient.size - 1]) fails Refusal.damaged
-  expect read_header(jpeg.gradient[..100]) fails Refusal.damaged
-  expect read_header(webp.of_chunks(webp.lossy())[..25]) fails Refusal.damaged
+  expect validate("") fails Refusal.unknown_format
+  expect validate("<svg/>") fails Refusal.unknown_format
+  expect validate(png.gradient[..png.gradient.size - 1]) fails Refusal.damaged
+  expect validate(jpeg.gradient[..100]) fails Refusal.damaged
+  expect validate(webp.of_chunks(webp.lossy())[..25]) fails Refusal.damaged
 }
 
 test "a file of any format is refused wherever it's cut, but may have more after its end" {
@@ -48,10 +48,10 @@ test "a file of any format is refused wherever it's cut, but may have more after
   ]
 
   for file in samples {
-    for size in 0..file.size { expect read_header(file[..size]) fails }
+    for size in 0..file.size { expect validate(file[..size]) fails }
 
     // Some cameras put a video or a second picture there.
-    expect read_header(concat([file, jpeg.gradient[..100]])) == read_header(file)
+    expect validate(concat([file, jpeg.gradient[..100]])) == validate(file)
   }
 }
 
@@ -61,9 +61,9 @@ test "each of JPEG's frame markers gives the size, and no other marker does" {
   marker = u8(each(0xc0..0xff))
   file = jpeg.of_segments(jpeg.frame(marker, 30_000, 1080))
   if frame_markers.has(marker) {
-    expect read_header(file) == Header { format: :jpeg, width: 30_000, height: 1080 }
+    expect validate(file) == ImageInfo { format: :jpeg, width: 30_000, height: 1080 }
   } else {
-    expect read_header(file) fails Refusal.damaged
+    expect validate(file) fails Refusal.damaged
   }
 }
 
@@ -75,20 +75,20 @@ test "a JPEG's thumbnail, other metadata and padding don't hide its size" {
     from_hex("ffff"),
     jpeg.frame(0xc2, 1920, 1080),
   ]))
-  expect read_header(file) == Header { format: :jpeg, width: 1920, height: 1080 }
+  expect validate(file) == ImageInfo { format: :jpeg, width: 1920, height: 1080 }
 }
 
 test "a file with no size, or a JPEG with two, is refused" {
-  expect read_header(jpeg.of_segments("")) fails Refusal.damaged
-  expect read_header(
+  expect validate(jpeg.of_segments("")) fails Refusal.damaged
+  expect validate(
     jpeg.of_segments(jpeg.frame(0xc0, 48, 27) + jpeg.frame(0xc0, 96, 54))
   ) fails Refusal.damaged
-  expect read_header(concat([
+  expect validate(concat([
     png.gradient[..8],
     png.gradient[png.header.size..],
   ])) fails Refusal.damaged
-  expect read_header(webp.of_chunks("")) fails Refusal.damaged
-  expect read_header(webp.of_chunks(webp.chunk("ALPH", "0123456789"))) fails Refusal.damaged
+  expect validate(webp.of_chunks("")) fails Refusal.damaged
+  expect validate(webp.of_chunks(webp.chunk("ALPH", "0123456789"))) fails Refusal.damaged
 }
 
 test "a large WebP's size is read whole, without the bits beside it" {
@@ -98,8 +98,8 @@ test "a large WebP's size is read whole, without the bits beside it" {
     ("VP8L", "2fffffc918", 16_384, 9000),
     ("VP8X", "000000002f7500272300", 30_000, 9000),
   ] {
-    expect read_header(webp.of_chunks(webp.chunk(name, from_hex(hex)) + webp.lossless()))
-      == Header { format: :webp, width, height }
+    expect validate(webp.of_chunks(webp.chunk(name, from_hex(hex)) + webp.lossless()))
+      == ImageInfo { format: :webp, width, height }
   }
 }
 
@@ -152,26 +152,26 @@ test "a file is accepted just if it has pixel data, whatever else it holds" (
   // Pixels that come after the end don't count.
   file = whole + Piece.pixels.bytes(format, false)
   if pieces.any(((piece, _)) => piece is :pixels) {
-    expect read_header(file) == Header { format, width: 48, height: 27 }
+    expect validate(file) == ImageInfo { format, width: 48, height: 27 }
   } else {
-    expect read_header(file) fails Refusal.no_pixels
+    expect validate(file) fails Refusal.no_pixels
   }
 }
 
 test "a simple WebP that's just a header is refused" {
   file = webp.of_chunks(Piece.pixel_header.bytes(:webp, each(false, true)))
-  expect read_header(file) fails Refusal.no_pixels
+  expect validate(file) fails Refusal.no_pixels
 }
 
 test "damage to a JPEG's pixels goes unnoticed, even if it looks like a marker" {
   var file = copy jpeg.gradient
   file[jpeg.gradient.size - 12] = 0xff
   file[jpeg.gradient.size - 11] = u8(each(0..256))
-  expect read_header(file) == read_header(jpeg.gradient)
+  expect validate(file) == validate(jpeg.gradient)
 }
 
 test "damage never causes a panic" (format: Format, changes: List<(u16, u8)>) {
   var file = exif.in_file(format, exif.typical(:big, 1))
   for (at, byte) in changes { file[Int(at) % file.size] = byte }
-  _ = read_header(file) catch _ {}
+  _ = validate(file) catch _ {}
 }

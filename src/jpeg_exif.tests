@@ -1,7 +1,8 @@
 import cursor
-import ./image_files { Refusal, expect_judged_as, read_header }
+import ./image_files { expect_judged_as, validate }
 import ./samples/exif
 import ./samples/jpeg { exif_per_segment }
+import ./image_refusals { Refusal }
 
 test "Exif data is judged as a whole, however a JPEG's segments divide it" (
   order: cursor.ByteOrder,
@@ -29,7 +30,7 @@ test "a JPEG with two sets of Exif data is refused if either turns it" {
 test "sound Exif data beside garbled data doesn't excuse it" {
   garbled = jpeg.exif_segment(exif.garbled())
   sound = jpeg.exif_segment(exif.typical(:big, 1, List.filled(9000, u8(0))))
-  expect read_header(
+  expect validate(
     jpeg.with_segments(each(garbled + sound, sound + garbled))
   ) fails Refusal.garbled_exif
 }

@@ -3,7 +3,7 @@ import codec
 import cursor
 import gzip
 import ./exif_data
-import ./image_files { Refusal }
+import ./image_refusals { Refusal }
 
 const exif_keyword: [u8] = "Raw profile type exif"
 const app1_keyword: [u8] = "Raw profile type APP1"

@@ -11,7 +11,7 @@ pub fn looks_like_exif(data: [u8]) -> Bool {
   [prefix, big_endian_tiff, little_endian_tiff].any(start => data.starts_with(start))
 }
 
-fn without_prefix(data: [u8]) -> [u8] {
+pub fn without_prefix(data: [u8]) -> [u8] {
   rest = data.strip_prefix(prefix) else return data
   if rest.is_empty() { rest } else { rest[1..] }
 }
@@ -21,8 +21,9 @@ pub fn require_upright(exif: [u8]) {
   if turns { fail Refusal.turned }
 }
 
-// Exif data is laid out as a TIFF file, whose first directory may have an orientation.
-fn is_turned(exif: [u8]) -> Bool {
+// Exif data is laid out as a TIFF file, whose first directory may have an orientation. This
+// fails if the data is too garbled to tell.
+pub fn is_turned(exif: [u8]) -> Bool {
   tiff = without_prefix(exif)
   if tiff.is_empty() { return false }
 
@@ -48,39 +49,4 @@ fn is_turned(exif: [u8]) -> Bool {
   }
 
   false
-}
-
-const full_segment_size = 65_533
-
-// Gathers the Exif data in a JPEG's APP1 segments. A segment continues the one before, unless it
-// begins as Exif data does. After a full segment that may be chance, so it's read both ways.
-pub type Segments {
-  joined: List<u8> = [],
-  possible_starts: List<Size> = [],
-  was_full: Bool = false,
-}
-
-pub fn Segments.new() -> Segments { Segments {} }
-
-pub fn Segments.add(edit self, segment: [u8]) {
-  if not segment.starts_with(prefix) { return }
-
-  part = without_prefix(segment)
-  if looks_like_exif(part) and @was_full {
-    @possible_starts.push(@joined.size)
-  } else if looks_like_exif(part) {
-    @require_upright()
-    self = Segments {}
-  }
-
-  @joined.extend(part)
-  @was_full = segment.size == full_segment_size
-}
-
-pub fn Segments.require_upright(self) {
-  require_upright(@joined)
-  for start in @possible_starts {
-    turns = is_turned(@joined[start..]) catch _ { continue }  // It was only a continuation.
-    if turns { fail Refusal.turned }
-  }
 }

@@ -2,6 +2,7 @@
 // to store. The pixels are never decoded.
 import cursor
 import ./exif_data
+import ./jpeg_exif
 import ./png_profiles
 import ./image_refusals { Refusal }
 
@@ -60,7 +61,7 @@ fn validate_png(chunks: [u8]) -> ImageInfo {
 }
 
 fn validate_jpeg(segments: [u8]) -> ImageInfo {
-  var input = cursor.new(segments), info: ImageInfo? = none, exif = exif_data.Segments()
+  var input = cursor.new(segments), info: ImageInfo? = none, exif = jpeg_exif.Segments()
   loop {
     if input.u8() != 0xff { fail Refusal.damaged }
     marker = read_marker(edit input)
@@ -78,7 +79,12 @@ fn validate_jpeg(segments: [u8]) -> ImageInfo {
       // The start of the pixels. They can't contain the end marker, and other data may follow it.
       0xda => {
         if not input.rest.contains(jpeg_end_marker) { fail Refusal.damaged }
-        has_pixels = read_scans(input.rest, edit exif)
+        var has_pixels = false
+        walk_scans(input.rest, piece => match piece {
+          :pixels => has_pixels = true
+          :app1(data) => exif.add(data)
+        })
+
         exif.require_upright()
         return require_image(info, has_pixels)
       }
@@ -98,27 +104,27 @@ fn read_segment(edit input: cursor.Cursor) -> [u8] {
   input.bytes(Size.of(Int(input.be16()) - 2) else fail Refusal.damaged)
 }
 
-// Reads what follows a JPEG's first scan header, and returns whether any scan has data. Damage to
-// the pixels can look like a broken segment, so one only ends the search.
-fn read_scans(scans: [u8], edit exif: exif_data.Segments) -> Bool {
-  var input = cursor.new(scans), is_in_scan = true, has_pixels = false
+type ScanPiece = pixels | app1([u8])
+
+// Visits the pixel data and the APP1 segments that follow a JPEG's first scan header. Damage to the
+// pixels can look like a broken segment, so one only ends the walk.
+fn walk_scans(scans: [u8], visit: fn(ScanPiece) fails Refusal) {
+  var input = cursor.new(scans), is_in_scan = true
   loop {
-    data = input.bytes_until(0xff) catch _ { break }
-    marker = read_marker(edit input) catch _ { break }
-    if is_in_scan and (not data.is_empty() or marker == 0) { has_pixels = true }
+    data = input.bytes_until(0xff) catch _ { return }
+    marker = read_marker(edit input) catch _ { return }
+    if is_in_scan and (not data.is_empty() or marker == 0) { visit(:pixels) }
 
     match marker {
-      0xd9 => break
+      0xd9 => return
       0 | 1 | 0xd0..=0xd8 => {}  // These have no segment. 0 stands for a byte of 0xff in a scan.
       else => {
-        segment = read_segment(edit input) catch _ { break }
-        if marker == 0xe1 { exif.add(segment) }
+        segment = read_segment(edit input) catch _ { return }
+        if marker == 0xe1 { visit(:app1(segment)) }
         is_in_scan = marker == 0xda
       }
     }
   }
-
-  has_pixels
 }
 
 fn validate_webp(file: [u8]) -> ImageInfo {

@@ -2,7 +2,6 @@ import cursor
 import ./image_files { expect_judged_as, validate }
 import ./samples/exif
 import ./samples/jpeg { exif_per_segment }
-import ./image_refusals { Refusal }
 
 test "Exif data is judged as a whole, however a JPEG's segments divide it" (
   order: cursor.ByteOrder,

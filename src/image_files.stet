@@ -39,7 +39,7 @@ fn require_image(info: ImageInfo?, has_pixels: Bool) -> ImageInfo {
 
 fn validate_png(chunks: [u8]) -> ImageInfo {
   var input = cursor.new(chunks), info: ImageInfo? = none, has_pixels = false
-  var profiles = png_profiles.Checker()
+  var exif_finder = png_profiles.ExifFinder()
   loop {
     size = input.be32()
     name = input.bytes(4)
@@ -51,7 +51,7 @@ fn validate_png(chunks: [u8]) -> ImageInfo {
     } else if name == "eXIf".bytes {
       exif_data.require_upright(chunk.rest)
     } else if name == "tEXt".bytes or name == "zTXt".bytes or name == "iTXt".bytes {
-      profiles.require_upright(name, chunk.rest)
+      if exif_finder.find(name, chunk.rest) is some(exif) { exif_data.require_upright(exif) }
     } else if name == "IDAT".bytes and size > 0 {
       has_pixels = true
     } else if name == "IEND".bytes {

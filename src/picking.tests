@@ -1,5 +1,5 @@
 import server/attachments { fake_file }
-import ./geometry { Composition, Length }
+import ./geometry { Composition, Dimensions, Length }
 import ./licensing { License }
 
 const today = Date { year: 2027, month: 3, day: 1 }

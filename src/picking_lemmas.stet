@@ -1,6 +1,26 @@
 // The steps that show that it's enough to compare each image's largest crop with the best of them.
 part of picking
 
+spec fn are_largest_crops(picks: [Pick], subject: Subject, state: State, wanted: Wanted) -> Bool {
+  are_sound = every choice in picks {
+    is_sound(choice, state, wanted) and choice.artwork.subject == subject
+  }
+
+  are_sound and every id: Text, crop: Rect {
+    if state.artwork.row(id) is some(other)
+        and other.subject == subject
+        and is_usable(other, crop, wanted) {
+      any choice in picks { choice.id == id }
+    }
+  }
+}
+
+spec fn is_oldest_first(picks: [Pick]) -> Bool {
+  every j in 0..picks.size {
+    every i in 0..j { picks[i].id < picks[j].id }
+  }
+}
+
 // A smaller crop of an image keeps a smaller share, so it can't change which image wins.
 proof fn largest_crops_decide(
   at: Int,

@@ -147,13 +147,13 @@ spec fn is_first_usable(
   wins = if choice is some(it) {
     searched.get(it.survey) is some(survey)
       and survey.images.get(it.image) is some(image)
-      and winning.wins(image.id, survey.subject, state, wanted)
+      and winner_lemmas.wins(image.id, survey.subject, state, wanted)
   } else {
     true
   }
 
   wins and every at in 0..count_before(choice, searched) {
-    winning.has_nothing_usable(searched[at].subject, state, wanted)
+    winner_lemmas.has_nothing_usable(searched[at].subject, state, wanted)
   }
 }
 

@@ -12,7 +12,7 @@ import ./picking { Pick, Wanted }
 import ./state { State }
 import ./subjects { Number, ShowName, Source, Subject }
 import ./surveys { Survey, is_accurate }
-import ./winning
+import ./winner_lemmas
 
 pub data Page { season: Number? = none, episode: Number? = none }
   where episode is none or season is not none, "can't have an episode without a season"

@@ -9,7 +9,7 @@ import ./licensing { Country, is_licensed }
 import ./ranking { Share, is_best_among, is_near_best_among, reaches }
 import ./state { Artwork, State }
 import ./subjects { Subject }
-import ./winning { wins }
+import ./winner_lemmas { wins }
 
 pub data Wanted { subject: Subject, slot: Slot, country: Country, day: Date }
 
@@ -67,7 +67,14 @@ fn best_of(state: State, subject: Subject, wanted: Wanted) -> Pick? {
   shares = picks.map(choice => choice.share())
   at = try ranking.newest_near_best(shares)
   proof largest_crops_decide(at, picks, shares, subject, state, wanted)
-  proof winning.best_listed_wins(at, picks.map(choice => choice.id), shares, subject, state, wanted)
+  proof winner_lemmas.best_listed_wins(
+    at,
+    picks.map(choice => choice.id),
+    shares,
+    subject,
+    state,
+    wanted,
+  )
   picks[at]
 }
 

@@ -1,4 +1,7 @@
-// Decides which of a subject's usable images wins, from how much of each its crop keeps.
+// Decides which of a subject's usable images wins, from how much of each its crop keeps. A pick
+// and a forecast both rank in this way, and pick_rules.stet has the rule that it has to meet.
+part ranking_lemmas
+
 import ./geometry { Dimensions, Rect, max_side }
 
 pub type Area = Int where 1 <= it <= max_side * max_side
@@ -8,22 +11,6 @@ pub data Share { kept: Area, whole: Area }
 
 pub fn Share.new(crop: Rect, image: Dimensions) -> Share {
   Share { kept: crop.area(), whole: image.area() }
-}
-
-// Whether the share is at least this percentage of the rival. The fractions are multiplied out, so
-// that nothing is rounded.
-pub spec fn reaches(share: Share, percent: Int, rival: Share) -> Bool {
-  100 * (share.kept * rival.whole) >= percent * (rival.kept * share.whole)
-}
-
-pub spec fn is_near_best_among(share: Share, shares: [Share]) -> Bool {
-  every rival in shares { reaches(share, 99, rival) }
-}
-
-pub spec fn is_best_among(at: Int, shares: [Share]) -> Bool {
-  0 <= at < shares.size
-    and is_near_best_among(shares[at], shares)
-    and every newer in at + 1..shares.size { not is_near_best_among(shares[newer], shares) }
 }
 
 // Returns the winner's position in `shares`, which are oldest first.
@@ -58,16 +45,4 @@ fn Share.is_at_least(self, percent: u8, other: Share) -> Bool {
   claim result == reaches(self, percent, other)
 
   100 * i128(@kept * other.whole) >= i128(percent) * i128(other.kept * @whole)
-}
-
-pub proof fn shares_are_ordered(first: Share, percent: u8, second: Share, third: Share) {
-  require reaches(first, percent, second) and reaches(second, 100, third)
-
-  claim reaches(first, percent, third)
-}
-
-pub proof fn larger_reaches_too(first: Share, second: Share, third: Share) {
-  require reaches(first, 100, second) and reaches(second, 99, third)
-
-  claim reaches(first, 99, third)
 }

@@ -33,17 +33,21 @@ spec fn are_changes(changes: [Bool], licensed: [Calendar]) -> Bool {
   }
 }
 
-spec fn is_near_best(it: Contender, day: Int, field: [Contender], licensed: [Calendar]) -> Bool {
+spec fn is_near_best_on(it: Contender, day: Int, field: [Contender], licensed: [Calendar]) -> Bool {
   is_marked(licensed, it.image, day) and every rival in field {
     if is_marked(licensed, rival.image, day) { ranking.reaches(it.share, 99, rival.share) }
   }
 }
 
+// A step toward the 99% rule in pick_rules.stet, which restates it for one day of a survey.
 spec fn is_ranked_first(winner: u16?, day: Int, field: [Contender], licensed: [Calendar]) -> Bool {
   image = winner else return every it in field { not is_marked(licensed, it.image, day) }
-  is_near = any it in field { it.image == image and is_near_best(it, day, field, licensed) }
+  is_near = any it in field {
+    it.image == image and is_near_best_on(it, day, field, licensed)
+  }
+
   is_near and every it in field {
-    it.image <= image or not is_near_best(it, day, field, licensed)
+    it.image <= image or not is_near_best_on(it, day, field, licensed)
   }
 }
 
@@ -128,7 +132,7 @@ proof fn first_ranked_wins(
   claim is_winner(winner, found.images, found.subject, state, wanted)
 
   prove every id: Text {
-    if winning.is_finalist(id, found.subject, state, wanted) {
+    if winner_lemmas.is_finalist(id, found.subject, state, wanted) {
       winner is some(image) and id <= found.images[image].id
     }
   } by {

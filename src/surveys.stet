@@ -12,7 +12,7 @@ import ./picking { Wanted }
 import ./ranking { Share }
 import ./state { State }
 import ./subjects { Subject }
-import ./winning { has_nothing_usable, wins, usable_share }
+import ./winner_lemmas { has_nothing_usable, wins, usable_share }
 
 // `fits` has an item for each slot.
 pub data Image { id: Text, size: Dimensions, fits: List<Fit> }

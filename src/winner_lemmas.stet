@@ -1,5 +1,5 @@
-// Says exactly which of a subject's own images wins. A pick and a forecast are each proved against
-// these definitions, which is how they're known to agree.
+// The steps by which a pick and a forecast are known to agree. Each is proved to choose the image
+// that `wins`, and only one of a subject's images can.
 import ./cropping { find_crop }
 import ./licensing { is_licensed }
 import ./picking { Wanted }
@@ -28,6 +28,8 @@ pub spec fn is_finalist(id: Text, subject: Subject, state: State, wanted: Wanted
   }
 }
 
+// A step that restates the 99% rule in pick_rules.stet. That speaks of every valid crop, and this
+// only of the one that `find_crop` gives, which is all that a survey knows.
 pub spec fn wins(id: Text, subject: Subject, state: State, wanted: Wanted) -> Bool {
   is_finalist(id, subject, state, wanted) and every other: Text {
     if is_finalist(other, subject, state, wanted) { other <= id }

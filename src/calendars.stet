@@ -64,8 +64,8 @@ spec fn are_marked(
 ) -> Bool {
   every country: Country {
     if before.get(country) is some(was) {
-      after.get(country) is some(now) and now.size == was.size and every day in 0..now.size {
-        now[day] == (was[day] or (countries.has(country) and start <= day < end))
+      after.get(country) is some(now) and now.size == was.size and every day_at in 0..now.size {
+        now[day_at] == (was[day_at] or (countries.has(country) and start <= day_at < end))
       }
     }
   }

@@ -4,7 +4,7 @@ part of forecasting
 spec fn is_survey_of(subject: Subject, survey: Survey, state: State, question: Question) -> Bool {
   opaque
   survey.subject == subject
-    and is_accurate(survey, state, question.unnamed_slots(), question.countries, question.days)
+    and is_accurate(survey, state, question.plain_slots(), question.countries, question.days)
 }
 
 spec fn are_accurate(surveyed: Surveyed, state: State, question: Question) -> Bool {
@@ -27,8 +27,8 @@ spec fn are_surveys_for(
     and every survey in searched { is_survey_of(survey.subject, survey, state, question) }
 }
 
-spec fn winner_in(survey: Survey, day: Int, slot: Int, country: Int) -> u16? {
-  try survey.winners.get(country)?.get(slot)?.get(day)
+spec fn winner_in(survey: Survey, day_at: Int, slot_at: Int, country_at: Int) -> u16? {
+  try survey.winners.get(country_at)?.get(slot_at)?.get(day_at)
 }
 
 // How many of the surveys come before the choice.
@@ -38,40 +38,40 @@ spec fn count_before(choice: Choice?, searched: [Frozen<Survey>]) -> Int {
 
 spec fn is_first_winner(
   choice: Choice?,
-  day: Int,
+  day_at: Int,
   searched: [Frozen<Survey>],
-  slot: Int,
-  country: Int,
+  slot_at: Int,
+  country_at: Int,
 ) -> Bool {
   is_a_winner = if choice is some(it) {
     it.survey < searched.size
-      and winner_in(searched[it.survey], day, slot, country) is some(image)
+      and winner_in(searched[it.survey], day_at, slot_at, country_at) is some(image)
       and image == it.image
   } else {
     true
   }
 
   is_a_winner and every at in 0..count_before(choice, searched) {
-    winner_in(searched[at], day, slot, country) is none
+    winner_in(searched[at], day_at, slot_at, country_at) is none
   }
 }
 
-spec fn are_spells_of(runs: [Spell], choices: [Choice?], days: Days) -> Bool {
+spec fn are_runs_of(runs: [Run], choices: [Choice?], days: Days) -> Bool {
   end = if runs.is_empty() { 0 } else { days.position(runs[runs.size - 1].through) + 1 }
-  end == choices.size and every at, spell in runs {
-    (first, last) = (days.position(spell.from), days.position(spell.through))
+  end == choices.size and every at, run in runs {
+    (first, last) = (days.position(run.from), days.position(run.through))
     start = if at == 0 { 0 } else { days.position(runs[at - 1].through) + 1 }
     first == start
       and 0 <= first <= last < choices.size
-      and every day in first..=last { choices[day] == spell.choice }
+      and every day_at in first..=last { choices[day_at] == run.choice }
   }
 }
 
-spec fn lists_all(entries: [PassedOver], fruitless: [Frozen<Survey>], slot: Int) -> Bool {
+spec fn lists_all(entries: [PassedOver], fruitless: [Frozen<Survey>], slot_at: Int) -> Bool {
   are_theirs = every entry in entries {
     any survey in fruitless {
       any image in survey.images {
-        image.id == entry.id and image.fits.get(slot)?.reason == entry.reason
+        image.id == entry.id and image.fits.get(slot_at)?.reason == entry.reason
       }
     }
   }
@@ -87,7 +87,7 @@ spec fn is_picture_of(
   choice: Choice?,
   picture: Picture?,
   searched: [Frozen<Survey>],
-  slot: Int,
+  slot_at: Int,
 ) -> Bool {
   it = choice else return picture is none
   picture is some(shown)
@@ -95,46 +95,46 @@ spec fn is_picture_of(
     and survey.images.get(it.image) is some(image)
     and shown.id == image.id
     and shown.source.depth() == survey.subject.depth()
-    and image.fits.get(slot)?.crop == shown.crop
+    and image.fits.get(slot_at)?.crop == shown.crop
 }
 
-spec fn describes(period: Period, spell: Spell, searched: [Frozen<Survey>], slot: Int) -> Bool {
-  period.from == spell.from
-    and period.through == spell.through
-    and is_picture_of(spell.choice, period.picture, searched, slot)
-    and lists_all(period.passed_over, searched[..count_before(spell.choice, searched)], slot)
+spec fn describes(period: Period, run: Run, searched: [Frozen<Survey>], slot_at: Int) -> Bool {
+  period.from == run.from
+    and period.through == run.through
+    and is_picture_of(run.choice, period.picture, searched, slot_at)
+    and lists_all(period.passed_over, searched[..count_before(run.choice, searched)], slot_at)
 }
 
-spec fn is_zoomed_crop(crop: Rect, plain: Picture, named: NamedSlot, state: State) -> Bool {
+spec fn is_zoomed_crop(crop: Rect, plain: Picture, asked: AskedSlot, state: State) -> Bool {
   if state.artwork.row(plain.id) is some(artwork) {
-    crop == cropping.zoom_in(plain.crop, named.zoom, artwork.composition, named.slot)
+    crop == cropping.zoom_in(plain.crop, asked.zoom, artwork.composition, asked.slot)
   } else {
     true
   }
 }
 
 spec fn are_zoomed_crops(zoomed: Zoomed, state: State, question: Question) -> Bool {
-  every (plain, slot), crop in zoomed {
-    question.slots.get(slot) is some(named) and is_zoomed_crop(crop, plain, named, state)
+  every (plain, slot_at), crop in zoomed {
+    question.slots.get(slot_at) is some(asked) and is_zoomed_crop(crop, plain, asked, state)
   }
 }
 
 // The periods differ in just their crops.
-spec fn is_zoomed_from(plain: Period, period: Period, named: NamedSlot, state: State) -> Bool {
+spec fn is_zoomed_from(plain: Period, period: Period, asked: AskedSlot, state: State) -> Bool {
   picture = plain.picture else return period == plain
   period.picture?.crop is some(crop)
     and period == (Period { ..plain, picture: Picture { ..picture, crop } })
-    and is_zoomed_crop(crop, picture, named, state)
+    and is_zoomed_crop(crop, picture, asked, state)
 }
 
 spec fn are_zoomed_from(
   plain: [Period],
   periods: [Period],
-  named: NamedSlot,
+  asked: AskedSlot,
   state: State,
 ) -> Bool {
   periods.size == plain.size
-    and every at, period in periods { is_zoomed_from(plain[at], period, named, state) }
+    and every at, period in periods { is_zoomed_from(plain[at], period, asked, state) }
 }
 
 // The choice wins among its subject's images, and no subject before it has one that's usable.
@@ -160,47 +160,50 @@ spec fn is_first_usable(
 proof fn row_is_right(
   row: Row,
   plain: [Period],
-  runs: [Spell],
+  runs: [Run],
   choices: [Choice?],
   searched: [Frozen<Survey>],
-  slot: Size,
-  country: Size,
+  slot_at: Size,
+  country_at: Size,
   state: State,
   question: Question,
 ) {
   require are_surveys_for(question.subject_of(row.page), searched, state, question)
-  require question.slots.get(slot)?.name == row.slot
-    and question.countries.get(country) == row.country
-  require choices.size == question.days.count() and are_spells_of(runs, choices, question.days)
-  require every day, choice in choices { is_first_winner(choice, day, searched, slot, country) }
+  require question.slots.get(slot_at)?.name == row.slot
+    and question.countries.get(country_at) == row.country
+  require choices.size == question.days.count() and are_runs_of(runs, choices, question.days)
+  require every day_at, choice in choices {
+    is_first_winner(choice, day_at, searched, slot_at, country_at)
+  }
+
   require plain.size == runs.size
-  require every at, period in plain { describes(period, runs[at], searched, slot) }
-  require are_zoomed_from(plain, row.periods, question.slots[slot], state)
+  require every at, period in plain { describes(period, runs[at], searched, slot_at) }
+  require are_zoomed_from(plain, row.periods, question.slots[slot_at], state)
 
   claim is_right(row, state, question)
 
   subject = question.subject_of(row.page)
   prove cover_in_order(row.periods, question.days)
   prove every at, period in row.periods {
-    is_true_throughout(period, state, subject, question.slots[slot], row.country)
+    is_true_throughout(period, state, subject, question.slots[slot_at], row.country)
   } by {
     prove every day: Date {
       if period.from.day_number() <= day.day_number() <= period.through.day_number() {
         is_true_on(
           period,
           state,
-          Wanted { subject, slot: question.slots[slot].slot, country: row.country, day },
-          question.slots[slot].zoom,
+          Wanted { subject, slot: question.slots[slot_at].slot, country: row.country, day },
+          question.slots[slot_at].zoom,
         )
       }
     } by {
-      wanted = Wanted { subject, slot: question.slots[slot].slot, country: row.country, day }
+      wanted = Wanted { subject, slot: question.slots[slot_at].slot, country: row.country, day }
       prove choices[question.days.position(day)] == runs[at].choice
       first_winner_is_first_usable(
         runs[at].choice,
         searched,
-        slot,
-        country,
+        slot_at,
+        country_at,
         state,
         question,
         wanted,
@@ -209,13 +212,21 @@ proof fn row_is_right(
         runs[at].choice,
         plain[at].picture,
         searched,
-        question.unnamed_slots(),
-        slot,
+        question.plain_slots(),
+        slot_at,
         state,
         wanted,
       )
-      reasons_are_true(plain[at], runs[at], searched, question.unnamed_slots(), slot, state, wanted)
-      zoomed_is_true(plain[at], period, question.slots[slot], state, wanted)
+      reasons_are_true(
+        plain[at],
+        runs[at],
+        searched,
+        question.plain_slots(),
+        slot_at,
+        state,
+        wanted,
+      )
+      zoomed_is_true(plain[at], period, question.slots[slot_at], state, wanted)
     }
   }
 }
@@ -224,11 +235,11 @@ spec fn have_images_for(
   wanted: Wanted,
   searched: [Frozen<Survey>],
   slots: [Slot],
-  slot: Int,
+  slot_at: Int,
   state: State,
 ) -> Bool {
   is_lineage_of(wanted.subject, searched)
-    and slots.get(slot) == wanted.slot
+    and slots.get(slot_at) == wanted.slot
     and every survey in searched {
       surveys.are_images_of(survey.images, survey.subject, state, slots)
     }
@@ -237,23 +248,23 @@ spec fn have_images_for(
 proof fn first_winner_is_first_usable(
   choice: Choice?,
   searched: [Frozen<Survey>],
-  slot: Size,
-  country: Size,
+  slot_at: Size,
+  country_at: Size,
   state: State,
   question: Question,
   wanted: Wanted,
 ) {
   require are_surveys_for(wanted.subject, searched, state, question)
-  require question.slots.get(slot)?.slot == wanted.slot
-    and question.countries.get(country) == wanted.country
+  require question.slots.get(slot_at)?.slot == wanted.slot
+    and question.countries.get(country_at) == wanted.country
   require 0 <= question.days.position(wanted.day) < question.days.count()
-  require is_first_winner(choice, question.days.position(wanted.day), searched, slot, country)
+  require is_first_winner(choice, question.days.position(wanted.day), searched, slot_at, country_at)
 
-  claim have_images_for(wanted, searched, question.unnamed_slots(), slot, state)
+  claim have_images_for(wanted, searched, question.plain_slots(), slot_at, state)
   claim is_first_usable(choice, searched, state, wanted)
 
   prove every survey in searched {
-    winner = winner_in(survey, question.days.position(wanted.day), slot, country)
+    winner = winner_in(survey, question.days.position(wanted.day), slot_at, country_at)
     surveys.is_winner(winner, survey.images, survey.subject, state, wanted)
   }
 }
@@ -263,13 +274,13 @@ proof fn first_usable_is_picked(
   picture: Picture?,
   searched: [Frozen<Survey>],
   slots: [Slot],
-  slot: Size,
+  slot_at: Size,
   state: State,
   wanted: Wanted,
 ) {
-  require have_images_for(wanted, searched, slots, slot, state)
+  require have_images_for(wanted, searched, slots, slot_at, state)
   require is_first_usable(choice, searched, state, wanted)
-    and is_picture_of(choice, picture, searched, slot)
+    and is_picture_of(choice, picture, searched, slot_at)
 
   claim is_picked(picture, state, wanted, no_zoom)
 
@@ -282,16 +293,16 @@ proof fn first_usable_is_picked(
 
 proof fn reasons_are_true(
   period: Period,
-  spell: Spell,
+  run: Run,
   searched: [Frozen<Survey>],
   slots: [Slot],
-  slot: Size,
+  slot_at: Size,
   state: State,
   wanted: Wanted,
 ) {
-  require have_images_for(wanted, searched, slots, slot, state)
-  require is_first_usable(spell.choice, searched, state, wanted)
-    and describes(period, spell, searched, slot)
+  require have_images_for(wanted, searched, slots, slot_at, state)
+  require is_first_usable(run.choice, searched, state, wanted)
+    and describes(period, run, searched, slot_at)
 
   claim is_explained(period, state, wanted)
 
@@ -303,7 +314,7 @@ proof fn reasons_are_true(
   } by {
     if state.artwork.row(id) is some(artwork) {
       at = wanted.subject.depth() - artwork.subject.depth()
-      prove searched[..count_before(spell.choice, searched)][at].subject == artwork.subject
+      prove searched[..count_before(run.choice, searched)][at].subject == artwork.subject
     }
   }
 }
@@ -311,12 +322,12 @@ proof fn reasons_are_true(
 proof fn zoomed_is_true(
   plain: Period,
   period: Period,
-  named: NamedSlot,
+  asked: AskedSlot,
   state: State,
   wanted: Wanted,
 ) {
   require is_true_on(plain, state, wanted, no_zoom)
-  require named.slot == wanted.slot and is_zoomed_from(plain, period, named, state)
+  require asked.slot == wanted.slot and is_zoomed_from(plain, period, asked, state)
 
-  claim is_true_on(period, state, wanted, named.zoom)
+  claim is_true_on(period, state, wanted, asked.zoom)
 }

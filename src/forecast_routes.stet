@@ -5,7 +5,7 @@ import time { Date }
 import server/http { Request, Response, Staff }
 import server/verbs { Verbs }
 import ./calendars { Days }
-import ./forecasting { NamedSlot, Page, Question, Row, TooLarge }
+import ./forecasting { AskedSlot, Page, Question, Row, SlotName, TooLarge }
 import ./geometry { Dimensions, Length, Rect, Slot, Zoom, no_zoom }
 import ./licensing { Country, ListedCountry }
 import ./state { State, database }
@@ -27,7 +27,7 @@ pub fn add_routes(edit router: http.Router<Text>) {
 }
 
 data SlotRequest {
-  name: ShowName,
+  name: SlotName,
   width: Length,
   height: Length,
   text: Rect?,
@@ -112,13 +112,13 @@ fn read_question(sent: ForecastRequest) -> Question {
   }
 }
 
-fn read_slot(sent: SlotRequest, at: Int) -> NamedSlot {
+fn read_slot(sent: SlotRequest, at: Int) -> AskedSlot {
   size = Dimensions { width: sent.width, height: sent.height }
   if sent.text is some(area) and not size.holds(area) {
     fail bad_field("slots[{at}].text", "must lie within the slot")
   }
 
-  NamedSlot { name: sent.name, slot: Slot { size, text: sent.text }, zoom: sent.zoom }
+  AskedSlot { name: sent.name, slot: Slot { size, text: sent.text }, zoom: sent.zoom }
 }
 
 fn read_days(from: Date, through: Date) -> Days {

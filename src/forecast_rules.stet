@@ -48,13 +48,13 @@ spec fn is_true_throughout(
   period: Period,
   state: State,
   subject: Subject,
-  named: NamedSlot,
+  asked: AskedSlot,
   country: Country,
 ) -> Bool {
   opaque
   every day: Date {
     if period.from.day_number() <= day.day_number() <= period.through.day_number() {
-      is_true_on(period, state, Wanted { subject, slot: named.slot, country, day }, named.zoom)
+      is_true_on(period, state, Wanted { subject, slot: asked.slot, country, day }, asked.zoom)
     }
   }
 }
@@ -71,9 +71,9 @@ spec fn cover_in_order(periods: [Period], days: Days) -> Bool {
 
 spec fn is_right(row: Row, state: State, question: Question) -> Bool {
   opaque
-  cover_in_order(row.periods, question.days) and any named in question.slots {
-    named.name == row.slot and every period in row.periods {
-      is_true_throughout(period, state, question.subject_of(row.page), named, row.country)
+  cover_in_order(row.periods, question.days) and any asked in question.slots {
+    asked.name == row.slot and every period in row.periods {
+      is_true_throughout(period, state, question.subject_of(row.page), asked, row.country)
     }
   }
 }

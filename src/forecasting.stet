@@ -1,4 +1,7 @@
 // Works out what pages will show over a range of days, and why other artwork won't be shown.
+//
+// Here and in the surveys, `slot_at`, `country_at` and `day_at` are positions among the question's
+// slots, countries and days.
 part forecast_rules, forecast_lemmas
 
 import json { Json }
@@ -19,12 +22,17 @@ pub data Page { season: Number? = none, episode: Number? = none }
 
 pub Page is Json { null_is_none = false }
 
-pub data NamedSlot { name: Text, slot: Slot, zoom: Zoom = no_zoom }
+// A slot's name only labels its rows. It's written as a show's is.
+pub type SlotName = Text
+  where ShowName.of(it) is not none, "must be 1 to 100 lower-case letters, digits and hyphens"
+
+// One of the slots that a forecast is asked about, and how close its crops should be.
+pub data AskedSlot { name: SlotName, slot: Slot, zoom: Zoom = no_zoom }
 
 pub data Question {
   show: ShowName,
   pages: List<Page>,
-  slots: List<NamedSlot>,
+  slots: List<AskedSlot>,
   countries: List<Country>,
   days: Days,
   only_gaps: Bool = false,
@@ -34,9 +42,10 @@ fn Question.subject_of(self, page: Page) -> Subject {
   Subject { show: @show, season: page.season, episode: page.episode }
 }
 
-fn Question.unnamed_slots(self) -> List<Slot> { @slots.map(named => named.slot) }
+// The slots without their names and zooms, which is all that a survey is told.
+fn Question.plain_slots(self) -> List<Slot> { @slots.map(asked => asked.slot) }
 
-pub data Row { page: Page, slot: Text, country: Country, periods: List<Period> }
+pub data Row { page: Page, slot: SlotName, country: Country, periods: List<Period> }
 
 pub data Period { from: Date, through: Date, picture: Picture?, passed_over: List<PassedOver> }
 pub Period is Json { writes_null = true }
@@ -55,22 +64,24 @@ pub fn forecast(state: State, question: Question, max_entries: Size) -> List<Row
   var surveyed = Surveyed(), zoomed = Zoomed(), rows = List<Row>(), entries = 0
   for page in question.pages {
     searched = surveys_for(question.subject_of(page), edit surveyed, state, question)
-    for slot, named in question.slots {
-      for country, code in question.countries {
-        choices = daily_choices(searched, slot, country, question.days)
+    for slot_at, asked in question.slots {
+      for country_at, country in question.countries {
+        choices = daily_choices(searched, slot_at, country_at, question.days)
         if question.only_gaps and not choices.has(none) { continue }
-        runs = spells(choices, question.days)
-        var periods = runs.map(spell => explain(spell, searched, slot))
+        runs = runs_of(choices, question.days)
+        var periods = runs.map(run => explain(run, searched, slot_at))
         entries += periods.sum(period => 1 + period.passed_over.size)
         if entries > max_entries { fail TooLarge {} }
 
         spec plain = periods
-        if named.zoom != no_zoom {
-          zoom_pictures(edit periods, slot, edit zoomed, state, question)
+        if asked.zoom != no_zoom {
+          zoom_pictures(edit periods, slot_at, edit zoomed, state, question)
         }
 
-        row = Row { page, slot: named.name, country: code, periods }
-        proof row_is_right(row, plain, runs, choices, searched, slot, country, state, question)
+        row = Row { page, slot: asked.name, country, periods }
+        proof row_is_right(
+          row, plain, runs, choices, searched, slot_at, country_at, state, question,
+        )
         rows.push(row)
       }
     }
@@ -101,7 +112,7 @@ fn surveys_for(
 
     if not surveyed.has(subject) {
       surveyed[subject] = Frozen.of(
-        surveys.survey(state, subject, question.unnamed_slots(), question.countries, question.days)
+        surveys.survey(state, subject, question.plain_slots(), question.countries, question.days)
       )
     }
 
@@ -116,74 +127,78 @@ data Choice { survey: Size, image: Size }
 
 fn daily_choices(
   searched: [Frozen<Survey>],
-  slot: Size,
-  country: Size,
+  slot_at: Size,
+  country_at: Size,
   days: Days,
 ) -> List<Choice?> {
   claim result.size == days.count()
-  claim every day, choice in result { is_first_winner(choice, day, searched, slot, country) }
+  claim every day_at, choice in result {
+    is_first_winner(choice, day_at, searched, slot_at, country_at)
+  }
 
-  List.filled_by(days.count(), day => choice_on(day, searched, slot, country))
+  List.filled_by(days.count(), day_at => choice_on(day_at, searched, slot_at, country_at))
 }
 
-fn choice_on(day: Size, searched: [Frozen<Survey>], slot: Size, country: Size) -> Choice? {
-  claim is_first_winner(result, day, searched, slot, country)
+fn choice_on(day_at: Size, searched: [Frozen<Survey>], slot_at: Size, country_at: Size) -> Choice? {
+  claim is_first_winner(result, day_at, searched, slot_at, country_at)
 
   for at, survey in searched {
-    if survey.winners[country][slot][day] is some(image) { return Choice { survey: at, image } }
+    if survey.winners[country_at][slot_at][day_at] is some(image) {
+      return Choice { survey: at, image }
+    }
   }
 
   none
 }
 
-// A run of days that have the same picture, or none.
-data Spell { from: Date, through: Date, choice: Choice? }
+// Consecutive days that have the same picture, or none.
+data Run { from: Date, through: Date, choice: Choice? }
 
-fn spells(choices: [Choice?], days: Days) -> List<Spell> {
+fn runs_of(choices: [Choice?], days: Days) -> List<Run> {
   require choices.size == days.count()
 
-  claim are_spells_of(result, choices, days)
+  claim are_runs_of(result, choices, days)
 
-  var found = List<Spell>()
+  var found = List<Run>()
   for at, day in days.from.through(days.through) {
-    invariant are_spells_of(found, choices[..at], days)
+    invariant are_runs_of(found, choices[..at], days)
 
     choice = choices[at]
     if edit found.last() is some(last) and last.choice == choice {
       last.through = day
     } else {
-      found.push(Spell { from: day, through: day, choice })
+      found.push(Run { from: day, through: day, choice })
     }
   }
 
   found
 }
 
-fn explain(spell: Spell, searched: [Frozen<Survey>], slot: Size) -> Period {
-  claim describes(result, spell, searched, slot)
+fn explain(run: Run, searched: [Frozen<Survey>], slot_at: Size) -> Period {
+  claim describes(result, run, searched, slot_at)
 
-  picture = spell.choice.map(choice => {
+  picture = run.choice.map(choice => {
     survey = searched[choice.survey]
     image = survey.images[choice.image]
-    crop = image.fits[slot].crop else panic("a winner has a crop")
+    crop = image.fits[slot_at].crop else panic("a winner has a crop")
     Picture { id: image.id, source: survey.subject.source(), crop }
   })
 
-  fruitless = searched[..(spell.choice?.survey else searched.size)]
+  fruitless = searched[..(run.choice?.survey else searched.size)]
   Period {
-    from: spell.from,
-    through: spell.through,
+    from: run.from,
+    through: run.through,
     picture,
-    passed_over: pass_over(fruitless, slot),
+    passed_over: pass_over(fruitless, slot_at),
   }
 }
 
-fn pass_over(fruitless: [Frozen<Survey>], slot: Size) -> List<PassedOver> {
-  claim lists_all(result, fruitless, slot)
+fn pass_over(fruitless: [Frozen<Survey>], slot_at: Size) -> List<PassedOver> {
+  claim lists_all(result, fruitless, slot_at)
 
   fruitless.flat_map(survey => {
     survey.images
-      .map(image => PassedOver { id: image.id, reason: image.fits[slot].reason })
+      .map(image => PassedOver { id: image.id, reason: image.fits[slot_at].reason })
       .reversed()
   })
 }
@@ -193,7 +208,7 @@ type Zoomed = Map<(Picture, Size), Rect>
 
 fn zoom_pictures(
   edit periods: [Period],
-  slot: Size,
+  slot_at: Size,
   edit zoomed: Zoomed,
   state: State,
   question: Question,
@@ -201,14 +216,14 @@ fn zoom_pictures(
   proved require are_zoomed_crops(zoomed, state, question)
 
   claim are_zoomed_crops(zoomed, state, question)
-  claim are_zoomed_from(old periods, periods, question.slots[slot], state)
+  claim are_zoomed_from(old periods, periods, question.slots[slot_at], state)
 
-  named = question.slots[slot]
+  asked = question.slots[slot_at]
   for edit period in periods {
     edit picture = period.picture else continue
-    picture.crop = zoomed.get_or_insert_by((picture, slot), () => {
+    picture.crop = zoomed.get_or_insert_by((picture, slot_at), () => {
       artwork = state.artwork.get(picture.id) else panic("a winner is stored")
-      cropping.zoom_in(picture.crop, named.zoom, artwork.composition, named.slot)
+      cropping.zoom_in(picture.crop, asked.zoom, artwork.composition, asked.slot)
     })
   }
 }

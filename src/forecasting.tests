@@ -43,12 +43,12 @@ fn model_day(state: State, wanted: Wanted, zoom: Zoom) -> Period {
 fn model_periods(
   state: State,
   subject: Subject,
-  named: NamedSlot,
+  asked: AskedSlot,
   country: Country,
   days: Days,
 ) -> List<Period> {
   daily = days.from.through(days.through)
-    .map(day => model_day(state, Wanted { subject, slot: named.slot, country, day }, named.zoom))
+    .map(day => model_day(state, Wanted { subject, slot: asked.slot, country, day }, asked.zoom))
   daily.chunks_by(day => day.picture).map(run => {
     expect run.all(day => day.passed_over == run[0].passed_over)
     Period { ..run[0], through: run[run.size - 1].through }
@@ -59,10 +59,10 @@ fn model_rows(state: State, question: Question) -> List<Row> {
   var rows = List<Row>()
   for page in question.pages {
     subject = Subject { show: question.show, season: page.season, episode: page.episode }
-    for named in question.slots {
+    for asked in question.slots {
       for country in question.countries {
-        periods = model_periods(state, subject, named, country, question.days)
-        rows.push(Row { page, slot: named.name, country, periods })
+        periods = model_periods(state, subject, asked, country, question.days)
+        rows.push(Row { page, slot: asked.name, country, periods })
       }
     }
   }
@@ -79,7 +79,7 @@ const everything = Question {
     Page { season: 0 },
     Page { season: 0, episode: 1 },
   ],
-  slots: List.filled_by(small_world.slots.size, at => NamedSlot {
+  slots: List.filled_by(small_world.slots.size, at => AskedSlot {
     name: "{at}",
     slot: small_world.slots[at],
   }),

@@ -34,7 +34,9 @@ pub spec fn are_images_of(images: [Image], subject: Subject, state: State, slots
       and artwork.subject == subject
       and image.size == artwork.composition.size
       and image.fits.size == slots.size
-      and every slot in 0..slots.size { is_fit(image.fits[slot], artwork.composition, slots[slot]) }
+      and every slot_at in 0..slots.size {
+        is_fit(image.fits[slot_at], artwork.composition, slots[slot_at])
+      }
   }
 }
 
@@ -70,15 +72,15 @@ pub spec fn is_accurate(
 ) -> Bool {
   are_images_of(found.images, found.subject, state, slots)
     and found.winners.size == countries.size
-    and every country in 0..countries.size {
-      found.winners[country].size == slots.size and every slot in 0..slots.size {
+    and every country_at in 0..countries.size {
+      found.winners[country_at].size == slots.size and every slot_at in 0..slots.size {
         are_winners(
-          found.winners[country][slot],
+          found.winners[country_at][slot_at],
           found.images,
           found.subject,
           state,
-          slots[slot],
-          countries[country],
+          slots[slot_at],
+          countries[country_at],
           days,
         )
       }
@@ -120,7 +122,7 @@ pub fn survey(
   })
 
   prove are_images_of(images, subject, state, slots)
-  by_slot = List.filled_by(slots.size, slot => contenders(images, slot))
+  by_slot = List.filled_by(slots.size, slot_at => contenders(images, slot_at))
   by_image = stored.map(((_, artwork)) => calendars.by_country(artwork.licenses, countries, days))
   var found = Survey { subject, images, winners: [] }
   for done, country in countries {
@@ -139,12 +141,12 @@ pub fn survey(
 // An image that has a crop for some slot.
 data Contender { image: u16, share: Share }
 
-fn contenders(images: [Image], slot: Size) -> List<Contender> {
-  claim are_contenders(result, images, slot)
+fn contenders(images: [Image], slot_at: Size) -> List<Contender> {
+  claim are_contenders(result, images, slot_at)
 
   var found = List<Contender>()
   for at, image in images {
-    crop = image.fits[slot].crop else continue
+    crop = image.fits[slot_at].crop else continue
     found.push(Contender { image: u16(at), share: Share(crop, image.size) })
   }
 
@@ -155,8 +157,8 @@ fn contenders(images: [Image], slot: Size) -> List<Contender> {
 fn days_of_change(licensed: [Calendar], days: Days) -> List<Bool> {
   claim result.size == days.count() and are_changes(result, licensed)
 
-  List.filled_by(days.count(), day => {
-    day == 0 or licensed.any(calendar => calendar[day] != calendar[day - 1])
+  List.filled_by(days.count(), day_at => {
+    day_at == 0 or licensed.any(calendar => calendar[day_at] != calendar[day_at - 1])
   })
 }
 
@@ -164,26 +166,26 @@ fn daily_winners(field: [Contender], licensed: [Calendar], changes: [Bool]) -> W
   proved require is_oldest_first(field) and are_changes(changes, licensed)
 
   claim result.size == changes.size
-  claim every day in 0..result.size { is_ranked_first(result[day], day, field, licensed) }
+  claim every day_at in 0..result.size { is_ranked_first(result[day_at], day_at, field, licensed) }
 
   var winners = Winners()
-  for day, has_changed in changes {
+  for day_at, has_changed in changes {
     // A day with no change has the same licensed images as the day before, and so the same winner.
-    invariant winners.size == day
-      and every earlier in 0..day { is_ranked_first(winners[earlier], earlier, field, licensed) }
+    invariant winners.size == day_at
+      and every earlier in 0..day_at { is_ranked_first(winners[earlier], earlier, field, licensed) }
 
-    winners.push(if has_changed { winner_on(day, field, licensed) } else { winners[day - 1] })
+    winners.push(if has_changed { winner_on(day_at, field, licensed) } else { winners[day_at - 1] })
   }
 
   winners
 }
 
-fn winner_on(day: Size, field: [Contender], licensed: [Calendar]) -> u16? {
+fn winner_on(day_at: Size, field: [Contender], licensed: [Calendar]) -> u16? {
   proved require is_oldest_first(field)
 
-  claim is_ranked_first(result, day, field, licensed)
+  claim is_ranked_first(result, day_at, field, licensed)
 
-  usable = field.filter(contender => licensed[contender.image][day])
+  usable = field.filter(contender => licensed[contender.image][day_at])
   at = try ranking.newest_near_best(usable.map(contender => contender.share))
   usable[at].image
 }

@@ -1,12 +1,24 @@
-// Says what stands between an image and a slot.
+// Says whether an image fits a slot, and if not, what stands in the way.
 import ./crop_rules { is_valid_crop }
 import ./cropping { find_crop }
 import ./geometry { Composition, Rect, Slot }
 
+pub type Fit = fits(Rect) | too_small | cuts_protected | under_text
+
+pub fn Fit.crop(self) -> Rect? {
+  if self is :fits(crop) { crop } else { none }
+}
+
+// Why a pick passes an image over.
 pub type Reason = too_small | cuts_protected | under_text | not_licensed
 
-// An image's crop for a slot, and why a pick would pass the image over.
-pub data Fit { crop: Rect?, reason: Reason }
+// A Fit knows nothing of licenses. But if an image fits and was still passed over, it lacked one.
+pub table Fit.reason_if_passed_over(self) -> Reason {
+  :too_small      => :too_small
+  :cuts_protected => :cuts_protected
+  :under_text     => :under_text
+  :fits(_)        => :not_licensed
+}
 
 spec fn has_crop(image: Composition, slot: Slot) -> Bool {
   any crop: Rect { is_valid_crop(crop, image, slot) }
@@ -25,25 +37,23 @@ pub spec fn is_first_reason(reason: Reason, image: Composition, slot: Slot) -> B
 }
 
 pub spec fn is_fit(found: Fit, image: Composition, slot: Slot) -> Bool {
-  found.crop == find_crop(image, slot)
-    and is_first_reason(found.reason, image, slot)
-    and (found.reason is :not_licensed) == (found.crop is not none)
+  reason = found.reason_if_passed_over()
+  found.crop() == find_crop(image, slot)
+    and is_first_reason(reason, image, slot)
+    and (reason is :not_licensed) == (found.crop() is not none)
 }
 
 pub fn fit(image: Composition, slot: Slot) -> Fit {
   claim is_fit(result, image, slot)
 
-  crop = find_crop(image, slot)
+  if find_crop(image, slot) is some(crop) { return :fits(crop) }
+
   no_text = Slot { size: slot.size }
-  reason: Reason = if crop is not none {
-    :not_licensed
-  } else if find_crop(Composition { size: image.size, protected: [] }, no_text) is none {
+  if find_crop(Composition { size: image.size, protected: [] }, no_text) is none {
     :too_small
   } else if find_crop(image, no_text) is none {
     :cuts_protected
   } else {
     :under_text
   }
-
-  Fit { crop, reason }
 }

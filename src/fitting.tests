@@ -13,14 +13,15 @@ fn fit_titled(width: Length, title_x: Int, title_width: Length) -> Fit {
 }
 
 test "the first reason that applies is given, and one pixel can change it" {
-  expect fit_titled(49, 0, 49) == Fit { crop: none, reason: :too_small }
-  expect fit_titled(50, 0, 49) == Fit { crop: none, reason: :under_text }
-  expect fit_titled(200, 0, 101) == Fit { crop: none, reason: :cuts_protected }
-  expect fit_titled(200, 0, 100) == Fit { crop: none, reason: :under_text }
-  expect fit_titled(200, 24, 10) == Fit { crop: none, reason: :under_text }
+  expect fit_titled(49, 0, 49) == :too_small
+  expect fit_titled(50, 0, 49) == :under_text
+  expect fit_titled(200, 0, 101) == :cuts_protected
+  expect fit_titled(200, 0, 100) == :under_text
+  expect fit_titled(200, 24, 10) == :under_text
 }
 
 test "an image that has a crop can only lack a license" {
   crop = Rect { x: 0, y: 0, width: 50, height: 50 }
-  expect fit_titled(200, 25, 10) == Fit { crop, reason: :not_licensed }
+  found = fit_titled(200, 25, 10)
+  expect found == :fits(crop) and found.reason_if_passed_over() == :not_licensed
 }

@@ -71,7 +71,7 @@ spec fn lists_all(entries: [PassedOver], fruitless: [Frozen<Survey>], slot_at: I
   are_theirs = every entry in entries {
     any survey in fruitless {
       any image in survey.images {
-        image.id == entry.id and image.fits.get(slot_at)?.reason == entry.reason
+        image.id == entry.id and image.fits.get(slot_at)?.reason_if_passed_over() == entry.reason
       }
     }
   }
@@ -95,7 +95,7 @@ spec fn is_picture_of(
     and survey.images.get(it.image) is some(image)
     and shown.id == image.id
     and shown.source.depth() == survey.subject.depth()
-    and image.fits.get(slot_at)?.crop == shown.crop
+    and image.fits.get(slot_at)?.crop() == shown.crop
 }
 
 spec fn describes(period: Period, run: Run, searched: [Frozen<Survey>], slot_at: Int) -> Bool {

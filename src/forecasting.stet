@@ -180,7 +180,7 @@ fn explain(run: Run, searched: [Frozen<Survey>], slot_at: Size) -> Period {
   picture = run.choice.map(choice => {
     survey = searched[choice.survey]
     image = survey.images[choice.image]
-    crop = image.fits[slot_at].crop else panic("a winner has a crop")
+    crop = image.fits[slot_at].crop() else panic("a winner has a crop")
     Picture { id: image.id, source: survey.subject.source(), crop }
   })
 
@@ -198,7 +198,10 @@ fn pass_over(fruitless: [Frozen<Survey>], slot_at: Size) -> List<PassedOver> {
 
   fruitless.flat_map(survey => {
     survey.images
-      .map(image => PassedOver { id: image.id, reason: image.fits[slot_at].reason })
+      .map(image => PassedOver {
+        id: image.id,
+        reason: image.fits[slot_at].reason_if_passed_over(),
+      })
       .reversed()
   })
 }

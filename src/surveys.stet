@@ -146,7 +146,7 @@ fn contenders(images: [Image], slot_at: Size) -> List<Contender> {
 
   var found = List<Contender>()
   for at, image in images {
-    crop = image.fits[slot_at].crop else continue
+    crop = image.fits[slot_at].crop() else continue
     found.push(Contender { image: u16(at), share: Share(crop, image.size) })
   }
 

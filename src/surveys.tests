@@ -16,7 +16,7 @@ test "a subject has a winner just when a pick would give that image of its own" 
           picked = picking.pick(state, Wanted { subject, slot, country, day })
           if found.winners[country_at][slot_at][day_at] is some(at) {
             expect picked?.id == found.images[at].id
-            expect picked?.crop == found.images[at].fits[slot_at].crop
+            expect picked?.crop == found.images[at].fits[slot_at].crop()
           } else {
             expect picked?.artwork.subject != subject
           }

@@ -83,58 +83,41 @@ spec fn lists_all(entries: [PassedOver], fruitless: [Frozen<Survey>], slot_at: I
   }
 }
 
-spec fn is_picture_of(
-  choice: Choice?,
-  picture: Picture?,
-  searched: [Frozen<Survey>],
+spec fn is_zoomed_crop(
+  crop: Rect,
+  id: Text,
   slot_at: Int,
+  state: State,
+  question: Question,
 ) -> Bool {
+  state.artwork.row(id) is some(artwork)
+    and question.slots.get(slot_at) is some(asked)
+    and cropping.find_crop(artwork.composition, asked.slot) is some(largest)
+    and crop == cropping.zoom_in(largest, asked.zoom, artwork.composition, asked.slot)
+}
+
+spec fn are_zoomed_crops(zoomed: Zoomed, state: State, question: Question) -> Bool {
+  every (id, slot_at), crop in zoomed { is_zoomed_crop(crop, id, slot_at, state, question) }
+}
+
+spec fn is_picture_of(choice: Choice?, picture: Picture?, searched: [Frozen<Survey>]) -> Bool {
   it = choice else return picture is none
   picture is some(shown)
     and searched.get(it.survey) is some(survey)
-    and survey.images.get(it.image) is some(image)
-    and shown.id == image.id
+    and survey.images.get(it.image)?.id == shown.id
     and shown.source.depth() == survey.subject.depth()
-    and image.fits.get(slot_at)?.crop() == shown.crop
+}
+
+spec fn has_zoomed_crop(picture: Picture?, slot_at: Int, state: State, question: Question) -> Bool {
+  shown = picture else return true
+  is_zoomed_crop(shown.crop, shown.id, slot_at, state, question)
 }
 
 spec fn describes(period: Period, run: Run, searched: [Frozen<Survey>], slot_at: Int) -> Bool {
   period.from == run.from
     and period.through == run.through
-    and is_picture_of(run.choice, period.picture, searched, slot_at)
+    and is_picture_of(run.choice, period.picture, searched)
     and lists_all(period.passed_over, searched[..count_before(run.choice, searched)], slot_at)
-}
-
-spec fn is_zoomed_crop(crop: Rect, plain: Picture, asked: AskedSlot, state: State) -> Bool {
-  if state.artwork.row(plain.id) is some(artwork) {
-    crop == cropping.zoom_in(plain.crop, asked.zoom, artwork.composition, asked.slot)
-  } else {
-    true
-  }
-}
-
-spec fn are_zoomed_crops(zoomed: Zoomed, state: State, question: Question) -> Bool {
-  every (plain, slot_at), crop in zoomed {
-    question.slots.get(slot_at) is some(asked) and is_zoomed_crop(crop, plain, asked, state)
-  }
-}
-
-// The periods differ in just their crops.
-spec fn is_zoomed_from(plain: Period, period: Period, asked: AskedSlot, state: State) -> Bool {
-  picture = plain.picture else return period == plain
-  period.picture?.crop is some(crop)
-    and period == (Period { ..plain, picture: Picture { ..picture, crop } })
-    and is_zoomed_crop(crop, picture, asked, state)
-}
-
-spec fn are_zoomed_from(
-  plain: [Period],
-  periods: [Period],
-  asked: AskedSlot,
-  state: State,
-) -> Bool {
-  periods.size == plain.size
-    and every at, period in periods { is_zoomed_from(plain[at], period, asked, state) }
 }
 
 // The choice wins among its subject's images, and no subject before it has one that's usable.
@@ -159,7 +142,6 @@ spec fn is_first_usable(
 
 proof fn row_is_right(
   row: Row,
-  plain: [Period],
   runs: [Run],
   choices: [Choice?],
   searched: [Frozen<Survey>],
@@ -176,9 +158,10 @@ proof fn row_is_right(
     is_first_winner(choice, day_at, searched, slot_at, country_at)
   }
 
-  require plain.size == runs.size
-  require every at, period in plain { describes(period, runs[at], searched, slot_at) }
-  require are_zoomed_from(plain, row.periods, question.slots[slot_at], state)
+  require row.periods.size == runs.size and every at, period in row.periods {
+    describes(period, runs[at], searched, slot_at)
+      and has_zoomed_crop(period.picture, slot_at, state, question)
+  }
 
   claim is_right(row, state, question)
 
@@ -210,23 +193,14 @@ proof fn row_is_right(
       )
       first_usable_is_picked(
         runs[at].choice,
-        plain[at].picture,
+        period.picture,
         searched,
-        question.plain_slots(),
         slot_at,
         state,
+        question,
         wanted,
       )
-      reasons_are_true(
-        plain[at],
-        runs[at],
-        searched,
-        question.plain_slots(),
-        slot_at,
-        state,
-        wanted,
-      )
-      zoomed_is_true(plain[at], period, question.slots[slot_at], state, wanted)
+      reasons_are_true(period, runs[at], searched, question.plain_slots(), slot_at, state, wanted)
     }
   }
 }
@@ -273,16 +247,17 @@ proof fn first_usable_is_picked(
   choice: Choice?,
   picture: Picture?,
   searched: [Frozen<Survey>],
-  slots: [Slot],
   slot_at: Size,
   state: State,
+  question: Question,
   wanted: Wanted,
 ) {
-  require have_images_for(wanted, searched, slots, slot_at, state)
+  require have_images_for(wanted, searched, question.plain_slots(), slot_at, state)
   require is_first_usable(choice, searched, state, wanted)
-    and is_picture_of(choice, picture, searched, slot_at)
+  require is_picture_of(choice, picture, searched)
+    and has_zoomed_crop(picture, slot_at, state, question)
 
-  claim is_picked(picture, state, wanted, no_zoom)
+  claim is_picked(picture, state, wanted, question.slots[slot_at].zoom)
 
   if picking.pick(state, wanted) returns some(picked) {
     at = wanted.subject.depth() - picked.artwork.subject.depth()
@@ -317,17 +292,4 @@ proof fn reasons_are_true(
       prove searched[..count_before(run.choice, searched)][at].subject == artwork.subject
     }
   }
-}
-
-proof fn zoomed_is_true(
-  plain: Period,
-  period: Period,
-  asked: AskedSlot,
-  state: State,
-  wanted: Wanted,
-) {
-  require is_true_on(plain, state, wanted, no_zoom)
-  require asked.slot == wanted.slot and is_zoomed_from(plain, period, asked, state)
-
-  claim is_true_on(period, state, wanted, asked.zoom)
 }

@@ -14,7 +14,7 @@ import ./licensing { Country, is_licensed }
 import ./picking { Pick, Wanted }
 import ./state { State }
 import ./subjects { Number, ShowName, Source, Subject }
-import ./surveys { Survey, is_accurate }
+import ./surveys { Image, Survey, is_accurate }
 import ./winner_lemmas
 
 pub data Page { season: Number? = none, episode: Number? = none }
@@ -68,20 +68,15 @@ pub fn forecast(state: State, question: Question, max_entries: Size) -> List<Row
       for country_at, country in question.countries {
         choices = daily_choices(searched, slot_at, country_at, question.days)
         if question.only_gaps and not choices.has(none) { continue }
+
+        // A row is counted before it's built, so that no time goes into zooming one that won't fit.
         runs = runs_of(choices, question.days)
-        var periods = runs.map(run => explain(run, searched, slot_at))
-        entries += periods.sum(period => 1 + period.passed_over.size)
+        entries += runs.sum(run => 1 + run.fruitless(searched).sum(survey => survey.images.size))
         if entries > max_entries { fail TooLarge {} }
 
-        spec plain = periods
-        if asked.zoom != no_zoom {
-          zoom_pictures(edit periods, slot_at, edit zoomed, state, question)
-        }
-
+        periods = runs.map(run => explain(run, searched, slot_at, edit zoomed, state, question))
         row = Row { page, slot: asked.name, country, periods }
-        proof row_is_right(
-          row, plain, runs, choices, searched, slot_at, country_at, state, question,
-        )
+        proof row_is_right(row, runs, choices, searched, slot_at, country_at, state, question)
         rows.push(row)
       }
     }
@@ -154,6 +149,11 @@ fn choice_on(day_at: Size, searched: [Frozen<Survey>], slot_at: Size, country_at
 // Consecutive days that have the same picture, or none.
 data Run { from: Date, through: Date, choice: Choice? }
 
+// The surveys that are searched in vain on these days.
+fn Run.fruitless(self, searched: [Frozen<Survey>]) -> [Frozen<Survey>] {
+  searched[..(@choice?.survey else searched.size)]
+}
+
 fn runs_of(choices: [Choice?], days: Days) -> List<Run> {
   require choices.size == days.count()
 
@@ -174,23 +174,30 @@ fn runs_of(choices: [Choice?], days: Days) -> List<Run> {
   found
 }
 
-fn explain(run: Run, searched: [Frozen<Survey>], slot_at: Size) -> Period {
+fn explain(
+  run: Run,
+  searched: [Frozen<Survey>],
+  slot_at: Size,
+  edit zoomed: Zoomed,
+  state: State,
+  question: Question,
+) -> Period {
+  proved require are_zoomed_crops(zoomed, state, question)
+  proved require every survey in searched { is_survey_of(survey.subject, survey, state, question) }
+
+  claim are_zoomed_crops(zoomed, state, question)
   claim describes(result, run, searched, slot_at)
+    and has_zoomed_crop(result.picture, slot_at, state, question)
 
   picture = run.choice.map(choice => {
     survey = searched[choice.survey]
     image = survey.images[choice.image]
-    crop = image.fits[slot_at].crop() else panic("a winner has a crop")
+    crop = crop_of(image, slot_at, edit zoomed, state, question)
     Picture { id: image.id, source: survey.subject.source(), crop }
   })
 
-  fruitless = searched[..(run.choice?.survey else searched.size)]
-  Period {
-    from: run.from,
-    through: run.through,
-    picture,
-    passed_over: pass_over(fruitless, slot_at),
-  }
+  passed_over = pass_over(run.fruitless(searched), slot_at)
+  Period { from: run.from, through: run.through, picture, passed_over }
 }
 
 fn pass_over(fruitless: [Frozen<Survey>], slot_at: Size) -> List<PassedOver> {
@@ -206,27 +213,30 @@ fn pass_over(fruitless: [Frozen<Survey>], slot_at: Size) -> List<PassedOver> {
   })
 }
 
-// Many periods show the same picture in the same slot, so its zoomed crop is kept once it's found.
-type Zoomed = Map<(Picture, Size), Rect>
+// A zoom can be slow to find, and many periods show the same image in the same slot. So each zoomed
+// crop is kept, by its image's id and its slot's position.
+type Zoomed = Map<(Text, Size), Rect>
 
-fn zoom_pictures(
-  edit periods: [Period],
+// Returns a winning image's crop, at the slot's zoom. Only the claims read `state`.
+fn crop_of(
+  image: Image,
   slot_at: Size,
   edit zoomed: Zoomed,
   state: State,
   question: Question,
-) {
+) -> Rect {
   proved require are_zoomed_crops(zoomed, state, question)
+  proved require surveys.is_fitted(image, state, question.plain_slots())
 
   claim are_zoomed_crops(zoomed, state, question)
-  claim are_zoomed_from(old periods, periods, question.slots[slot_at], state)
+  claim is_zoomed_crop(result, image.id, slot_at, state, question)
 
   asked = question.slots[slot_at]
-  for edit period in periods {
-    edit picture = period.picture else continue
-    picture.crop = zoomed.get_or_insert_by((picture, slot_at), () => {
-      artwork = state.artwork.get(picture.id) else panic("a winner is stored")
-      cropping.zoom_in(picture.crop, asked.zoom, artwork.composition, asked.slot)
-    })
-  }
+  :fits(largest) = image.fits[slot_at] else panic("a winner fits")
+
+  // Zooming would give this too, but a lookup for every period would slow a large forecast.
+  if asked.zoom == no_zoom { return largest }
+  zoomed.get_or_insert_by((image.id, slot_at), () => {
+    cropping.zoom_in(largest, asked.zoom, image.composition, asked.slot)
+  })
 }

@@ -6,7 +6,7 @@ part survey_lemmas
 
 import ./calendars { Calendar, Days, is_calendar }
 import ./fitting { Fit, is_fit }
-import ./geometry { Dimensions, Slot }
+import ./geometry { Composition, Slot }
 import ./licensing { Country }
 import ./picking { Wanted }
 import ./ranking { Share }
@@ -15,7 +15,7 @@ import ./subjects { Subject }
 import ./winner_lemmas { has_nothing_usable, wins, usable_share }
 
 // `fits` has an item for each slot.
-pub data Image { id: Text, size: Dimensions, fits: List<Fit> }
+pub data Image { id: Text, composition: Composition, fits: List<Fit> }
 
 // The winner's position among the images, for each day. A forecast may hold millions of these
 // positions, so they're narrow.
@@ -30,14 +30,17 @@ pub data Survey {
 // These are all of the subject's own images, oldest first, each fitted to every slot.
 pub spec fn are_images_of(images: [Image], subject: Subject, state: State, slots: [Slot]) -> Bool {
   are_all_in_order(images, subject, state) and every image in images {
-    state.artwork.row(image.id) is some(artwork)
-      and artwork.subject == subject
-      and image.size == artwork.composition.size
-      and image.fits.size == slots.size
-      and every slot_at in 0..slots.size {
-        is_fit(image.fits[slot_at], artwork.composition, slots[slot_at])
-      }
+    is_fitted(image, state, slots) and state.artwork.row(image.id)?.subject == subject
   }
+}
+
+pub spec fn is_fitted(image: Image, state: State, slots: [Slot]) -> Bool {
+  state.artwork.row(image.id) is some(artwork)
+    and image.composition == artwork.composition
+    and image.fits.size == slots.size
+    and every slot_at in 0..slots.size {
+      is_fit(image.fits[slot_at], artwork.composition, slots[slot_at])
+    }
 }
 
 spec fn are_all_in_order(images: [Image], subject: Subject, state: State) -> Bool {
@@ -117,7 +120,7 @@ pub fn survey(
   stored = state.artwork_of(subject)
   images = stored.map(((id, artwork)) => Image {
     id,
-    size: artwork.composition.size,
+    composition: artwork.composition,
     fits: slots.map(slot => fitting.fit(artwork.composition, slot)),
   })
 
@@ -147,7 +150,7 @@ fn contenders(images: [Image], slot_at: Size) -> List<Contender> {
   var found = List<Contender>()
   for at, image in images {
     crop = image.fits[slot_at].crop() else continue
-    found.push(Contender { image: u16(at), share: Share(crop, image.size) })
+    found.push(Contender { image: u16(at), share: Share(crop, image.composition.size) })
   }
 
   found

@@ -9,11 +9,12 @@ import server/http { Request, Response, Staff }
 import server/saved_state { Tx }
 import server/verbs { Verbs }
 import ./artwork_files
+import ./field_errors { bad_field, unknown_name }
 import ./geometry { Composition, Dimensions, Length, ProtectedRects }
 import ./image_files { Format }
+import ./image_refusals { Refusal }
 import ./licensing { Licenses, NewLicenses }
 import ./png_profiles
-import ./query_names { unknown_name }
 import ./state { Artwork, State, database }
 import ./subjects { Number, ShowName }
 
@@ -75,7 +76,7 @@ fn respond_with(status: http.Success, id: Str, artwork: Artwork) -> Response {
 
 fn compose(size: Dimensions, protected: ProtectedRects) -> Composition {
   if protected.find_where(rect => not size.holds(rect)) is some(at) {
-    fail error.with_field(error.bad_request("must lie within the image"), "protected[{at}]")
+    fail bad_field("protected[{at}]", "must lie within the image")
   }
 
   Composition { size, protected }
@@ -101,27 +102,29 @@ fn read_details(form: multipart.Form) -> Details {
 
 // Crops are worked out from the size that the designer gave, so it has to be the file's real one.
 fn check_image(file: [u8], size: Dimensions) -> Format {
-  header = image_files.validate(file) catch refusal {
-    fail error.with_field(
-      match refusal {
-        :unknown_format => error.new(415, "must be a PNG, JPEG or WebP file", code: "bad_type")
-        :damaged => error.bad_request("is damaged")
-        :no_pixels => error.bad_request("has no pixel data")
-        :turned => error.bad_request("is rotated or mirrored by its Exif data, so save it upright")
-        :garbled_exif => error.bad_request("has Exif data that can't be read, so strip it")
-        :profiles_too_large => error.bad_request(
-          "has compressed Exif or APP1 profiles that expand to over {png_profiles.max_expanded_mib} MiB"
-        )
-      },
+  info = image_files.validate(file) catch refusal { fail error_for(refusal) }
+  if info.width != size.width or info.height != size.height {
+    fail bad_field("image", "is really {info.width} by {info.height}")
+  }
+
+  info.format
+}
+
+fn error_for(refusal: Refusal) -> error.Error {
+  match refusal {
+    :unknown_format => error.with_field(
+      error.new(415, "must be a PNG, JPEG or WebP file", code: "bad_type"),
       "image",
     )
+    :damaged => bad_field("image", "is damaged")
+    :no_pixels => bad_field("image", "has no pixel data")
+    :turned => bad_field("image", "is rotated or mirrored by its Exif data, so save it upright")
+    :garbled_exif => bad_field("image", "has Exif data that can't be read, so strip it")
+    :profiles_too_large => bad_field(
+      "image",
+      "has compressed Exif or APP1 profiles that expand to over {png_profiles.max_expanded_mib} MiB",
+    )
   }
-
-  if header.width != size.width or header.height != size.height {
-    fail error.with_field(error.bad_request("is really {header.width} by {header.height}"), "image")
-  }
-
-  header.format
 }
 
 fn upload(designer: Staff<Text>, form: multipart.Form) -> Response {
@@ -129,7 +132,7 @@ fn upload(designer: Staff<Text>, form: multipart.Form) -> Response {
   subject = subjects.from_request(details.show, details.season, details.episode)
   size = Dimensions { width: details.width, height: details.height }
   composition = compose(size, details.protected)
-  image = form.file("image") else fail error.with_field(error.bad_request("is needed"), "image")
+  image = form.file("image") else fail bad_field("image", "is needed")
   refuse_unknown_parts(form)
   format = check_image(image.content, size)
 

@@ -5,6 +5,7 @@ import time { Date }
 import server/http { Request, Response, Staff }
 import server/verbs { Verbs }
 import ./calendars { Days }
+import ./field_errors { bad_field }
 import ./forecasting { AskedSlot, Page, Question, Row, SlotName, TooLarge }
 import ./geometry { Dimensions, Length, Rect, Slot, Zoom, no_zoom }
 import ./licensing { Country, ListedCountry }
@@ -137,8 +138,4 @@ fn first_repeat<T: Equal>(items: [T]) -> Int? {
   }
 
   none
-}
-
-fn bad_field(name: Str, problem: error.Sentence) -> error.Error {
-  error.with_field(error.bad_request(problem), name)
 }

@@ -8,6 +8,7 @@ import server/saved_state
 import server/verbs { Verbs }
 import ./artwork_files
 import ./cropping
+import ./field_errors { bad_field }
 import ./geometry { Dimensions, Length, Offset, Rect, Slot, Zoom, no_zoom }
 import ./licensing { Country, is_licensed }
 import ./picking { Pick, Wanted }
@@ -114,7 +115,7 @@ fn read_slot(query: PictureQuery) -> Slot {
   size = Dimensions { width: query.width, height: query.height }
   text = query.text else return Slot { size }
   if parse_rect(text) is some(area) and size.holds(area) { return Slot { size, text: area } }
-  fail error.with_field(error.bad_request("must be x,y,width,height within the slot"), "text")
+  fail bad_field("text", "must be x,y,width,height within the slot")
 }
 
 fn parse_rect(text: Str) -> Rect? {

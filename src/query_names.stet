@@ -1,8 +1,8 @@
 // Refuses a query parameter that its route doesn't read. The server library would ignore it, so a
 // misspelled `text` would get a crop that puts the text over a face.
-import error
 import url
 import server/http
+import ./field_errors { unknown_name }
 
 // These are the fields of each route's `http.Query` record. A route that isn't listed has none.
 fn is_known(route: Str, name: Str) -> Bool {
@@ -32,8 +32,4 @@ pub KnownNamesOnly is http.Order<Text> {
 
     arrived.run(steps, found)
   }
-}
-
-pub fn unknown_name(name: Str) -> error.Error {
-  error.with_field(error.bad_request("isn't a known field", code: "unknown_name"), name)
 }

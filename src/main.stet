@@ -12,10 +12,12 @@ import ./forecast_routes
 import ./picture_routes
 import ./query_names { KnownNamesOnly }
 import ./state { database, designer_role }
+import ./upload_routes
 
 const bytes_per_designer = 100 << 30
 
 fn add_routes(edit router: http.Router<Text>) {
+  upload_routes.add_routes(edit router)
   artwork_routes.add_routes(edit router)
   picture_routes.add_routes(edit router)
   forecast_routes.add_routes(edit router)

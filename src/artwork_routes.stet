@@ -44,10 +44,7 @@ fn show(_: Staff<Text>, id: Str) -> Response {
 
 // Designers may see a file whatever its licenses say, since they prepare it before those begin.
 fn original(_: Staff<Text>, edit out: http.Stream, request: Request, id: Str) {
-  loop {
-    artwork = error.found(database.state().artwork.get(id))
-    if artwork_files.send(request, id, artwork, edit out) { return }
-  }
+  artwork_files.send(request, id, edit out, _ => {})
 }
 
 // Returns the artwork, unless the request's If-Match is out of date. Call it inside the write that

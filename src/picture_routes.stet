@@ -165,12 +165,9 @@ fn licensed_file(
   // No file leaves by another way.
   claim never uses files except [attachments.show]
 
-  loop {
-    artwork = error.found(database.state().artwork.get(id))
+  artwork_files.send(request, id, edit out, artwork => {
     if not licensing.allow(artwork.licenses, query.country, today()) {
       fail error.forbidden("it isn't licensed for that country today", code: "not_licensed")
     }
-
-    if artwork_files.send(request, id, artwork, edit out) { return }
-  }
+  })
 }

@@ -4,10 +4,10 @@
 // corner. For one length, the image's edges and the protected rectangles confine the corner to a
 // zone, and each rectangle rules out the part of that zone where it would be under the text.
 import ./crop_rules {
-  contains, has_shape, is_best_centered, is_clear_of, is_clear_of_text, is_valid_crop, lies_within,
-  is_zoomed, off_center,
+  contains, is_best_centered, is_clear_of, is_clear_of_text, is_valid_crop, is_zoomed, lies_within,
+  off_center,
 }
-import ./geometry { Composition, Dimensions, Length, Offset, Rect, Slot, Zoom }
+import ./geometry { Composition, Dimensions, Length, Rect, Slot, Zoom }
 import ./zones { Point, Span, Target, Zone }
 
 // Returns the largest valid crop, centered on the protected rectangles as nearly as it can be.

@@ -1,4 +1,5 @@
 import random
+import ./geometry { Offset }
 
 fn rect(x: Offset, y: Offset, width: Length, height: Length) -> Rect {
   Rect { x, y, width, height }

@@ -1,4 +1,4 @@
-import ./image_files { Format, ImageInfo, expect_judged_as, validate, refusal_of }
+import ./image_files { Format, ImageInfo, expect_judged_as, refusal_of, validate }
 import ./samples/exif { NumberType, Orientation }
 import ./samples/hex { from_hex }
 import ./samples/jpeg { exif_header }

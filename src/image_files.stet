@@ -2,9 +2,9 @@
 // to store. The pixels are never decoded.
 import cursor
 import ./exif_data
+import ./image_refusals { Refusal }
 import ./jpeg_exif
 import ./png_profiles
-import ./image_refusals { Refusal }
 
 pub table Format | media_type: Str {
   png            | "image/png"

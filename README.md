@@ -1,17 +1,17 @@
 # Show Artwork Picker
 
-An HTTP service that stores television artwork. For any slot on a page, it picks a licensed image and a crop that doesn't cut through faces or titles, or put them under the page's text.
+This is an HTTP service that stores a television network's artwork. Designers upload images, and say which parts must stay visible and where and when each may be shown. A page server then asks for a picture to fill a slot on a page. The service picks a licensed image, and a crop that doesn't cut through faces or titles, or put them under the page's text.
 
-## Running it
+## Upload an image and pick it
+
+Build the server and start it, with a token for one designer and one page server:
 
     stet build
     export DESIGNER_TOKENS=ann:[REDACTED]
     export PAGE_SERVER_TOKENS=web:[REDACTED]
     tmp/main
 
-Each list has `name:token` pairs, separated by commas. It listens on `HOST` (127.0.0.1) and `PORT` (8080), and keeps its data in the folder `DATA` (data).
-
-A designer uploads an image. Leave out `episode` for a season's artwork, and `season` too for a show's.
+In another terminal, from this folder, upload a sample image for episode 5 of season 2. It has one protected rectangle, such as a designer would draw around a face.
 
     curl 127.0.0.1:8080/artwork -H 'Authorization: Bearer [REDACTED]' \
       -F image=@src/samples/gradient.png \
@@ -19,13 +19,7 @@ A designer uploads an image. Leave out `episode` for a season's artwork, and `se
         "protected": [{"x": 30, "y": 5, "width": 8, "height": 10}],
         "licenses": [{"countries": ["US", "CA"], "from": "2027-01-01", "through": "2035-12-31"}]}'
 
-A license may name the 249 country codes of ISO 3166-1, and `XK` for Kosovo. Any other, such as `UK` for `GB`, gets 400, and `field` names the first such entry.
-
-A file gets 400 with the field `image` if it isn't the size given, is cut short, has no pixel data at all, or has Exif data that rotates or mirrors it, or is too garbled to tell. **Pixels aren't decoded, so damage to them goes unnoticed,** and such a file is accepted and offered. So is one whose rotation is only in XMP.
-
-A PNG's Exif data may be in an `eXIf` chunk, or in a text chunk whose keyword is `Raw profile type exif` or `Raw profile type APP1`. The compressed profiles with those keywords may expand to 16 MiB (16,777,216 bytes) of text in all, and a file that exceeds that gets 400 too.
-
-A page server asks for a 20 by 20 picture whose left half will be under text:
+Now ask, as a page server, for a 20 by 20 picture whose left half will be under text:
 
     curl -H 'Authorization: Bearer [REDACTED]' \
       '127.0.0.1:8080/picture?show=harbor&season=2&episode=5&country=US&width=20&height=20&text=0,0,10,20'
@@ -33,9 +27,21 @@ A page server asks for a 20 by 20 picture whose left half will be under text:
     {"id":"…","source":"episode","file":"/artwork/…/file?country=US","media_type":"image/png",
      "width":48,"height":27,"crop":{"x":16,"y":0,"width":27,"height":27}}
 
-`file` is the path of the untouched original, and `crop` is the part of it to scale down into the slot. `text` is optional, and is `x,y,width,height` in the slot's pixels. Coordinates start at the top left. If nothing fits, the reply is 404 with the error `no_picture`. A parameter that's misspelled gets 400.
+In the reply, `file` is the path of the untouched original, and `crop` is the part of it to scale down into the slot. If nothing fits, the reply is 404 with the error `no_picture`.
 
-An episode's usable artwork beats its season's, which beats its show's. Among one subject's usable images, the service finds the largest share of an image that a crop keeps without `zoom`. Every image that keeps at least 99% of that share counts as equal, and the newest of those wins. Crops are whole pixels, so rounding can still decide between very small crops, with a side of about 100 pixels or less.
+In the request, `text` is optional, and gives `x,y,width,height` in the slot's pixels. All coordinates start at the top left. Leave out `episode` to upload or pick for a season, and `season` too for a show. A parameter that's misspelled gets 400.
+
+## Which image wins
+
+An image is usable if it's licensed for the country today, and has a crop that needs no enlarging and keeps every protected rectangle whole and clear of the text. An episode's usable artwork beats its season's, which beats its show's.
+
+A subject is one show, season or episode. Among one subject's usable images, the service finds the largest share of an image that a crop keeps without `zoom`. Every image that keeps at least 99% of that share counts as equal, and the newest of those wins. Crops are whole pixels, so rounding can still decide between very small crops, with a side of about 100 pixels or less.
+
+## Settings
+
+`DESIGNER_TOKENS` and `PAGE_SERVER_TOKENS` each hold `name:token` pairs, separated by commas. The server listens on `HOST` and `PORT`, which default to 127.0.0.1 and 8080. It keeps its data in the folder that `DATA` names, which defaults to `data`.
+
+## Routes
 
 | Route | Who | What it does |
 |-|-|-|
@@ -53,8 +59,6 @@ An episode's usable artwork beats its season's, which beats its show's. Among on
 The reply to an upload, an edit or `GET /artwork/:id` has an `ETag` for that artwork's details. Send it back as `If-Match` with a `PATCH` or a `DELETE`. If the details have changed in the meantime, the request gets 412 with the error `stale`, and changes nothing. With `If-Match: *`, or without the header, it goes ahead whatever they are.
 
 If a stored file is damaged or deleted on disk, its links get 503. To bring it back, upload the same file again with the artwork's current details.
-
-NOTES.md has the limits and the finer rules.
 
 ## Zooming
 
@@ -106,9 +110,19 @@ Mending one reason may reveal a later one, so ask again afterward.
 
 A reply is never cut short. If it would hold over 200,000 periods and `passed_over` entries, the request gets 400 with the error `forecast_too_large`, so ask for less at once.
 
+## What an upload may contain
+
+A license may name the 249 country codes of ISO 3166-1, and `XK` for Kosovo. Any other, such as `UK` for `GB`, gets 400, and `field` names the first such entry.
+
+A file gets 400 with the field `image` if it isn't the size given, is cut short, has no pixel data at all, or has Exif data that rotates or mirrors it, or is too garbled to tell. **Pixels aren't decoded, so damage to them goes unnoticed,** and such a file is accepted and offered. So is one whose rotation is only in XMP.
+
+A PNG's Exif data may be in an `eXIf` chunk, or in a text chunk whose keyword is `Raw profile type exif` or `Raw profile type APP1`. The compressed profiles with those keywords may expand to 16 MiB (16,777,216 bytes) of text in all, and a file that exceeds that gets 400 too.
+
+NOTES.md has the other limits and the finer rules.
+
 ## What's proved
 
-The picker is the code that chooses a page's image and crop. For any stored artwork, and any slot, country and day, its answer obeys these rules. src/crop_rules.stet defines those about crops.
+The picker is the code that chooses a page's image and crop. For any stored artwork, and any slot, country and day, its answer obeys these rules. They're defined in src/crop_rules.stet and src/pick_rules.stet.
 
 - The crop lies within the image, has the slot's shape to the nearest pixel, and needs no enlarging.
 - It contains every protected rectangle, and the text covers no part of one.
@@ -118,14 +132,14 @@ The picker is the code that chooses a page's image and crop. For any stored artw
 - If any of that artwork is licensed and has such a crop, a picture is picked. An episode's beats its season's, and a season's beats its show's.
 - Among one subject's usable images, the winner is the newest of those that keep at least 99% of the best share, without zoom. The proof takes the greatest id to be the newest. That a later upload gets a greater id is only tested.
 
-Of each row that a forecast gives, for any stored artwork (src/forecast_rules.stet):
+For any stored artwork, each row of a forecast obeys these rules, which are defined in src/forecast_rules.stet.
 
 - Its periods are in order, and cover each day of the range once.
 - On each day, it has just the image, source and crop that the picker gives for the row's page, slot, zoom and country, and a gap just where the picker gives none.
 - In a gap, `passed_over` lists just the images that were searched. Otherwise it lists just those of a more specific subject than the picture's.
 - Each reason is the first that applies, and is true of its image on every day of its period.
 
-Of the routes:
+These things are proved of the routes.
 
 - `GET /picture` asks the picker about the query's own subject, size, text area and country, on the clock's date in UTC, and doesn't tell it the `zoom`. A successful reply describes the image that was picked, with its crop at that zoom and a link for the same country. That the page gets such a reply whenever an image is picked, at any zoom, is only tested.
 - `GET /artwork/:id/file` only hands over that artwork's file, and only if it's licensed for the query's country on the clock's date.
@@ -139,20 +153,38 @@ The proofs start from a query that's already parsed and a caller whose role is k
 
 ## What's only tested
 
-- Parsing requests, refusing names that a route doesn't read, writing replies and their cache headers, and which token has which role.
-- That a valid request is accepted, that an upload or an edit stores what was sent, and that the next pick is made from what's then stored. Generated runs of uploads, edits, deletions, restarts and days are compared with a plain list.
-- That a forecast is made for what the request asked, from the artwork at one moment. Which rows it has and their order, `only_gaps`, that a period ends only when the picture changes, and that `passed_over` is in order with no repeats. Forecasts of generated artwork are compared with a pick on each day.
-- That a list that names a show gives only that show's artwork.
-- Looking a code up in the list of countries, that an unlisted one gets 400, and that older artwork with one still works.
-- That a page server can't use a designer's routes to read, and a stranger can only use `/healthz`.
-- That an acknowledged upload, withdrawn license, amended rectangle or deletion survives crashes, power losses and disk faults, that simultaneous edits of different details are both kept, and that an edit doesn't undo a deletion. Of two edits of the same list without `If-Match`, the later wins.
-- That repeating an upload brings back a file that was cut short, changed or deleted, even through crashes or when several designers do it at once, and that a fetch that races with a repeat still gets the file.
-- That an edit or a deletion that names a tag takes effect only on the details that the tag stood for, even when two arrive at once.
-- Reading an image's format, size and rotation, and noticing that it's cut short or has no pixel data. PNG and baseline JPEG are tested on a real encoder's files, and progressive JPEG, WebP and Exif on hand-made ones. Generated Exif data is tried in each place where a file may keep it, and split among a JPEG's segments.
-- The limits in NOTES.md, except that no test fills a designer's 100 GiB or 100,000 files, or sends a body that's over its limit. test/largest.stet runs the built server on the largest upload, its repeat after damage, the largest Exif profile, a pick among 600 images, and forecasts of 9,600 rows, of 200,000 periods with and without zoom, and of a zoom that's slow to find, which get five seconds each.
+`stet prove` checks the proofs above, and `stet test --scripts` runs the tests. Everything in this section is tested, and isn't proved.
 
-The crop search, with and without zoom, is also compared with trying every rectangle in small images, which checks the definitions that it's proved against.
+**Requests and access**
+- Requests are parsed correctly, a valid one is accepted, and a name that its route doesn't read is refused.
+- Replies have the right JSON and cache headers.
+- Each token has the right role. A page server can't read through a designer's routes, and a stranger can only use `/healthz`.
+- A list that names a show gives only that show's artwork.
+
+**Stored artwork**
+- An upload or an edit stores what was sent, and the next pick is made from what's then stored. The tests compare the server with a plain list, through generated runs of uploads, edits, deletions, restarts and days.
+- An upload, an edit or a deletion that was acknowledged survives crashes, power losses and disk faults.
+- Simultaneous edits of different details are both kept, and an edit doesn't undo a deletion. If two edits replace the same list without `If-Match`, the later one wins.
+- An edit or a deletion that names a tag takes effect only on the details that the tag stood for, even when two arrive at once.
+- Repeating an upload brings back a file that was cut short, changed or deleted, even through crashes or when several designers do it at once. A fetch that races with a repeat still gets the file.
+- A code is looked up correctly in the list of countries, and an unlisted one gets 400. Older artwork that has such a code still works.
+
+**Image files**
+- An image's format, size and rotation are read correctly, and a file that's cut short or has no pixel data is refused.
+- The PNG and baseline JPEG samples come from a real encoder. The progressive JPEG, WebP and Exif samples are made by hand.
+- Generated Exif data is judged alike in each place where a file may keep it, and however a JPEG's segments divide it.
+
+**Crops and forecasts**
+- The crop search, with and without zoom, agrees with trying every rectangle in small images. That checks the definitions that it's proved against.
+- A forecast answers what the request asked, from the artwork as it was at one moment.
+- It has the right rows in the right order, with or without `only_gaps`.
+- A period ends only when the picture changes, and `passed_over` is in order and has no repeats. The tests compare forecasts of generated artwork with a pick on each day.
+
+**Limits**
+- The limits in NOTES.md are enforced. But no test fills a designer's 100 GiB or 100,000 files, or sends an upload or a forecast whose body is too large.
+- The built server handles the largest upload, its repeat after damage, the largest Exif profile and a pick among 600 images. test/largest.stet runs those.
+- That script also gives the server five seconds for each of four large forecasts. One has 9,600 rows, two have 200,000 periods, with and without zoom, and one has a zoom that's slow to find.
 
 ## What's checked at run time
 
-On every change: that the caller's role is exactly a designer's, and that a subject has at most 200 images. Overflow, and the ranges of sizes and coordinates, are checked wherever the compiler hasn't proved them.
+On every change, the server checks that the caller's role is exactly a designer's, and that a subject has at most 200 images. It also checks for overflow, and that sizes and coordinates are in range, wherever the compiler hasn't proved that.

@@ -7,7 +7,7 @@ import ./helpers/requests {
   artwork_count, ask, delete, fetch, protect, rect_at, relicense, send_upload,
 }
 
-// A small world, for comparing the server with a plain list. Every slot in it is 90 by 90.
+// The model's world is small, and every slot in it is 90 by 90.
 table Owner   | details: Str                             | source: Str {
   of_episode  | episode                                  | "episode"
   of_season   | season                                   | "season"

@@ -192,7 +192,7 @@ fn explain(
   picture = run.choice.map(choice => {
     survey = searched[choice.survey]
     image = survey.images[choice.image]
-    crop = crop_of(image, slot_at, edit zoomed, state, question)
+    crop = crop_of(image, survey, slot_at, edit zoomed, state, question)
     Picture { id: image.id, source: survey.subject.source(), crop }
   })
 
@@ -220,6 +220,7 @@ type Zoomed = Map<(Text, Size), Rect>
 // Returns a winning image's crop, at the slot's zoom. Only the claims read `state`.
 fn crop_of(
   image: Image,
+  survey: Survey,
   slot_at: Size,
   edit zoomed: Zoomed,
   state: State,
@@ -227,6 +228,7 @@ fn crop_of(
 ) -> Rect {
   proved require are_zoomed_crops(zoomed, state, question)
   proved require surveys.is_fitted(image, state, question.plain_slots())
+  proved require surveys.are_stored(survey.compositions, state)
 
   claim are_zoomed_crops(zoomed, state, question)
   claim is_zoomed_crop(result, image.id, slot_at, state, question)
@@ -237,6 +239,6 @@ fn crop_of(
   // Zooming would give this too, but a lookup for every period would slow a large forecast.
   if asked.zoom == no_zoom { return largest }
   zoomed.get_or_insert_by((image.id, slot_at), () => {
-    cropping.zoom_in(largest, asked.zoom, image.composition, asked.slot)
+    cropping.zoom_in(largest, asked.zoom, survey.compositions[image.id], asked.slot)
   })
 }

@@ -1,9 +1,7 @@
 // The steps that lead from a survey's lists and positions to the stored artwork.
 part of surveys
 
-spec fn Image.share(self, slot_at: Int) -> Share? {
-  Share(try @fits.get(slot_at)?.crop(), @composition.size)
-}
+spec fn Image.share(self, slot_at: Int) -> Share? { Share(try @fits.get(slot_at)?.crop(), @size) }
 
 spec fn are_contenders(field: [Contender], images: [Image], slot_at: Int) -> Bool {
   have_crops = every it in field {

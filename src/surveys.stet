@@ -6,16 +6,16 @@ part survey_lemmas
 
 import ./calendars { Calendar, Days, is_calendar }
 import ./fitting { Fit, is_fit }
-import ./geometry { Composition, Slot }
+import ./geometry { Composition, Dimensions, Slot }
 import ./licensing { Country }
 import ./picking { Wanted }
 import ./ranking { Share }
-import ./state { State }
+import ./state { Artwork, State }
 import ./subjects { Subject }
 import ./winner_lemmas { has_nothing_usable, wins, usable_share }
 
 // `fits` has an item for each slot.
-pub data Image { id: Text, composition: Composition, fits: List<Fit> }
+pub data Image { id: Text, size: Dimensions, fits: List<Fit> }
 
 // The winner's position among the images, for each day. A forecast may hold millions of these
 // positions, so they're narrow.
@@ -25,6 +25,15 @@ pub data Survey {
   subject: Subject,
   images: List<Image>,           // Oldest first.
   winners: List<List<Winners>>,  // By country, and then by slot.
+  compositions: Compositions = Map(),
+}
+
+// What it takes to zoom each image that ever wins, by its id. Keeping the other images' too would
+// double the memory that the largest forecast needs.
+pub type Compositions = Map<Text, Composition>
+
+pub spec fn are_stored(compositions: Compositions, state: State) -> Bool {
+  every id, composition in compositions { state.artwork.row(id)?.composition == composition }
 }
 
 // These are all of the subject's own images, oldest first, each fitted to every slot.
@@ -36,7 +45,7 @@ pub spec fn are_images_of(images: [Image], subject: Subject, state: State, slots
 
 pub spec fn is_fitted(image: Image, state: State, slots: [Slot]) -> Bool {
   state.artwork.row(image.id) is some(artwork)
-    and image.composition == artwork.composition
+    and image.size == artwork.composition.size
     and image.fits.size == slots.size
     and every slot_at in 0..slots.size {
       is_fit(image.fits[slot_at], artwork.composition, slots[slot_at])
@@ -74,6 +83,7 @@ pub spec fn is_accurate(
   days: Days,
 ) -> Bool {
   are_images_of(found.images, found.subject, state, slots)
+    and are_stored(found.compositions, state)
     and found.winners.size == countries.size
     and every country_at in 0..countries.size {
       found.winners[country_at].size == slots.size and every slot_at in 0..slots.size {
@@ -120,7 +130,7 @@ pub fn survey(
   stored = state.artwork_of(subject)
   images = stored.map(((id, artwork)) => Image {
     id,
-    composition: artwork.composition,
+    size: artwork.composition.size,
     fits: slots.map(slot => fitting.fit(artwork.composition, slot)),
   })
 
@@ -135,10 +145,32 @@ pub fn survey(
     changes = days_of_change(licensed, days)
     winners = by_slot.map(field => daily_winners(field, licensed, changes))
     proof ranked_days_are_winners(winners, by_slot, licensed, found, state, slots, country, days)
+    keep_compositions(edit found.compositions, winners, changes, stored)
     found.winners.push(winners)
   }
 
   found
+}
+
+// An image can only begin to win on a day of change.
+fn keep_compositions(
+  edit kept: Compositions,
+  winners: [Winners],
+  changes: [Bool],
+  stored: [(Text, Artwork)],
+) {
+  claim every id, composition in kept {
+    (old kept).get(id) == composition
+      or any row in stored { row.0 == id and row.1.composition == composition }
+  }
+
+  for day_at, has_changed in changes {
+    if not has_changed { continue }
+    for daily in winners {
+      (id, artwork) = stored[daily[day_at] else continue]
+      if not kept.has(id) { kept[id] = artwork.composition }
+    }
+  }
 }
 
 // An image that has a crop for some slot.
@@ -150,7 +182,7 @@ fn contenders(images: [Image], slot_at: Size) -> List<Contender> {
   var found = List<Contender>()
   for at, image in images {
     crop = image.fits[slot_at].crop() else continue
-    found.push(Contender { image: u16(at), share: Share(crop, image.composition.size) })
+    found.push(Contender { image: u16(at), share: Share(crop, image.size) })
   }
 
   found
